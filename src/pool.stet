@@ -1,0 +1,162 @@
+// What the organizers supply, and the rule that says which panels it allows.
+
+pub data Volunteer {
+  id: Text,
+  // A value for each category, such as "region" and "north".
+  traits: Map<Text, Text>,
+  // Volunteers who give the same text live together.
+  household: Text? = none,
+}
+
+// From `min` to `max` of a panel's members have this value in this category.
+pub data Quota { category: Text, value: Text, min: Int, max: Int }
+
+pub type InputError =
+  | size_not_positive(Int)
+  | repeated_volunteer(Text)
+  | blank_household(Text)
+  | bad_range(Quota)
+  | repeated_quota(Quota)
+  | missing_trait(id: Text, category: Text)
+  | value_without_quota(id: Text, category: Text, value: Text)
+
+InputError is Shown {
+  fn text(self) -> Text {
+    match self {
+      :size_not_positive(size) => "a panel can't have {size} members"
+      :repeated_volunteer(id) => "two volunteers have the id {id}"
+      :blank_household(id) => "{id} has a blank household, where none would mean living apart"
+      :bad_range(quota) => "the quota for {quota.label()} can't be {quota.min} to {quota.max}"
+      :repeated_quota(quota) => "there are two quotas for {quota.label()}"
+      :missing_trait(id, category) => "{id} has no value for {category}"
+      :value_without_quota(id, category, value) => {
+        "{id} has {category}={value}, which has no quota, not even one from 0 to the panel's size"
+      }
+    }
+  }
+}
+
+pub fn Quota.label(self) -> Text { "{@category}={@value}" }
+
+// The volunteers by id, in the order given, and what's asked of a panel of them.
+pub type Pool {
+  pub readonly volunteers: Map<Text, Volunteer>,
+  pub readonly quotas: List<Quota>,
+  pub readonly panel_size: Size,
+}
+
+pub fn Pool.new(volunteers: [Volunteer], quotas: [Quota], panel_size: Int) -> Pool
+    fails InputError {
+  // The pool holds just what was supplied.
+  claim if succeeds { result.quotas == quotas and result.panel_size == panel_size }
+  claim if succeeds { result.volunteers.size == volunteers.size }
+  claim if succeeds {
+    every volunteer in volunteers {
+      identical(result.volunteers.get(volunteer.id), some(volunteer))
+    }
+  }
+
+  if panel_size < 1 { fail :size_not_positive(panel_size) }
+  categories = values_by_category(quotas)
+
+  var by_id = Map<Text, Volunteer>()
+  for volunteer in volunteers {
+    if by_id.has(volunteer.id) { fail :repeated_volunteer(volunteer.id) }
+    check_volunteer(volunteer, categories)
+    by_id[volunteer.id] = volunteer
+  }
+
+  Pool { volunteers: by_id, quotas, panel_size }
+}
+
+fn values_by_category(quotas: [Quota]) -> Map<Text, Set<Text>> fails InputError {
+  var categories = Map<Text, Set<Text>>()
+  for quota in quotas {
+    if not (0 <= quota.min <= quota.max) { fail :bad_range(quota) }
+    edit values = categories.get_or_insert(quota.category, Set())
+    if values.has(quota.value) { fail :repeated_quota(quota) }
+    values.add(quota.value)
+  }
+
+  categories
+}
+
+fn check_volunteer(volunteer: Volunteer, categories: Map<Text, Set<Text>>) fails InputError {
+  // A spreadsheet's empty cells would otherwise all be one household, with one seat between them.
+  if volunteer.household is some(name) and name.is_blank() { fail :blank_household(volunteer.id) }
+
+  // A misspelled trait would otherwise slip past its quota's maximum.
+  for category, values in categories {
+    value = volunteer.traits.get(category) else fail :missing_trait(volunteer.id, category)
+    if not values.has(value) { fail :value_without_quota(volunteer.id, category, value) }
+  }
+}
+
+// Whether the volunteers with these ids make a valid panel.
+pub fn Pool.allows(self, members: [Text]) -> Bool {
+  claim result == @is_valid_panel(members)
+
+  members.size == @panel_size
+    and members.all(id => @volunteers.has(id))
+    and @are_apart(members)
+    and @quotas.all(quota => quota.min <= members.count(id => @has_trait(id, quota)) <= quota.max)
+}
+
+fn Pool.has_trait(self, id: Text, quota: Quota) -> Bool {
+  volunteer = @volunteers.get(id) else return false
+  volunteer.traits.get(quota.category) == quota.value
+}
+
+// Whether nobody is here twice, and nobody with a housemate.
+fn Pool.are_apart(self, members: [Text]) -> Bool {
+  claim result == every i in 0..members.size {
+    every j in 0..i { not @clash(members[i], members[j]) }
+  }
+
+  var ids = Set<Text>(), households = Set<Text>()
+  for at, id in members {
+    invariant every i in 0..at {
+      every j in 0..i { not @clash(members[i], members[j]) }
+    }
+
+    invariant every seen: Text { ids.has(seen) == members[..at].has(seen) }
+    invariant every name: Text {
+      households.has(name) == any j in 0..at { @household_of(members[j]) == name }
+    }
+
+    if ids.has(id) { return false }
+    ids.add(id)
+    if @volunteers.get(id) is some(volunteer) and volunteer.household is some(name) {
+      if households.has(name) { return false }
+      households.add(name)
+    }
+  }
+
+  true
+}
+
+// The rule for a panel, as SPEC.md words it.
+pub spec fn Pool.is_valid_panel(self, members: [Text]) -> Bool {
+  members.size == @panel_size
+    and (every id in members { @volunteers.has(id) })
+    and (every i in 0..members.size {
+      every j in 0..i { not @clash(members[i], members[j]) }
+    })
+    and every quota in @quotas {
+      quota.min <= members.count(id => @counts_toward(id, quota)) <= quota.max
+    }
+}
+
+pub spec fn Pool.counts_toward(self, id: Text, quota: Quota) -> Bool {
+  @volunteers.get(id) is some(volunteer)
+    and volunteer.traits.get(quota.category) is some(value)
+    and value == quota.value
+}
+
+pub spec fn Pool.clash(self, a: Text, b: Text) -> Bool {
+  a == b or (@household_of(a) is not none and @household_of(a) == @household_of(b))
+}
+
+pub spec fn Pool.household_of(self, id: Text) -> Text? {
+  if @volunteers.get(id) is some(volunteer) { volunteer.household } else { none }
+}

@@ -1,0 +1,35 @@
+import ./samples { quota, resident, village, village_quotas, villagers }
+
+test "a panel has the exact size, meets each quota and has one person from a household" {
+  pool = village()
+  expect pool.allows(["ann", "di"]) and pool.allows(["bob", "cy"])
+  expect not pool.allows(["ann"]) and not pool.allows(["ann", "di", "ed"])
+  expect not pool.allows(["ed", "flo"])   // Nobody is young.
+  expect not pool.allows(["cy", "di"])    // Both are from farms.
+  expect not pool.allows(["ann", "bob"])  // They live together.
+}
+
+test "a panel has only volunteers, and none of them twice" {
+  pool = Pool(villagers(), [], 2)
+  expect pool.allows(["ed", "flo"])
+  expect not pool.allows(["ed", "ed"]) and not pool.allows(["ed", "zed"])
+}
+
+test "a size or a quota that makes no sense is refused" {
+  expect Pool(villagers(), [], 0) fails :size_not_positive(0)
+  expect Pool([], [quota("age", "old", 2, 1)], 2) fails :bad_range(_)
+  expect Pool([], [quota("age", "old", -1, 1)], 2) fails :bad_range(_)
+  expect Pool([], village_quotas() + [quota("age", "old", 0, 2)], 2) fails :repeated_quota(_)
+}
+
+test "a slip in a volunteer's details is refused" {
+  quotas = village_quotas()
+  expect Pool(villagers() + villagers(), quotas, 2) fails :repeated_volunteer("ann")
+  expect Pool([resident("al", "old", "town", " ")], quotas, 2) fails :blank_household("al")
+  expect Pool([resident("al", "Old", "town")], quotas, 2) fails :value_without_quota(
+    "al",
+    "age",
+    "Old",
+  )
+  expect Pool([Volunteer { id: "al", traits: Map() }], quotas, 2) fails :missing_trait("al", "age")
+}
