@@ -3,9 +3,16 @@
 
 pub module
 
+import ./src/lottery
 import ./src/pool
 
 pub type Volunteer = pool.Volunteer
 pub type Quota = pool.Quota
 pub type Pool = pool.Pool
 pub type InputError = pool.InputError
+
+pub type Lottery = lottery.Lottery
+pub type Numbers = lottery.Numbers
+pub type Panel = lottery.Panel
+pub type Reason = lottery.Reason
+pub type DrawError = lottery.DrawError
