@@ -1,0 +1,28 @@
+// The search counts steps and not seconds, so that its answer is the same on any machine. A step is
+// about one pass over the volunteers.
+
+pub type Budget { pub readonly left: Int } where left >= 0
+
+pub fn Budget.new(steps: Int) -> Budget {
+  require steps >= 0
+
+  Budget { left: steps }
+}
+
+pub fn Budget.is_spent(self) -> Bool { @left == 0 }
+
+// Uses up a step, or returns false if there's none left.
+pub fn Budget.step(edit self) -> Bool {
+  if @left == 0 { return false }
+  @left -= 1
+  true
+}
+
+// Lets `work` use at most this many of the steps that are left.
+pub fn Budget.at_most<T: Owned>(edit self, steps: Int, work: fn(edit Budget) -> T) -> T {
+  lent = min(steps, @left)
+  var part = Budget(lent)
+  answer = work(edit part)
+  @left -= lent - part.left
+  answer
+}
