@@ -42,7 +42,7 @@ pub fn Quota.label(self) -> Text { "{@category}={@value}" }
 pub type Pool {
   pub readonly volunteers: Map<Text, Volunteer>,
   pub readonly quotas: List<Quota>,
-  pub readonly panel_size: Size,
+  pub readonly panel_size: Int,
 }
 
 pub fn Pool.new(volunteers: [Volunteer], quotas: [Quota], panel_size: Int) -> Pool
@@ -102,7 +102,7 @@ pub fn Pool.allows(self, members: [Text]) -> Bool {
     and @quotas.all(quota => quota.min <= members.count(id => @has_trait(id, quota)) <= quota.max)
 }
 
-fn Pool.has_trait(self, id: Text, quota: Quota) -> Bool {
+pub fn Pool.has_trait(self, id: Text, quota: Quota) -> Bool {
   volunteer = @volunteers.get(id) else return false
   volunteer.traits.get(quota.category) == quota.value
 }

@@ -1,4 +1,5 @@
 // Pools that several files' tests share.
+import random
 import ./pool { Pool, Quota, Volunteer }
 
 pub fn resident(id: Str, age: Str, area: Str, household: Text? = none) -> Volunteer {
@@ -32,3 +33,63 @@ pub fn village_quotas() -> List<Quota> {
 }
 
 pub fn village() -> Pool { Pool(villagers(), village_quotas(), 2) }
+
+// A pool that's small enough to list every panel of. Its quotas are set around the counts of its
+// first few volunteers, so that they're often tight and usually possible.
+pub fn small_pool(seed: Int) -> Pool {
+  var rng = random.new(seed), volunteers = List<Volunteer>(), quotas = List<Quota>()
+  count = rng.between(4, 11)
+  size = rng.between(1, count / 2 + 1)
+  values = List.filled_by(rng.between(1, 5), _ => rng.between(2, 3))
+  for id in 0..count {
+    var traits = Map<Text, Text>()
+    for category, choices in values { traits["c{category}"] = "v{rng.below(choices)}" }
+    household: Text? = if rng.chance(0.3) { "h{rng.below(3)}" } else { none }
+    volunteers.push(Volunteer { id: "p{id}", traits, household })
+  }
+
+  for category, choices in values {
+    for value in 0..choices {
+      near = volunteers[..size].count(person => person.traits["c{category}"] == "v{value}")
+      least = max(near - rng.below(2), 0)
+      quotas.push(quota("c{category}", "v{value}", least, near + rng.below(2)))
+    }
+  }
+
+  Pool(volunteers, quotas, size)
+}
+
+// Every valid panel, as positions in the pool, found by trying every set of volunteers.
+pub fn every_panel(pool: Pool) -> List<List<Size>> {
+  ids = pool.volunteers.keys()
+  var panels = List<List<Size>>()
+  for mask in 0..(1 << ids.size) {
+    var members = List<Size>()
+    for at in 0..ids.size {
+      if ((mask >> at) & 1) == 1 { members.push(at) }
+    }
+
+    if members.size == pool.panel_size and pool.allows(members.map(at => ids[at])) {
+      panels.push(members)
+    }
+  }
+
+  panels
+}
+
+// Each volunteer has two of three skills, and each skill is wanted this many times. Fractions of
+// people can meet any such quotas, but whole people can't if the number is odd.
+pub fn skills_pool(times: Int) -> Pool {
+  var volunteers = List<Volunteer>(), quotas = List<Quota>()
+  for id in 0..40 {
+    // The last ten have no skill.
+    pairs = List.filled_by(3, skill => ("s{skill}", "{id < 30 and id % 3 != skill}"))
+    volunteers.push(Volunteer { id: "p{id}", traits: Map.of_pairs(pairs) })
+  }
+
+  for skill in 0..3 {
+    quotas += [quota("s{skill}", "true", times, times), quota("s{skill}", "false", 0, 12)]
+  }
+
+  Pool(volunteers, quotas, 12)
+}

@@ -1,0 +1,112 @@
+// Finds one valid panel, or shows that there's none, by branch and bound.
+import random { Rng }
+import ./budget { Budget }
+import ./model { Model }
+import ./simplex { Simplex }
+
+// A share of a seat that's within this of 0 or 1 is taken as whole.
+const nearly_whole = 1e-6
+
+// Who has to be on the panel, and who can't be.
+pub data Terms { required: List<Size> = [], excluded: List<Size> = [] }
+
+// A panel's members are in ascending order.
+pub type Finding = found(List<Size>) | impossible | undecided
+
+// A person is first tried on the panel. If that leads nowhere, their whole kind is left off, apart
+// from those who were seated before, since any of them would lead nowhere too.
+type Decision = seat(Size) | pass_over(Size)
+
+// Returns the first panel that it comes to, which tends to have a high total price but may not have
+// the highest. Prices should differ, as ties can stall it.
+pub fn find_panel(model: Model, terms: Terms, prices: [F64], edit budget: Budget) -> Finding {
+  var decisions = List<Decision>()
+  loop {
+    finding = dive(model, terms, prices, edit decisions, edit budget)
+    if finding is not :impossible { return finding }
+
+    while decisions.last() is some(:pass_over(_)) { _ = decisions.pop() }
+    some(:seat(person)) = decisions.pop() else return :impossible
+    decisions.push(:pass_over(person))
+  }
+}
+
+// An unlucky early decision can waste any number of steps, so this starts over now and then, with
+// a little new noise in the prices and twice the steps.
+pub fn find_with_restarts(
+  model: Model,
+  terms: Terms,
+  prices: [F64],
+  edit rng: Rng,
+  edit budget: Budget,
+) -> Finding {
+  var steps = usual_steps(model)
+  while not budget.is_spent() {
+    noisy = prices.map(price => price + rng.float())
+    finding = budget.at_most(steps, (edit part) => find_panel(model, terms, noisy, edit part))
+    if finding is not :undecided { return finding }
+    steps += min(steps, budget.left)
+  }
+
+  :undecided
+}
+
+// Several times the steps that a panel takes, if the search seldom has to go back.
+pub fn usual_steps(model: Model) -> Int { 10 * model.totals.size * (model.totals.size.isqrt() + 4) }
+
+// Keeps the decisions so far, and seats more people until the panel is whole or impossible.
+fn dive(
+  model: Model,
+  terms: Terms,
+  prices: [F64],
+  edit decisions: List<Decision>,
+  edit budget: Budget,
+) -> Finding {
+  is_allowed = allowed_choices(model, terms, decisions) else return :impossible
+  choice_prices = model.choice_prices(prices)
+  var simplex = Simplex(model.program, model.capacities, model.totals, choice_prices, is_allowed)
+  loop {
+    amounts = match simplex.solve(model.program, edit budget) {
+      :solved(amounts) => amounts
+      :blocked(_) => return :impossible
+      :unfinished => return :undecided
+    }
+
+    var members = List<Size>(), nearest: Size? = none, nearest_share = nearly_whole
+    for at, person in model.people {
+      share = amounts[person.choice]
+      if share >= 1.0 - nearly_whole {
+        members.push(at)
+      } else if share > nearest_share {
+        (nearest, nearest_share) = (at, share)
+      }
+    }
+
+    next = nearest else return :found(members)
+    decisions.push(:seat(next))
+    for rival in model.rivals_of(next) { simplex.ban(model.program, rival) }
+  }
+}
+
+// Returns none if the terms contradict each other.
+fn allowed_choices(model: Model, terms: Terms, decisions: [Decision]) -> List<Bool>? {
+  var is_allowed = List.filled(model.program.choices.size, true)
+  var is_seated = List.filled(model.people.size, false)
+  for person in terms.excluded { is_allowed[model.people[person].choice] = false }
+  for decision in terms.required.map(person => Decision.seat(person)) + decisions {
+    match decision {
+      :seat(person) => {
+        if not is_allowed[model.people[person].choice] { return none }
+        is_seated[person] = true
+        for rival in model.rivals_of(person) { is_allowed[rival] = false }
+      }
+      :pass_over(person) => for at, other in model.people {
+        if other.kind == model.people[person].kind and not is_seated[at] {
+          is_allowed[other.choice] = false
+        }
+      }
+    }
+  }
+
+  is_allowed
+}

@@ -1,0 +1,110 @@
+// A pool as a linear program, in which a volunteer may have a fraction of a seat. In the search, a
+// person is a position in the pool's volunteers.
+import ../pool { Pool, Quota }
+import ./simplex { Choice, Group, Program }
+
+pub data Person {
+  choice: Size,
+  // People of one kind can take each other's place on any panel.
+  kind: Size,
+}
+
+// Each household is a group, which chooses one of its members or nobody. Each quota is a row, with
+// a group that takes up the room between its minimum and maximum. The last row is the panel's size.
+pub type Model {
+  pub readonly program: Program,
+  pub readonly capacities: List<F64>,
+  pub readonly totals: List<F64>,
+  pub readonly people: List<Person>,
+  // The people in each household, in the order of the program's first groups.
+  pub readonly households: List<List<Size>>,
+  pub readonly panel_size: Int,
+}
+
+// The quotas may be just some of the pool's.
+pub fn Model.new(pool: Pool, quotas: [Quota]) -> Model {
+  ids = pool.volunteers.keys()
+  households = households_in(pool)
+  var program = Program { choices: [], groups: [] }
+  var people = List.filled(ids.size, Person { choice: 0, kind: 0 })
+  var kinds = Map<(List<Size>, Size?), Size>()
+  for group, household in households {
+    var choices = List<List<Size>>()
+    for person in household {
+      rows = rows_of(pool, quotas, ids[person])
+      shared_home: Size? = if household.size > 1 { group } else { none }
+      kind = kinds.get_or_insert((rows, shared_home), person)
+      people[person] = Person { choice: program.choices.size + choices.size, kind }
+      choices.push(rows)
+    }
+
+    add_group(edit program, choices)
+  }
+
+  var capacities = households.map(_ => 1.0), totals = List<F64>()
+  for row, quota in quotas {
+    // A maximum far above the panel's size would only cost precision.
+    most = quota.max.clamp(quota.min, max(quota.min, pool.panel_size))
+    add_group(edit program, [[row]])
+    capacities.push(F64(most - quota.min))
+    totals.push(F64(most))
+  }
+
+  totals.push(F64(pool.panel_size))
+  Model { program, capacities, totals, people, households, panel_size: pool.panel_size }
+}
+
+// Someone who lives with no other volunteer is a household of one.
+fn households_in(pool: Pool) -> List<List<Size>> {
+  var households = List<List<Size>>(), positions = Map<Text, Size>(), person = 0
+  for _, volunteer in pool.volunteers {
+    at = match volunteer.household {
+      some(name) => positions.get_or_insert(name, households.size)
+      none => households.size
+    }
+
+    households.grow_to(at + 1, [])
+    households[at].push(person)
+    person += 1
+  }
+
+  households
+}
+
+fn rows_of(pool: Pool, quotas: [Quota], id: Text) -> List<Size> {
+  var rows = List<Size>()
+  for row, quota in quotas {
+    if pool.has_trait(id, quota) { rows.push(row) }
+  }
+
+  rows.push(quotas.size)
+  rows
+}
+
+// Adds a group with a choice for each list of rows, and a last choice that adds to no row.
+fn add_group(edit program: Program, choices: [List<Size>]) {
+  group = program.groups.size
+  first = program.choices.size
+  for rows in choices { program.choices.push(Choice { group, rows }) }
+  program.choices.push(Choice { group, rows: [] })
+  program.groups.push(Group { first, end: program.choices.size })
+}
+
+// Turns a price for each person into one for each choice.
+pub fn Model.choice_prices(self, prices: [F64]) -> List<F64> {
+  var by_choice = List.filled(@program.choices.size, 0.0)
+  for at, person in @people { by_choice[person.choice] = prices[at] }
+  by_choice
+}
+
+// The choices that seating a person rules out: their housemates, and seating nobody from there.
+pub fn Model.rivals_of(self, person: Size) -> List<Size> {
+  own = @people[person].choice
+  group = @program.groups[@program.choices[own].group]
+  var rivals = List<Size>()
+  for choice in group.first..group.end {
+    if choice != own { rivals.push(choice) }
+  }
+
+  rivals
+}
