@@ -3,6 +3,7 @@
 
 pub module
 
+import ./src/build
 import ./src/lottery
 import ./src/pool
 
@@ -16,3 +17,20 @@ pub type Numbers = lottery.Numbers
 pub type Panel = lottery.Panel
 pub type Reason = lottery.Reason
 pub type DrawError = lottery.DrawError
+pub type BuildError = build.BuildError
+
+// A search's steps. Each is about one pass over the volunteers.
+pub const default_budget = 300_000
+
+// Collects valid panels, and shares the numbers 0 to `numbers - 1` among them so as to raise the
+// lowest chances. The same arguments always give the same lottery.
+pub fn build_lottery(
+  pool: Pool,
+  seed: Int,
+  numbers: Numbers = 10_000,
+  budget: Size = default_budget,
+) -> Lottery fails BuildError {
+  claim if succeeds { identical(result.pool, pool) and result.numbers == numbers }
+
+  build.build(pool, seed, numbers, budget)
+}

@@ -1,0 +1,108 @@
+import ./src/samples {
+  every_panel, quota, resident, skills_pool, small_pool, village, village_quotas, villagers,
+}
+
+// This reads the rules from SPEC.md again, and calls nothing of the package's.
+fn follows_the_rules(pool: Pool, members: [Text]) -> Bool {
+  people = members.map(id => pool.volunteers[id])
+  homes = people.filter_map(person => person.household)
+  members.size == pool.panel_size
+    and Set.of(members).size == members.size
+    and Set.of(homes).size == homes.size
+    and pool.quotas.all(quota => {
+      quota.min <= people.count(person => person.traits[quota.category] == quota.value) <= quota.max
+    })
+}
+
+// Draws every number in turn, as an auditor might.
+fn audit(lottery: Lottery) {
+  var seatings = Map.of(lottery.pool.volunteers.keys(), id => (id, 0))
+  for number in 0..lottery.numbers {
+    members = lottery.draw(number, lottery.left_out.keys()).members
+    expect follows_the_rules(lottery.pool, members)
+    for id in members { seatings.increment(id) }
+  }
+
+  expect seatings == lottery.chances
+  expect lottery.left_out.keys() == seatings.keys().filter(id => seatings[id] == 0)
+  expect Set.of(lottery.panels.map(panel => panel.members)).size == lottery.panels.size
+}
+
+test "everyone who fits a panel has a chance, and the rest are named" (seed: u32) {
+  pool = small_pool(seed)
+  panels = every_panel(pool)
+  if panels.is_empty() {
+    expect build_lottery(pool, seed) fails :impossible(_)
+    return
+  }
+
+  lottery = build_lottery(pool, seed, numbers: 30, budget: 1000)
+  audit(lottery)
+  for person, id in pool.volunteers.keys() {
+    expected: Reason? = if panels.any(panel => panel.has(person)) { none } else { :fits_no_panel }
+    expect lottery.left_out.get(id) == expected
+  }
+}
+
+test "however small the budget, nothing false is published" (seed: u32, budget: u8, numbers: u8) {
+  pool = small_pool(seed)
+  panels = every_panel(pool)
+  lottery = build_lottery(pool, seed, Int(numbers % 20) + 1, budget) catch e {
+    expect e is :search_ran_out or panels.is_empty()
+    return
+  }
+
+  audit(lottery)
+  for person, id in pool.volunteers.keys() {
+    fits = panels.any(panel => panel.has(person))
+    if lottery.left_out.get(id) == :fits_no_panel { expect not fits }
+    if lottery.left_out.get(id) == :too_few_numbers { expect fits }
+  }
+}
+
+test "a volunteer whom two quotas shut out between them is named" {
+  // The young seat has to go to a town, so the old one has to go to a farm.
+  people = [
+    resident("a", "young", "town"),
+    resident("b", "old", "farm"),
+    resident("c", "old", "town"),
+  ]
+  quotas = village_quotas()[..3] + [quota("area", "farm", 1, 1)]
+  lottery = build_lottery(Pool(people, quotas, 2), 1)
+  expect lottery.left_out == Map.of_pairs([("c", Reason.fits_no_panel)])
+  expect lottery.draw(0) fails :not_announced("c")
+  expect lottery.draw(0, ["c"]).members == ["a", "b"]
+}
+
+test "those whom the numbers or the budget don't reach are told so" {
+  pool = Pool(villagers(), [], 1)
+  expect build_lottery(pool, 1, numbers: 4).left_out.values() == [Reason.too_few_numbers; 2]
+  expect build_lottery(pool, 1, budget: 2).left_out.values() == [Reason.search_ran_out; 5]
+  expect build_lottery(pool, 1, budget: 0) fails :search_ran_out
+}
+
+test "an impossible pool fails with the quotas that conflict" {
+  young = quota("age", "young", 2, 2)
+  no_farms = quota("area", "farm", 0, 0)
+  quotas = [young, quota("age", "old", 0, 3), quota("area", "town", 0, 3), no_farms]
+  expect build_lottery(Pool(villagers(), quotas, 3), 1) fails :impossible([young, no_farms])
+  expect build_lottery(skills_pool(5), 1) fails :impossible([_, _, _])
+}
+
+test "too few households is impossible whatever the quotas" {
+  expect build_lottery(Pool(villagers(), [], each(6, Int.max_value())), 1) fails :impossible([])
+  expect build_lottery(Pool([], village_quotas(), 2), 1) fails :impossible([])
+}
+
+test "a quota's range may be far beyond the panel's size" {
+  huge = Int.max_value()
+  old_people = quota("age", "old", 0, huge)
+  audit(build_lottery(Pool(villagers(), [old_people, quota("age", "young", 1, huge)], 2), 1, 20))
+  too_many = Pool(villagers(), [old_people, quota("age", "young", huge, huge)], 2)
+  expect build_lottery(too_many, 1) fails :impossible([Quota { value: "young", .. }])
+}
+
+test "the same seed gives the same list" {
+  expect build_lottery(skills_pool(4), 7, 100, 2000).panels
+    == build_lottery(skills_pool(4), 7, 100, 2000).panels
+}

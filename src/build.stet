@@ -1,0 +1,77 @@
+// Runs the stages of the search, and publishes what they arrive at.
+import random { Rng }
+import ./lottery { Lottery, Numbers, Proposal, Reason, publish }
+import ./pool { Pool, Quota }
+import ./search/budget { Budget }
+import ./search/cover { Standing, cover_everyone }
+import ./search/finder { Finding, Terms, find_with_restarts }
+import ./search/mix { Mix }
+import ./search/model { Model }
+
+pub type BuildError =
+  // No panel meets these quotas together. If the list is empty, the pool has too few households.
+  | impossible(List<Quota>)
+  | search_ran_out
+
+BuildError is Shown {
+  fn text(self) -> Text {
+    match self {
+      :impossible([]) => "the volunteers come from fewer households than the panel has seats"
+      :impossible(quotas) => {
+        ranges = quotas.map(quota => "{quota.min} to {quota.max} with {quota.label()}")
+        "no panel of this size, with one person from a household, has {ranges.join(" and ")}"
+      }
+      :search_ran_out => "the search budget ran out before a valid panel was found or ruled out"
+    }
+  }
+}
+
+pub fn build(pool: Pool, seed: Int, numbers: Numbers, steps: Size) -> Lottery fails BuildError {
+  claim if succeeds { identical(result.pool, pool) and result.numbers == numbers }
+
+  var rng = random.new(seed), budget = Budget(steps)
+  model = Model(pool, pool.quotas)
+  first = match any_panel(model, edit rng, edit budget) {
+    :found(members) => members
+    :impossible => fail :impossible(conflicting_quotas(pool, edit rng, edit budget))
+    :undecided => fail :search_ran_out
+  }
+
+  cover = cover_everyone(model, first, edit rng, edit budget)
+  mix = Mix(model.people.size, cover.panels, numbers)
+
+  ids = pool.volunteers.keys()
+  proposals = mix.entries.map(entry => {
+    Proposal { members: entry.members.map(person => ids[person]), weight: entry.weight }
+  })
+
+  var reasons = Map<Text, Reason>()
+  for person, standing in cover.standings { reasons[ids[person]] = reason_if_left_out(standing) }
+  publish(pool, numbers, proposals, id => reasons[id])
+}
+
+table reason_if_left_out(standing: Standing) -> Reason {
+  :open      => :search_ran_out
+  :placed    => :too_few_numbers
+  :ruled_out => :fits_no_panel
+}
+
+fn any_panel(model: Model, edit rng: Rng, edit budget: Budget) -> Finding {
+  find_with_restarts(model, Terms {}, model.people.map(_ => 0.0), edit rng, edit budget)
+}
+
+// Narrows an impossible pool's quotas down, by dropping each that it's shown to be impossible
+// without.
+fn conflicting_quotas(pool: Pool, edit rng: Rng, edit budget: Budget) -> List<Quota> {
+  var conflict = copy pool.quotas
+  for done, quota in pool.quotas {
+    if budget.is_spent() { break }
+    others = conflict.filter(other => other != quota)
+    steps = budget.left / (pool.quotas.size - done)
+    finding =
+      budget.at_most(steps, (edit part) => any_panel(Model(pool, others), edit rng, edit part))
+    if finding is :impossible { conflict = others }
+  }
+
+  conflict
+}

@@ -1,0 +1,29 @@
+// The panels collected so far, and how many of the lottery's numbers each one has.
+
+pub data Entry { members: List<Size>, weight: Int }
+
+pub type Mix {
+  pub readonly entries: List<Entry>,
+  // For each person, the total weight of the panels that they're on.
+  pub readonly chances: List<Int>,
+}
+
+// Shares the numbers evenly. If there are too few, the last panels are left out.
+pub fn Mix.new(people: Size, panels: [List<Size>], numbers: Int) -> Mix {
+  require panels.size > 0
+
+  var mix = Mix { entries: [], chances: List.filled(people, 0) }
+  for at, members in panels.first_items(numbers) {
+    mix.give(members, numbers / panels.size + Int(at < numbers % panels.size))
+  }
+
+  mix
+}
+
+fn Mix.give(edit self, members: [Size], weight: Int) {
+  for person in members { @chances[person] += weight }
+  match @entries.find_where(entry => entry.members == members) {
+    some(at) => @entries[at].weight += weight
+    none => @entries.push(Entry { members, weight })
+  }
+}
