@@ -42,6 +42,8 @@ test "everyone who fits a panel has a chance, and the rest are named" (seed: u32
     expected: Reason? = if panels.any(panel => panel.has(person)) { none } else { :fits_no_panel }
     expect lottery.left_out.get(id) == expected
   }
+
+  expect lottery.chances.any((_, chance) => 0 < chance <= lottery.ceiling)
 }
 
 test "however small the budget, nothing false is published" (seed: u32, budget: u8, numbers: u8) {

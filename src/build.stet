@@ -5,6 +5,7 @@ import ./pool { Pool, Quota }
 import ./search/budget { Budget }
 import ./search/cover { Standing, cover_everyone }
 import ./search/finder { Finding, Terms, find_with_restarts }
+import ./search/ideal { ideal_chances }
 import ./search/mix { Mix }
 import ./search/model { Model }
 
@@ -38,6 +39,10 @@ pub fn build(pool: Pool, seed: Int, numbers: Numbers, steps: Size) -> Lottery fa
   }
 
   cover = cover_everyone(model, first, edit rng, edit budget)
+  ideal = budget.at_most(budget.left / 3, (edit part) => {
+    ideal_chances(model, cover.standings, edit rng, edit part)
+  })
+
   mix = Mix(model.people.size, cover.panels, numbers)
 
   ids = pool.volunteers.keys()
@@ -47,7 +52,8 @@ pub fn build(pool: Pool, seed: Int, numbers: Numbers, steps: Size) -> Lottery fa
 
   var reasons = Map<Text, Reason>()
   for person, standing in cover.standings { reasons[ids[person]] = reason_if_left_out(standing) }
-  publish(pool, numbers, proposals, id => reasons[id])
+  ceiling = (ideal.ceiling * F64(numbers)).floor().to_int() else panic("a share is at most 1")
+  publish(pool, numbers, proposals, ceiling, id => reasons[id])
 }
 
 table reason_if_left_out(standing: Standing) -> Reason {

@@ -24,6 +24,9 @@ pub type Lottery {
   pub readonly chances: Map<Text, Int>,
   // The volunteers whom no number would seat.
   pub readonly left_out: Map<Text, Reason>,
+  // No lottery of as many numbers gives more than this to everyone who fits a panel. If the lowest
+  // chance is close to it, a larger budget has little to add.
+  pub readonly ceiling: Int,
 }
   claim every panel in @panels { @pool.is_valid_panel(panel.members) }
   claim is_numbered(@panels, @numbers)
@@ -39,6 +42,7 @@ pub fn publish(
   pool: Pool,
   numbers: Numbers,
   proposals: [Proposal],
+  ceiling: Int,
   why: fn(Str) -> Reason,
 ) -> Lottery {
   claim identical(result.pool, pool) and result.numbers == numbers
@@ -54,7 +58,7 @@ pub fn publish(
     widths_count_numbers(panels, numbers, id)
   }
 
-  Lottery { pool, numbers, panels, chances, left_out }
+  Lottery { pool, numbers, panels, chances, left_out, ceiling }
 }
 
 fn number_panels(pool: Pool, numbers: Numbers, proposals: [Proposal]) -> List<Panel> {

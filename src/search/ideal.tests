@@ -1,0 +1,28 @@
+import random
+import ../pool { Pool }
+import ../samples { village, villagers }
+
+fn ideal_of(pool: Pool, steps: Int = 10_000) -> Ideal {
+  var rng = random.new(1), budget = Budget(steps)
+  model = Model(pool, pool.quotas)
+  ideal_chances(model, model.people.map(_ => Standing.placed), edit rng, edit budget)
+}
+
+fn percents(ideal: Ideal) -> Text {
+  ideal.shares.map(share => (100.0 * share).to_fixed(1)).join(" ")
+}
+
+test "each group shares its seats evenly" {
+  ideal = ideal_of(village())
+  expect percents(ideal) == "50.0 25.0 50.0 25.0 25.0 25.0"
+  expect (ideal.ceiling - 0.25).abs() < 1e-9
+}
+
+test "a full household stops rising, and the others go on" {
+  expect percents(ideal_of(Pool(villagers(), [], 4))) == "50.0 50.0 75.0 75.0 75.0 75.0"
+}
+
+test "with no budget, it guesses equal chances and claims no ceiling that's too low" {
+  ideal = ideal_of(village(), steps: 0)
+  expect percents(ideal) == "33.3 33.3 33.3 33.3 33.3 33.3" and ideal.ceiling >= 0.25
+}
