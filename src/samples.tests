@@ -93,3 +93,28 @@ pub fn skills_pool(times: Int) -> Pool {
 
   Pool(volunteers, quotas, 12)
 }
+
+// A lopsided pool. Category c has `shape[c]` values, whose quotas are even, give or take `slack`,
+// though some volunteer four times as often as others.
+pub fn town(count: Int, size: Int, shape: [Int], slack: Int, seed: Int) -> Pool {
+  var rng = random.new(seed), volunteers = List<Volunteer>(), quotas = List<Quota>(), home = 0
+  eagerness = shape.map(values => List.filled_by(values, _ => 1.0 + 3.0 * rng.float()))
+  for id in 0..count {
+    var traits = Map<Text, Text>()
+    for category, weights in eagerness {
+      traits["c{category}"] = "v{rng.weighted(weights) else panic("the weights are positive")}"
+    }
+
+    if not rng.chance(0.15) { home += 1 }
+    volunteers.push(Volunteer { id: "p{id}", traits, household: "h{home}" })
+  }
+
+  for category, values in shape {
+    for value in 0..values {
+      seats = size / values + Int(value < size % values)
+      quotas.push(quota("c{category}", "v{value}", max(seats - slack, 0), seats + slack))
+    }
+  }
+
+  Pool(volunteers, quotas, size)
+}

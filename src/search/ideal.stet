@@ -7,7 +7,8 @@ import ./cover { Standing }
 import ./model { Model }
 import ./simplex { Outcome, Simplex, tolerance }
 
-// Far more than a level's rounding error, and far less than the solver's tolerance.
+// Far more than a level's rounding error. It isn't taken off the shares, where later levels would
+// multiply it until it passed for an obstacle.
 const margin = 1e-10
 
 pub data Ideal {
@@ -38,7 +39,7 @@ pub fn ideal_chances(
     }
 
     for person in level.stuck {
-      ideal.shares[person] = level.share - margin
+      ideal.shares[person] = level.share
       is_rising[person] = false
     }
   }

@@ -1,9 +1,9 @@
 import random
 import ../pool { Pool }
-import ../samples { village, villagers }
+import ../samples { town, village, villagers }
 
-fn ideal_of(pool: Pool, steps: Int = 10_000) -> Ideal {
-  var rng = random.new(1), budget = Budget(steps)
+fn ideal_of(pool: Pool, steps: Int = 10_000, seed: Int = 1) -> Ideal {
+  var rng = random.new(seed), budget = Budget(steps)
   model = Model(pool, pool.quotas)
   ideal_chances(model, model.people.map(_ => Standing.placed), edit rng, edit budget)
 }
@@ -25,4 +25,19 @@ test "a full household stops rising, and the others go on" {
 test "with no budget, it guesses equal chances and claims no ceiling that's too low" {
   ideal = ideal_of(village(), steps: 0)
   expect percents(ideal) == "33.3 33.3 33.3 33.3 33.3 33.3" and ideal.ceiling >= 0.25
+}
+
+// If rounding errors stopped the levels early, the guess for the rest would miss some quota.
+test "the chances in a pool with many levels meet every quota" {
+  set_time_limit(120s)
+  pool = town(200, 30, [2, 4, 3, 5, 3, 2, 6], 0, 200)
+  shares = ideal_of(pool, seed: each(0..8)).shares
+  for quota in pool.quotas {
+    var seats = 0.0
+    for at, id in pool.volunteers.keys() {
+      if pool.has_trait(id, quota) { seats += shares[at] }
+    }
+
+    expect (seats - F64(quota.min)).abs() < 1e-4
+  }
 }
