@@ -108,3 +108,9 @@ test "the same seed gives the same list" {
   expect build_lottery(skills_pool(4), 7, 100, 2000).panels
     == build_lottery(skills_pool(4), 7, 100, 2000).panels
 }
+
+test "the village's chances are as even as its quotas allow" {
+  lottery = build_lottery(village(), each(1, 2, 3))
+  expect lottery.chances.values() == [5000, 2500, 5000, 2500, 2500, 2500]
+  expect lottery.ceiling == 2500
+}

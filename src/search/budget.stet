@@ -18,6 +18,9 @@ pub fn Budget.step(edit self) -> Bool {
   true
 }
 
+// Charges for work that's already done, as far as there are steps to pay for it.
+pub fn Budget.charge(edit self, steps: Size) { @left -= min(steps, @left) }
+
 // Lets `work` use at most this many of the steps that are left.
 pub fn Budget.at_most<T: Owned>(edit self, steps: Int, work: fn(edit Budget) -> T) -> T {
   lent = min(steps, @left)

@@ -27,3 +27,14 @@ fn Mix.give(edit self, members: [Size], weight: Int) {
     none => @entries.push(Entry { members, weight })
   }
 }
+
+// Moves numbers from a listed panel to another panel, which is listed if it's new. A panel that's
+// left with none is dropped.
+pub fn Mix.shift(edit self, from: Size, to: [Size], weight: Int) {
+  require 0 < weight <= @entries[from].weight
+
+  @give(to, weight)
+  for person in @entries[from].members { @chances[person] -= weight }
+  @entries[from].weight -= weight
+  if @entries[from].weight == 0 { _ = @entries.swap_remove(from) }
+}

@@ -1,0 +1,13 @@
+test "numbers move until the chances are in proportion to the targets" {
+  aim = Aim { targets: [1.0, 3.0, 9.0], sharpness: 1 }
+  expect aim.best_move([100, 0, 100], [0, 2], [1, 2], 100) == 75
+  expect aim.best_move([100, 0, 100], [0, 2], [1, 2], 10) == 10
+  expect aim.best_move([25, 75, 100], [0, 2], [1, 2], 25) == 0
+  expect aim.best_move([100, 0, 100], [0, 2], [0, 2], 100) == 0
+}
+
+test "a sharp aim won't make the lowest pay for two others" {
+  chances = [10, 12, 12, 90]
+  expect Aim { targets: [1.0; 4], sharpness: 1 }.best_move(chances, [0, 3], [1, 2], 10) > 0
+  expect Aim { targets: [1.0; 4], sharpness: 64 }.best_move(chances, [0, 3], [1, 2], 10) == 0
+}

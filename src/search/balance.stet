@@ -1,0 +1,103 @@
+// Adjusts the weights of the listed panels, and collects new panels that help.
+import random { Rng }
+import ./aim { Aim }
+import ./budget { Budget }
+import ./finder { Terms, find_panel, usual_steps }
+import ./mix { Mix }
+import ./model { Model }
+
+// Moving numbers between listed panels costs far less than finding a new one.
+const reweighings_per_round = 30
+
+// The solver can't weigh prices that are much further apart than these, so each round works on the
+// people whose need is near one focus, where the price is 1.
+const top_price = 1e6
+const least_price = 1e-7
+
+// Makes moves that serve the aim, until the budget is spent or many rounds in a row have found
+// none.
+pub fn pursue(model: Model, edit mix: Mix, aim: Aim, edit rng: Rng, edit budget: Budget) {
+  var idle_rounds = 0
+  while idle_rounds < 50 + mix.entries.size and not budget.is_spent() {
+    focus = pick_focus(mix, aim, edit rng)
+    idle_rounds += 1
+    for _ in 0..reweighings_per_round {
+      if budget.is_spent() or not reweigh(edit mix, aim, focus, edit budget) { break }
+      idle_rounds = 0
+    }
+
+    // The worst panel has most to gain, but once it has failed, the others get a turn.
+    from = if idle_rounds <= 1 {
+      extremes(mix, aim, focus).worst
+    } else {
+      rng.below(mix.entries.size)
+    }
+
+    prices = prices_to_improve(mix, aim, focus, from, edit rng)
+    finding = budget.at_most(usual_steps(model), (edit part) => {
+      find_panel(model, Terms {}, prices, edit part)
+    })
+
+    if finding is :found(members) and try_move(edit mix, aim, from, members) { idle_rounds = 0 }
+  }
+}
+
+// The greatest need half of the time, and otherwise anyone's.
+fn pick_focus(mix: Mix, aim: Aim, edit rng: Rng) -> F64 {
+  needs = aim.needs(mix.chances).filter(need => need > 0.0)
+  focus = if rng.chance(0.5) { needs.max() } else { rng.choice(needs) }
+  focus else panic("someone has a target")
+}
+
+// Those who are far needier than the focus get no price, as they have rounds of their own.
+fn prices_near(mix: Mix, aim: Aim, focus: F64) -> List<F64> {
+  worths = aim.needs(mix.chances).map(need => aim.worth(need, focus))
+  worths.map(worth => if worth > top_price { 0.0 } else { worth })
+}
+
+data Extremes { worst: Size, best: Size }
+
+// The listed panels with the lowest and highest total price.
+fn extremes(mix: Mix, aim: Aim, focus: F64) -> Extremes {
+  prices = prices_near(mix, aim, focus)
+  totals = mix.entries.map(entry => entry.members.sum(person => prices[person]))
+  Extremes {
+    worst: totals.find_min_by(total => total) else panic("a mix has a panel"),
+    best: totals.find_max_by(total => total) else panic("a mix has a panel"),
+  }
+}
+
+fn reweigh(edit mix: Mix, aim: Aim, focus: F64, edit budget: Budget) -> Bool {
+  // A step of the solver takes as long as adding up some 20 prices for each person.
+  seats = mix.entries.sum(entry => entry.members.size)
+  budget.charge(1 + seats / (20 * mix.chances.size))
+
+  Extremes { worst, best } = extremes(mix, aim, focus)
+  try_move(edit mix, aim, worst, mix.entries[best].members)
+}
+
+// Prices for the best panel to give one of `from`'s numbers to.
+fn prices_to_improve(mix: Mix, aim: Aim, focus: F64, from: Size, edit rng: Rng) -> List<F64> {
+  var prices = prices_near(mix, aim, focus)
+
+  // A member is priced by what they'd lose, and keeps their seat if nobody near the focus wants it.
+  for person in mix.entries[from].members {
+    loss = aim.worth(aim.need(person, mix.chances[person] - 1), focus)
+    prices[person] = min(loss, top_price) + least_price
+  }
+
+  // The noise breaks ties, and is well below what one more number would do to a price.
+  for person, chance in mix.chances {
+    fall = prices[person] * min(F64(aim.sharpness) / F64(chance + 1), 1.0)
+    prices[person] += rng.float() * (fall / 10.0 + least_price / 100.0)
+  }
+
+  prices
+}
+
+fn try_move(edit mix: Mix, aim: Aim, from: Size, to: [Size]) -> Bool {
+  source = mix.entries[from]
+  weight = aim.best_move(mix.chances, source.members, to, source.weight)
+  if weight > 0 { mix.shift(from, to, weight) }
+  weight > 0
+}
