@@ -1,5 +1,5 @@
 import ./src/samples {
-  every_panel, quota, resident, skills_pool, small_pool, village, village_quotas, villagers,
+  every_panel, quota, resident, skills_pool, small_pool, town, village, village_quotas, villagers,
 }
 
 // This reads the rules from SPEC.md again, and calls nothing of the package's.
@@ -113,4 +113,63 @@ test "the village's chances are as even as its quotas allow" {
   lottery = build_lottery(village(), each(1, 2, 3))
   expect lottery.chances.values() == [5000, 2500, 5000, 2500, 2500, 2500]
   expect lottery.ceiling == 2500
+}
+
+fn lowest_chance(lottery: Lottery) -> Int {
+  lottery.chances.values().filter(chance => chance > 0).min() else panic("someone has a chance")
+}
+
+// A plain rival, which sees every panel. It gives each number in turn to the panel whose members
+// have had fewest, by multiplicative weights.
+fn rival_lowest_chance(panels: [List<Size>], numbers: Int) -> Int {
+  var chances = Map.of(panels.flat_map(panel => panel), person => (person, 0))
+  for _ in 0..numbers {
+    neediest = panels.max_by(panel => panel.sum(person => 0.7.pow(F64(chances[person]))))
+    for person in neediest else panic("there's a panel") { chances.increment(person) }
+  }
+
+  chances.values().min() else panic("a panel has members")
+}
+
+// The search may end one number short, since mending that can take several moves at once.
+test "the lowest chance is as high as that of a rival that sees every panel" {
+  set_time_limit(120s)
+  for seed in 0..200 {
+    pool = small_pool(seed)
+    panels = every_panel(pool)
+    if panels.is_empty() { continue }
+    lottery = build_lottery(pool, seed, numbers: 300)
+    rival = rival_lowest_chance(panels, 300)
+    expect lowest_chance(lottery) >= rival - 1 and lottery.ceiling >= rival
+  }
+}
+
+test "the lowest chance is raised where whole people can't reach the ideal" {
+  // Two seats have to bring the skills a, b and c once each. Every panel has just one of the twelve
+  // volunteers with two skills or none, though halves of four of them would also add up.
+  scarce = ["abc", "a", "b", "c"]
+  plentiful = ["", "ab", "bc", "ac"].flat_map(skills => ["{skills}1", "{skills}2", "{skills}3"])
+  volunteers = (scarce.map(id => "{id}") + plentiful).map(id => {
+    Volunteer { id, traits: Map.of(["a", "b", "c"], skill => ("{skill}", "{id.contains(skill)}")) }
+  })
+
+  quotas =
+    ["a", "b", "c"].flat_map(skill => [quota(skill, "true", 1, 1), quota(skill, "false", 1, 1)])
+  lottery = build_lottery(Pool(volunteers, quotas, 2), 1, numbers: 600)
+  expect lottery.chances.values() == [150].repeat(4) + [50].repeat(12)
+  expect lottery.ceiling > 60
+}
+
+test "in a lopsided town, the lowest chance comes within 2% of the ceiling" {
+  set_time_limit(120s)
+  lottery = build_lottery(town(150, 20, [2, 3, 4, 3], each(0, 1), 1), 1, 2000, budget: 30_000)
+  audit(lottery)
+  expect lottery.left_out.is_empty()
+  expect lottery.ceiling >= lowest_chance(lottery) >= lottery.ceiling * 98 / 100
+}
+
+test "a lottery may have one number, or a billion" {
+  audit(build_lottery(village(), 1, numbers: 1))
+  lottery = build_lottery(village(), 1, numbers: 1_000_000_000)
+  expect lottery.ceiling == 250_000_000 and lowest_chance(lottery) >= 249_999_990
 }

@@ -2,8 +2,7 @@
 import random { Rng }
 import ./lottery { Lottery, Numbers, Proposal, Reason, publish }
 import ./pool { Pool, Quota }
-import ./search/aim { Aim }
-import ./search/balance { pursue }
+import ./search/balance { balance }
 import ./search/budget { Budget }
 import ./search/cover { Standing, cover_everyone }
 import ./search/finder { Finding, Terms, find_with_restarts }
@@ -45,8 +44,8 @@ pub fn build(pool: Pool, seed: Int, numbers: Numbers, steps: Size) -> Lottery fa
     ideal_chances(model, cover.standings, edit rng, edit part)
   })
 
-  var mix = Mix(model.people.size, cover.panels, numbers)
-  pursue(model, edit mix, Aim { targets: ideal.shares, sharpness: 1 }, edit rng, edit budget)
+  start = Mix(model.people.size, cover.panels, numbers)
+  mix = balance(model, start, ideal.shares, edit rng, edit budget)
 
   ids = pool.volunteers.keys()
   proposals = mix.entries.map(entry => {

@@ -14,9 +14,34 @@ const reweighings_per_round = 30
 const top_price = 1e6
 const least_price = 1e-7
 
+// With this sharpness, the lowest chance in a move decides it.
+const sharpest: i32 = 1 << 20
+
+// A sharp aim comes first, as the budget may allow nothing more. But it stops at any mix that no
+// one move improves, so then the search starts gently, and sharpens by degrees.
+const sharpnesses: List<i32> = [sharpest, 4, 16, 64, 256, 1024, 4096, sharpest]
+
+// Heads for the ideal shares, which whole people can't always reach, and then lifts the lowest
+// chances at the cost of higher ones. Returns the fairest mix that a stage began or ended with.
+pub fn balance(model: Model, start: Mix, ideal: [F64], edit rng: Rng, edit budget: Budget) -> Mix {
+  var mix = copy start
+  budget.at_most(budget.left - budget.left / 4, (edit part) => {
+    pursue(model, edit mix, Aim { targets: ideal, sharpness: 1 }, edit rng, edit part)
+  })
+
+  var fairest = if mix.is_fairer_than(start) { copy mix } else { copy start }
+  equals = ideal.map(share => if share > 0.0 { 1.0 } else { 0.0 })
+  for sharpness in sharpnesses {
+    pursue(model, edit mix, Aim { targets: equals, sharpness }, edit rng, edit budget)
+    if mix.is_fairer_than(fairest) { fairest = copy mix }
+  }
+
+  fairest
+}
+
 // Makes moves that serve the aim, until the budget is spent or many rounds in a row have found
 // none.
-pub fn pursue(model: Model, edit mix: Mix, aim: Aim, edit rng: Rng, edit budget: Budget) {
+fn pursue(model: Model, edit mix: Mix, aim: Aim, edit rng: Rng, edit budget: Budget) {
   var idle_rounds = 0
   while idle_rounds < 50 + mix.entries.size and not budget.is_spent() {
     focus = pick_focus(mix, aim, edit rng)

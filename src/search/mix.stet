@@ -20,6 +20,9 @@ pub fn Mix.new(people: Size, panels: [List<Size>], numbers: Int) -> Mix {
   mix
 }
 
+// Whether the lowest chance is higher, or if they tie, the next lowest, and so on.
+pub fn Mix.is_fairer_than(self, other: Mix) -> Bool { @chances.sorted() > other.chances.sorted() }
+
 fn Mix.give(edit self, members: [Size], weight: Int) {
   for person in members { @chances[person] += weight }
   match @entries.find_where(entry => entry.members == members) {
