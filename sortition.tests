@@ -173,3 +173,9 @@ test "a lottery may have one number, or a billion" {
   lottery = build_lottery(village(), 1, numbers: 1_000_000_000)
   expect lottery.ceiling == 250_000_000 and lowest_chance(lottery) >= 249_999_990
 }
+
+// Fractions of the volunteer who fits no panel would let the others' chances reach 240.
+test "the ceiling doesn't count on anyone who fits no panel" {
+  lottery = build_lottery(small_pool(358), 1, numbers: 600)
+  expect lottery.left_out.size == 1 and lowest_chance(lottery) == 200 and lottery.ceiling == 200
+}

@@ -29,9 +29,12 @@ pub fn ideal_chances(
   edit budget: Budget,
 ) -> Ideal {
   var is_rising = standings.map(standing => standing == :placed)
+  var is_allowed = model.program.choices.map(_ => true)
+  for at, person in model.people { is_allowed[person.choice] = standings[at] != :ruled_out }
+
   var ideal = Ideal { shares: standings.map(_ => 0.0), ceiling: 1.0 }
   while is_rising.has(true) {
-    level = next_level(model, ideal.shares, is_rising, edit rng, edit budget)
+    level = next_level(model, is_allowed, ideal.shares, is_rising, edit rng, edit budget)
     ideal.ceiling = min(ideal.ceiling, level.share + margin)
     if not level.is_reached {
       share_the_rest(edit ideal.shares, is_rising, model.panel_size)
@@ -51,6 +54,7 @@ pub fn ideal_chances(
 // shares of those who are rising are 0.
 fn next_level(
   model: Model,
+  is_allowed: [Bool],
   shares: [F64],
   is_rising: [Bool],
   edit rng: Rng,
@@ -59,7 +63,7 @@ fn next_level(
   var level = fullest_household(model, shares, is_rising)
   loop {
     floors = List.filled_by(shares.size, at => if is_rising[at] { level.share } else { shares[at] })
-    obstacle = match solve_above(model, floors, edit rng, edit budget) {
+    obstacle = match solve_above(model, is_allowed, floors, edit rng, edit budget) {
       :solved(_) => return Level { ..level, is_reached: true }
       :blocked(obstacle) => obstacle
       :unfinished => return level
@@ -93,7 +97,13 @@ fn fullest_household(model: Model, shares: [F64], is_rising: [Bool]) -> Level {
 }
 
 // Gives each person their floor, and tries to fill the panel from what's left.
-fn solve_above(model: Model, floors: [F64], edit rng: Rng, edit budget: Budget) -> Outcome {
+fn solve_above(
+  model: Model,
+  is_allowed: [Bool],
+  floors: [F64],
+  edit rng: Rng,
+  edit budget: Budget,
+) -> Outcome {
   var capacities = copy model.capacities, totals = copy model.totals
   for at, person in model.people {
     choice = model.program.choices[person.choice]
@@ -103,7 +113,7 @@ fn solve_above(model: Model, floors: [F64], edit rng: Rng, edit budget: Budget) 
 
   // Any solution will do, so the prices only break ties.
   prices = model.program.choices.map(_ => rng.float())
-  var simplex = Simplex(model.program, capacities, totals, prices, prices.map(_ => true))
+  var simplex = Simplex(model.program, capacities, totals, prices, is_allowed)
   simplex.solve(model.program, edit budget)
 }
 
