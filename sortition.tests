@@ -26,6 +26,19 @@ fn audit(lottery: Lottery) {
   expect seatings == lottery.chances
   expect lottery.left_out.keys() == seatings.keys().filter(id => seatings[id] == 0)
   expect Set.of(lottery.panels.map(panel => panel.members)).size == lottery.panels.size
+  expect_like_chances_for_like_people(lottery)
+}
+
+fn expect_like_chances_for_like_people(lottery: Lottery) {
+  people = lottery.pool.volunteers.values()
+  alone = people.filter(person => {
+    person.household is none or people.count(other => other.household == person.household) == 1
+  })
+
+  for _, alike in alone.group_by(person => person.traits.values()) {
+    chances = alike.map(person => lottery.chances[person.id]).sorted()
+    expect chances[chances.size - 1] - chances[0] <= 1
+  }
 }
 
 test "everyone who fits a panel has a chance, and the rest are named" (seed: u32) {
@@ -79,7 +92,11 @@ test "a volunteer whom two quotas shut out between them is named" {
 test "those whom the numbers or the budget don't reach are told so" {
   pool = Pool(villagers(), [], 1)
   expect build_lottery(pool, 1, numbers: 4).left_out.values() == [Reason.too_few_numbers; 2]
-  expect build_lottery(pool, 1, budget: 2).left_out.values() == [Reason.search_ran_out; 5]
+
+  // The one panel that's found has Ann or Bob, and each can take the other's seat.
+  hurried = build_lottery(pool, 1, budget: 2)
+  expect hurried.chances.values() == [5000, 5000, 0, 0, 0, 0]
+  expect hurried.left_out.values() == [Reason.search_ran_out; 4]
   expect build_lottery(pool, 1, budget: 0) fails :search_ran_out
 }
 
@@ -178,4 +195,8 @@ test "a lottery may have one number, or a billion" {
 test "the ceiling doesn't count on anyone who fits no panel" {
   lottery = build_lottery(small_pool(358), 1, numbers: 600)
   expect lottery.left_out.size == 1 and lowest_chance(lottery) == 200 and lottery.ceiling == 200
+}
+
+test "volunteers with the same traits have the same chance, even on a small budget" {
+  audit(build_lottery(town(200, 10, [2, 3], 0, 1), 1, 1000, budget: each(30, 500)))
 }
