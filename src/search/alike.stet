@@ -5,8 +5,7 @@ import ./model { Model }
 
 // Afterward, the chances of people of one kind differ by at most one number.
 pub fn even_out(model: Model, edit mix: Mix) {
-  everyone = List<Size>.filled_by(model.people.size, person => person)
-  for _, kind in everyone.group_by(person => model.people[person].kind) {
+  for _, kind in model.everyone().group_by(person => model.people[person].kind) {
     even_out_kind(edit mix, kind.sorted_by(person => -mix.chances[person]))
   }
 }

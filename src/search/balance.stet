@@ -3,9 +3,9 @@ import random { Rng }
 import ./aim { Aim }
 import ./alike { even_out }
 import ./budget { Budget }
-import ./finder { Terms, find_panel, usual_steps }
+import ./finder { find_panel, usual_steps }
 import ./mix { Mix }
-import ./model { Model }
+import ./model { Model, Terms }
 
 // Moving numbers between listed panels costs far less than finding a new one.
 const reweighings_per_round = 30
@@ -63,7 +63,7 @@ fn pursue(model: Model, edit mix: Mix, aim: Aim, edit rng: Rng, edit budget: Bud
 
     prices = prices_to_improve(mix, aim, focus, from, edit rng)
     finding = budget.at_most(usual_steps(model), (edit part) => {
-      find_panel(model, Terms {}, prices, edit part)
+      find_panel(model, Terms {}, prices, edit rng, edit part)
     })
 
     if finding is :found(members) and try_move(edit mix, aim, from, members) { idle_rounds = 0 }

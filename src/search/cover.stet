@@ -1,8 +1,8 @@
 // Collects enough panels to put everyone on one, and finds out who fits none.
 import random { Rng }
 import ./budget { Budget }
-import ./finder { Terms, find_panel, usual_steps }
-import ./model { Model }
+import ./finder { find_panel, usual_steps }
+import ./model { Model, Terms }
 
 // A person is open until they're found on a panel, or shown to fit none.
 pub type Standing = open | placed | ruled_out
@@ -36,7 +36,7 @@ fn Cover.add(edit self, members: [Size]) {
 
 fn Cover.try_open_people(edit self, model: Model, steps: Int, edit rng: Rng, edit budget: Budget) {
   // If the budget runs out, it isn't always those who signed up last who lose by it.
-  var order = List<Size>.filled_by(@standings.size, person => person)
+  var order = model.everyone()
   rng.shuffle(edit order)
   for person in order {
     if @standings[person] != :open or budget.is_spent() { continue }
@@ -44,7 +44,10 @@ fn Cover.try_open_people(edit self, model: Model, steps: Int, edit rng: Rng, edi
     // The other seats go to open people where they can, so that few panels are needed.
     prices = @standings.map(standing => rng.float() + if standing == :open { 10.0 } else { 0.0 })
     terms = Terms { required: [person] }
-    match budget.at_most(steps, (edit part) => find_panel(model, terms, prices, edit part)) {
+    match budget.at_most(
+      steps,
+      (edit part) => find_panel(model, terms, prices, edit rng, edit part),
+    ) {
       :found(members) => @add(members)
       :impossible => for at, other in model.people {
         if other.kind == model.people[person].kind { @standings[at] = :ruled_out }

@@ -1,14 +1,12 @@
 // Finds one valid panel, or shows that there's none, by branch and bound.
 import random { Rng }
 import ./budget { Budget }
-import ./model { Model }
+import ./model { Model, Terms }
+import ./repair { repair }
 import ./simplex { Simplex }
 
 // A share of a seat that's within this of 0 or 1 is taken as whole.
 const nearly_whole = 1e-6
-
-// Who has to be on the panel, and who can't be.
-pub data Terms { required: List<Size> = [], excluded: List<Size> = [] }
 
 // A panel's members are in ascending order.
 pub type Finding = found(List<Size>) | impossible | undecided
@@ -19,11 +17,29 @@ type Decision = seat(Size) | pass_over(Size)
 
 // Returns the first panel that it comes to, which tends to have a high total price but may not have
 // the highest. Prices should differ, as ties can stall it.
-pub fn find_panel(model: Model, terms: Terms, prices: [F64], edit budget: Budget) -> Finding {
-  var decisions = List<Decision>()
+pub fn find_panel(
+  model: Model,
+  terms: Terms,
+  prices: [F64],
+  edit rng: Rng,
+  edit budget: Budget,
+) -> Finding {
+  var decisions = List<Decision>(), has_tried_repair = false
   loop {
-    finding = dive(model, terms, prices, edit decisions, edit budget)
-    if finding is not :impossible { return finding }
+    last_shares = match dive(model, terms, prices, edit decisions, edit budget) {
+      :whole(members) => return :found(members)
+      :unfinished => return :undecided
+      :dead_end(shares) => shares
+    }
+
+    if not has_tried_repair and last_shares is some(shares) {
+      has_tried_repair = true
+      repaired = budget.at_most(budget.left / 2, (edit part) => {
+        repair(model, terms, shares, prices, edit rng, edit part)
+      })
+
+      if repaired is some(members) { return :found(members) }
+    }
 
     while decisions.last() is some(:pass_over(_)) { _ = decisions.pop() }
     some(:seat(person)) = decisions.pop() else return :impossible
@@ -43,7 +59,8 @@ pub fn find_with_restarts(
   var steps = usual_steps(model)
   while not budget.is_spent() {
     noisy = prices.map(price => price + rng.float())
-    finding = budget.at_most(steps, (edit part) => find_panel(model, terms, noisy, edit part))
+    finding =
+      budget.at_most(steps, (edit part) => find_panel(model, terms, noisy, edit rng, edit part))
     if finding is not :undecided { return finding }
     steps += min(steps, budget.left)
   }
@@ -54,6 +71,9 @@ pub fn find_with_restarts(
 // Several times the steps that a panel takes, if the search seldom has to go back.
 pub fn usual_steps(model: Model) -> Int { 10 * model.totals.size * (model.totals.size.isqrt() + 4) }
 
+// A dead end has each person's share of a seat just before it, unless the dive began at it.
+type Dive = whole(List<Size>) | dead_end(List<F64>?) | unfinished
+
 // Keeps the decisions so far, and seats more people until the panel is whole or impossible.
 fn dive(
   model: Model,
@@ -61,30 +81,25 @@ fn dive(
   prices: [F64],
   edit decisions: List<Decision>,
   edit budget: Budget,
-) -> Finding {
-  is_allowed = allowed_choices(model, terms, decisions) else return :impossible
+) -> Dive {
+  is_allowed = allowed_choices(model, terms, decisions) else return :dead_end(none)
   choice_prices = model.choice_prices(prices)
   var simplex = Simplex(model.program, model.capacities, model.totals, choice_prices, is_allowed)
+  var last_shares: List<F64>? = none
   loop {
-    amounts = match simplex.solve(model.program, edit budget) {
-      :solved(amounts) => amounts
-      :blocked(_) => return :impossible
-      :unfinished => return :undecided
+    shares = match simplex.solve(model.program, edit budget) {
+      :solved(amounts) => model.people.map(person => amounts[person.choice])
+      :blocked(_) => return :dead_end(last_shares)
+      :unfinished => return :unfinished
     }
 
-    var members = List<Size>(), nearest: Size? = none, nearest_share = nearly_whole
-    for at, person in model.people {
-      share = amounts[person.choice]
-      if share >= 1.0 - nearly_whole {
-        members.push(at)
-      } else if share > nearest_share {
-        (nearest, nearest_share) = (at, share)
-      }
-    }
+    in_part = model.everyone().filter(person => nearly_whole < shares[person] < 1.0 - nearly_whole)
+    next = in_part.max_by(person => shares[person])
+      else return :whole(model.everyone().filter(person => shares[person] > 0.5))
 
-    next = nearest else return :found(members)
     decisions.push(:seat(next))
     for rival in model.rivals_of(next) { simplex.ban(model.program, rival) }
+    last_shares = shares
   }
 }
 

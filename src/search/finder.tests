@@ -10,9 +10,10 @@ fn search(pool: Pool, terms: Terms, steps: Int = 100_000) -> Finding {
 
 test "it prefers people with high prices, within the rules" {
   pool = village()
-  var budget = Budget(100)
+  var rng = random.new(1), budget = Budget(100)
   prices = [9.0, 8.0, 1.0, 2.0, 3.0, 4.0]
-  expect find_panel(Model(pool, pool.quotas), Terms {}, prices, edit budget) == :found([0, 5])
+  expect find_panel(Model(pool, pool.quotas), Terms {}, prices, edit rng, edit budget)
+    == :found([0, 5])
 }
 
 test "terms that contradict each other are impossible" {

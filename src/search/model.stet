@@ -9,6 +9,9 @@ pub data Person {
   kind: Size,
 }
 
+// Who has to be on the panel, and who can't be. Nobody is listed twice.
+pub data Terms { required: List<Size> = [], excluded: List<Size> = [] }
+
 // Each household is a group, which chooses one of its members or nobody. Each quota is a row, with
 // a group that takes up the room between its minimum and maximum. The last row is the panel's size.
 pub type Model {
@@ -90,6 +93,19 @@ fn add_group(edit program: Program, choices: [List<Size>]) {
   program.groups.push(Group { first, end: program.choices.size })
 }
 
+pub fn Model.everyone(self) -> List<Size> { List.filled_by(@people.size, person => person) }
+
+pub fn Model.choice_of(self, person: Size) -> read Choice {
+  @program.choices[@people[person].choice]
+}
+
+// How far a count of members is outside a row's range.
+pub fn Model.miss(self, row: Size, count: F64) -> F64 {
+  is_size_row = row == @totals.size - 1
+  room = if is_size_row { 0.0 } else { @capacities[@households.size + row] }
+  (count - count.clamp(@totals[row] - room, @totals[row])).abs()
+}
+
 // Turns a price for each person into one for each choice.
 pub fn Model.choice_prices(self, prices: [F64]) -> List<F64> {
   var by_choice = List.filled(@program.choices.size, 0.0)
@@ -100,7 +116,7 @@ pub fn Model.choice_prices(self, prices: [F64]) -> List<F64> {
 // The choices that seating a person rules out: their housemates, and seating nobody from there.
 pub fn Model.rivals_of(self, person: Size) -> List<Size> {
   own = @people[person].choice
-  group = @program.groups[@program.choices[own].group]
+  group = @program.groups[@choice_of(person).group]
   var rivals = List<Size>()
   for choice in group.first..group.end {
     if choice != own { rivals.push(choice) }

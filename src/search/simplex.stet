@@ -102,7 +102,7 @@ pub fn Simplex.solve(edit self, program: Program, edit budget: Budget) -> Outcom
   :unfinished
 }
 
-fn sum_rows(values: [F64], choice: Choice) -> F64 {
+pub fn sum_rows(values: [F64], choice: Choice) -> F64 {
   var sum = 0.0
   for row in choice.rows { sum += values[row] }
   sum
