@@ -200,3 +200,9 @@ test "the ceiling doesn't count on anyone who fits no panel" {
 test "volunteers with the same traits have the same chance, even on a small budget" {
   audit(build_lottery(town(200, 10, [2, 3], 0, 1), 1, 1000, budget: each(30, 500)))
 }
+
+test "with 33 exact quotas, the lowest chance still comes within 10% of the ceiling" {
+  set_time_limit(120s)
+  lottery = build_lottery(town(300, 50, [2, 4, 3, 5, 3, 2, 6, 8], 0, 3), 1, budget: 150_000)
+  expect lottery.left_out.is_empty() and lowest_chance(lottery) >= lottery.ceiling * 90 / 100
+}

@@ -2,7 +2,7 @@
 import random { Rng }
 import ./budget { Budget }
 import ./model { Model, Terms }
-import ./repair { repair }
+import ./repair { NearMiss, repair }
 import ./simplex { Simplex }
 
 // A share of a seat that's within this of 0 or 1 is taken as whole.
@@ -26,16 +26,16 @@ pub fn find_panel(
 ) -> Finding {
   var decisions = List<Decision>(), has_tried_repair = false
   loop {
-    last_shares = match dive(model, terms, prices, edit decisions, edit budget) {
+    near_miss = match dive(model, terms, prices, edit decisions, edit budget) {
       :whole(members) => return :found(members)
       :unfinished => return :undecided
-      :dead_end(shares) => shares
+      :dead_end(near_miss) => near_miss
     }
 
-    if not has_tried_repair and last_shares is some(shares) {
+    if not has_tried_repair and near_miss is some(start) {
       has_tried_repair = true
-      repaired = budget.at_most(budget.left / 2, (edit part) => {
-        repair(model, terms, shares, prices, edit rng, edit part)
+      repaired = budget.at_most(budget.left - budget.left / 8, (edit part) => {
+        repair(model, terms, start, edit rng, edit part)
       })
 
       if repaired is some(members) { return :found(members) }
@@ -71,8 +71,8 @@ pub fn find_with_restarts(
 // Several times the steps that a panel takes, if the search seldom has to go back.
 pub fn usual_steps(model: Model) -> Int { 10 * model.totals.size * (model.totals.size.isqrt() + 4) }
 
-// A dead end has each person's share of a seat just before it, unless the dive began at it.
-type Dive = whole(List<Size>) | dead_end(List<F64>?) | unfinished
+// A dead end has the solution just before it, unless the dive began at it.
+type Dive = whole(List<Size>) | dead_end(NearMiss?) | unfinished
 
 // Keeps the decisions so far, and seats more people until the panel is whole or impossible.
 fn dive(
@@ -85,11 +85,11 @@ fn dive(
   is_allowed = allowed_choices(model, terms, decisions) else return :dead_end(none)
   choice_prices = model.choice_prices(prices)
   var simplex = Simplex(model.program, model.capacities, model.totals, choice_prices, is_allowed)
-  var last_shares: List<F64>? = none
+  var last: NearMiss? = none
   loop {
     shares = match simplex.solve(model.program, edit budget) {
       :solved(amounts) => model.people.map(person => amounts[person.choice])
-      :blocked(_) => return :dead_end(last_shares)
+      :blocked(_) => return :dead_end(last)
       :unfinished => return :unfinished
     }
 
@@ -97,9 +97,11 @@ fn dive(
     next = in_part.max_by(person => shares[person])
       else return :whole(model.everyone().filter(person => shares[person] > 0.5))
 
+    // The advantages are the first solution's, since each decision distorts them.
+    advantages = last.take().map(earlier => earlier.advantages) else model.advantages(simplex.worth)
+    last = NearMiss { shares, advantages }
     decisions.push(:seat(next))
     for rival in model.rivals_of(next) { simplex.ban(model.program, rival) }
-    last_shares = shares
   }
 }
 

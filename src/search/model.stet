@@ -113,6 +113,14 @@ pub fn Model.choice_prices(self, prices: [F64]) -> List<F64> {
   by_choice
 }
 
+// What each person's choice is worth, beyond seating nobody from their household.
+pub fn Model.advantages(self, worth: [F64]) -> List<F64> {
+  @everyone().map(person => {
+    nobody = @program.groups[@choice_of(person).group].end - 1
+    worth[@people[person].choice] - worth[nobody]
+  })
+}
+
 // The choices that seating a person rules out: their housemates, and seating nobody from there.
 pub fn Model.rivals_of(self, person: Size) -> List<Size> {
   own = @people[person].choice

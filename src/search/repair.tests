@@ -6,8 +6,9 @@ import ../samples { every_panel, small_pool, town }
 fn repair_first_few(pool: Pool, terms: Terms, steps: Int) -> List<Size>? {
   var rng = random.new(1), budget = Budget(steps)
   model = Model(pool, pool.quotas)
-  zeros = model.people.map(_ => 0.0)
-  repair(model, terms, zeros, zeros, edit rng, edit budget)
+  shares = model.people.map(_ => 0.0)
+  advantages = model.people.map(_ => rng.normal())
+  repair(model, terms, NearMiss { shares, advantages }, edit rng, edit budget)
 }
 
 test "swaps alone meet 25 exact quotas" {

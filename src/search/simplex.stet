@@ -34,7 +34,7 @@ pub type Simplex {
   is_allowed: List<Bool>,
   // Each price, adjusted for the rows. No allowed choice is worth more than its group's leader, and
   // a partner is worth the same.
-  worth: List<F64>,
+  pub readonly worth: List<F64>,
   leaders: List<Size>,
   // A slot without a partner holds a placeholder, whose amount has to end up as 0.
   partners: List<Size?>,
