@@ -42,7 +42,7 @@ fn Cover.try_open_people(edit self, model: Model, steps: Int, edit rng: Rng, edi
     if @standings[person] != :open or budget.is_spent() { continue }
 
     // The other seats go to open people where they can, so that few panels are needed.
-    prices = @standings.map(standing => rng.float() + if standing == :open { 10.0 } else { 0.0 })
+    prices = @standings.map(standing => rng.float() + if standing == :open { 1.0 } else { 0.0 })
     terms = Terms { required: [person] }
     match budget.at_most(
       steps,
