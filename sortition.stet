@@ -6,6 +6,7 @@ pub module
 import ./src/build
 import ./src/lottery
 import ./src/pool
+import ./src/refill
 
 pub type Volunteer = pool.Volunteer
 pub type Quota = pool.Quota
@@ -18,6 +19,9 @@ pub type Panel = lottery.Panel
 pub type Reason = lottery.Reason
 pub type DrawError = lottery.DrawError
 pub type BuildError = build.BuildError
+
+pub type Refill = refill.Refill
+pub type RefillError = refill.RefillError
 
 // A search's steps. Each is about one pass over the volunteers.
 pub const default_budget = 300_000
@@ -33,4 +37,19 @@ pub fn build_lottery(
   claim if succeeds { identical(result.pool, pool) and result.numbers == numbers }
 
   build.build(pool, seed, numbers, budget)
+}
+
+// Chooses replacements by lot, so that the panel is valid again and everyone who stayed keeps their
+// seat. `withdrawn` is everyone who has dropped out or declined so far, whether or not they're
+// among `members`.
+pub fn replace_dropouts(
+  pool: Pool,
+  members: [Text],
+  withdrawn: [Text],
+  seed: Int,
+  budget: Size = default_budget,
+) -> Refill fails RefillError {
+  claim if succeeds { refill.is_fair_refill(pool, members, withdrawn, result) }
+
+  refill.fill_seats(pool, members, withdrawn, seed, budget)
 }

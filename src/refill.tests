@@ -1,0 +1,63 @@
+import ./samples { every_panel, quota, small_pool, village, village_quotas, villagers }
+
+fn refill(pool: Pool, members: [Text], withdrawn: [Text], seed: Int = 1) -> Refill {
+  fill_seats(pool, members, withdrawn, seed, 10_000)
+}
+
+test "a replacement fits the quotas and the households, and hasn't declined" {
+  expect refill(village(), ["ann", "di"], ["di", "ed"])
+    == Refill { replacements: ["flo"], members: ["ann", "flo"] }
+  expect refill(village(), ["ann", "di"], []) == Refill { replacements: [], members: ["ann", "di"] }
+}
+
+test "a dropout's housemate may replace them" {
+  expect refill(village(), ["ann", "di"], ["ann", "di", "ed", "flo"]).members == ["bob", "cy"]
+}
+
+test "with nobody suitable there's no refill, until the quotas are widened" {
+  expect refill(village(), ["ann", "di"], ["ann"]) fails :impossible
+  wider = Pool(villagers(), village_quotas()[..3] + [quota("area", "farm", 0, 2)], 2)
+  expect refill(wider, ["ann", "di"], ["ann"]).replacements == ["cy"]
+}
+
+test "a slip in the ids, or too small a budget, is reported as such" {
+  expect refill(village(), ["ann", "di"], ["dee"]) fails :unknown_volunteer("dee")
+  expect refill(village(), ["ann", "dee"], []) fails :unknown_volunteer("dee")
+  expect refill(village(), ["ann", "ann"], []) fails :repeated_member("ann")
+  expect refill(village(), ["ann", "di", "ed"], []) fails :impossible
+  expect fill_seats(village(), ["ann", "di"], ["di"], 1, 0) fails :search_ran_out
+}
+
+test "everyone who suits one empty seat is as likely to get it" {
+  var wins = Map<Text, Int>()
+  pool = Pool(villagers(), village_quotas()[2..], 2)
+  for seed in 0..1200 {
+    wins.increment(refill(pool, ["ed", "flo"], ["flo"], seed).replacements[0])
+  }
+
+  expect wins.keys().sorted() == ["ann", "bob", "cy", "di"]
+  expect wins.all((_, count) => 255 <= count <= 345)  // That's three standard deviations.
+}
+
+test "there's a refill exactly when some valid panel would do" (seed: u32, leavers: [Bool; 11]) {
+  pool = small_pool(seed)
+  ids = pool.volunteers.keys()
+  panels = every_panel(pool).map(panel => panel.map(person => ids[person]))
+  members = panels.first() else return
+  var withdrawn = List<Text>()
+  for at, id in ids {
+    if leavers[at] { withdrawn.push(id) }
+  }
+
+  suitable = panels.filter(panel => {
+    not panel.any(id => withdrawn.has(id)) and members.all(id => withdrawn.has(id) or panel.has(id))
+  })
+
+  if suitable.is_empty() {
+    expect refill(pool, members, withdrawn, seed) fails :impossible
+  } else {
+    expect suitable
+      .map(panel => panel.sorted())
+      .has(refill(pool, members, withdrawn, seed).members.sorted())
+  }
+}
