@@ -36,7 +36,7 @@ InputError is Shown {
   }
 }
 
-pub fn Quota.label(self) -> Text { "{@category}={@value}" }
+internal fn Quota.label(self) -> Text { "{@category}={@value}" }
 
 // The volunteers by id, in the order given, and what's asked of a panel of them.
 pub type Pool {
@@ -102,7 +102,7 @@ pub fn Pool.allows(self, members: [Text]) -> Bool {
     and @quotas.all(quota => quota.min <= members.count(id => @has_trait(id, quota)) <= quota.max)
 }
 
-pub fn Pool.has_trait(self, id: Text, quota: Quota) -> Bool {
+internal fn Pool.has_trait(self, id: Text, quota: Quota) -> Bool {
   volunteer = @volunteers.get(id) else return false
   volunteer.traits.get(quota.category) == quota.value
 }

@@ -5,7 +5,7 @@ const nudge = 1e-3
 
 // A person's need is their target over their chance. A number for them is worth that need to the
 // power of `sharpness`, so the higher that is, the more the neediest count against the rest.
-pub data Aim { targets: List<F64>, sharpness: i32 }
+pub data Aim { targets: [F64], sharpness: i32 }
 
 pub fn Aim.need(self, person: Size, chance: Int) -> F64 { @targets[person] / (F64(chance) + nudge) }
 
