@@ -96,10 +96,29 @@ fn check_volunteer(volunteer: Volunteer, categories: Map<Text, Set<Text>>) fails
 pub fn Pool.allows(self, members: [Text]) -> Bool {
   claim result == @is_valid_panel(members)
 
-  members.size == @panel_size
-    and members.all(id => @volunteers.has(id))
-    and @are_apart(members)
-    and @quotas.all(quota => quota.min <= members.count(id => @has_trait(id, quota)) <= quota.max)
+  @can_seat(members) and @quotas.all(quota => @is_met(quota, members))
+}
+
+// The quotas that these volunteers would miss as a panel.
+pub fn Pool.missed_quotas(self, members: [Text]) -> List<Quota> {
+  claim every quota: Quota {
+    result.has(quota) == (@quotas.has(quota) and not @meets(quota, members))
+  }
+
+  @quotas.filter(quota => not @is_met(quota, members))
+}
+
+// Whether they follow every rule but the quotas.
+internal fn Pool.can_seat(self, members: [Text]) -> Bool {
+  claim result == @is_full_panel(members)
+
+  members.size == @panel_size and members.all(id => @volunteers.has(id)) and @are_apart(members)
+}
+
+fn Pool.is_met(self, quota: Quota, members: [Text]) -> Bool {
+  claim result == @meets(quota, members)
+
+  quota.min <= members.count(id => @has_trait(id, quota)) <= quota.max
 }
 
 internal fn Pool.has_trait(self, id: Text, quota: Quota) -> Bool {
@@ -137,14 +156,19 @@ fn Pool.are_apart(self, members: [Text]) -> Bool {
 
 // The rule for a panel, as SPEC.md words it.
 pub spec fn Pool.is_valid_panel(self, members: [Text]) -> Bool {
+  @is_full_panel(members) and every quota in @quotas { @meets(quota, members) }
+}
+
+pub spec fn Pool.is_full_panel(self, members: [Text]) -> Bool {
   members.size == @panel_size
     and (every id in members { @volunteers.has(id) })
-    and (every i in 0..members.size {
+    and every i in 0..members.size {
       every j in 0..i { not @clash(members[i], members[j]) }
-    })
-    and every quota in @quotas {
-      quota.min <= members.count(id => @counts_toward(id, quota)) <= quota.max
     }
+}
+
+pub spec fn Pool.meets(self, quota: Quota, members: [Text]) -> Bool {
+  quota.min <= members.count(id => @counts_toward(id, quota)) <= quota.max
 }
 
 pub spec fn Pool.counts_toward(self, id: Text, quota: Quota) -> Bool {

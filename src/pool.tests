@@ -33,3 +33,8 @@ test "a slip in a volunteer's details is refused" {
   )
   expect Pool([Volunteer { id: "al", traits: Map() }], quotas, 2) fails :missing_trait("al", "age")
 }
+
+test "a pool says which quotas a panel misses" {
+  expect village().missed_quotas(["ann", "di"]) == []
+  expect village().missed_quotas(["ed", "flo"]) == village_quotas()[..2]
+}
