@@ -1,8 +1,9 @@
 # Notes
 
 ## Open questions
-- **May a replacement break a quota when nobody else fits?** SPEC.md only says "suitable". Here it
-  may not. The organizers are told that no refill exists, and can ask again with wider quotas.
+- **May a replacement break a quota when nobody else fits?** SPEC.md only says "suitable". With
+  many tight quotas that's the usual case, so the caller chooses: `replace_dropouts` fails, and
+  `closest_replacements` names the quotas that it misses.
 - **Do replacements count toward a published chance?** Here they don't. A chance is that of being
   on the drawn panel, since nobody knows beforehand who will drop out.
 
@@ -15,5 +16,5 @@
    me when that's true.
 5. The lowest chances come first: mine isn't kept low so that a higher one can be higher still.
 6. Replacing dropouts unseats nobody who stayed, never calls back someone who withdrew, and leaves
-   a panel that still meets rule 1.
+   a panel that still meets rule 1, apart from any quotas that we chose to bend and were told of.
 7. Anyone with the same inputs and random numbers gets the same list and the same panel.

@@ -49,7 +49,23 @@ pub fn replace_dropouts(
   seed: Int,
   budget: Size = default_budget,
 ) -> Refill fails RefillError {
-  claim if succeeds { refill.is_fair_refill(pool, members, withdrawn, result) }
+  claim if succeeds { refill.is_honest_refill(pool, members, withdrawn, result) }
+  claim if succeeds { pool.is_valid_panel(result.members) }
 
-  refill.fill_seats(pool, members, withdrawn, seed, budget)
+  refill.fill_seats(pool, members, withdrawn, :exact, seed, budget)
+}
+
+// Like `replace_dropouts`, but if it finds no valid refill, it returns the closest that it finds,
+// counted in seats over or under the quotas. The panel's size and the rule on households still
+// hold.
+pub fn closest_replacements(
+  pool: Pool,
+  members: [Text],
+  withdrawn: [Text],
+  seed: Int,
+  budget: Size = default_budget,
+) -> Refill fails RefillError {
+  claim if succeeds { refill.is_honest_refill(pool, members, withdrawn, result) }
+
+  refill.fill_seats(pool, members, withdrawn, :closest, seed, budget)
 }

@@ -5,10 +5,10 @@ import ./pool { Pool, Quota }
 import ./search/balance { balance }
 import ./search/budget { Budget }
 import ./search/cover { Standing, cover_everyone }
-import ./search/finder { Finding, find_with_restarts }
+import ./search/finder { find_with_restarts }
 import ./search/ideal { ideal_chances }
 import ./search/mix { Mix }
-import ./search/model { Model, Terms }
+import ./search/model { Finding, Model, Terms }
 
 pub type BuildError =
   // No panel meets these quotas together. If the list is empty, the pool has too few households.

@@ -1,12 +1,18 @@
 // Fills the seats of members who drop out.
 import random
-import ./pool { Pool }
+import ./pool { Pool, Quota }
 import ./search/budget { Budget }
 import ./search/finder { find_with_restarts }
 import ./search/model { Model, Terms }
+import ./search/repair { closest_panel }
 
-// `members` is the whole panel: those who stayed, and then their new colleagues.
-pub data Refill { replacements: List<Text>, members: List<Text> }
+pub data Refill {
+  replacements: List<Text>,
+  // The whole panel: those who stayed, and then the replacements.
+  members: List<Text>,
+  // The quotas that it doesn't meet.
+  missed: List<Quota>,
+}
 
 pub type RefillError = unknown_volunteer(Text) | repeated_member(Text) | impossible | search_ran_out
 
@@ -15,25 +21,36 @@ RefillError is Shown {
     match self {
       :unknown_volunteer(id) => "{id} isn't one of the volunteers"
       :repeated_member(id) => "{id} is on the panel twice"
-      :impossible => "no volunteers who are left make a valid panel with those who stayed"
+      :impossible => "the volunteers who are left can't complete the panel within the rules"
       :search_ran_out => "the search budget ran out before replacements were found or ruled out"
     }
   }
 }
 
-pub fn fill_seats(pool: Pool, members: [Text], withdrawn: [Text], seed: Int, steps: Size) -> Refill
-    fails RefillError {
-  claim if succeeds { is_fair_refill(pool, members, withdrawn, result) }
+// Whether a refill has to meet the quotas, or may come as close as it can if it finds no way to.
+pub type Fit = exact | closest
+
+pub fn fill_seats(
+  pool: Pool,
+  members: [Text],
+  withdrawn: [Text],
+  fit: Fit,
+  seed: Int,
+  steps: Size,
+) -> Refill fails RefillError {
+  claim if succeeds { is_honest_refill(pool, members, withdrawn, result) }
+  claim if succeeds and fit == :exact { pool.is_valid_panel(result.members) }
 
   check_ids(pool, members, withdrawn)
   stayers = members.filter(id => not withdrawn.has(id))
-  replacements = find_replacements(pool, stayers, withdrawn, seed, steps)
+  replacements = find_replacements(pool, stayers, withdrawn, fit, seed, steps)
   panel = stayers + replacements
-  if not pool.allows(panel) or replacements.any(id => withdrawn.has(id) or members.has(id)) {
-    panic("the search completes a valid panel, from volunteers who are free")
+  if not pool.can_seat(panel) or replacements.any(id => withdrawn.has(id) or members.has(id)) {
+    panic("the search fills the panel with volunteers who are free to serve")
   }
 
-  Refill { replacements, members: panel }
+  if fit == :exact and not pool.allows(panel) { panic("an exact refill meets the quotas") }
+  Refill { replacements, members: panel, missed: pool.missed_quotas(panel) }
 }
 
 fn check_ids(pool: Pool, members: [Text], withdrawn: [Text]) fails RefillError {
@@ -51,6 +68,7 @@ fn find_replacements(
   pool: Pool,
   stayers: [Text],
   withdrawn: [Text],
+  fit: Fit,
   seed: Int,
   steps: Size,
 ) -> List<Text> fails RefillError {
@@ -63,18 +81,29 @@ fn find_replacements(
 
   // With equal prices, the search's own noise is the lot.
   var rng = random.new(seed), budget = Budget(steps)
-  match find_with_restarts(model, terms, ids.map(_ => 0.0), edit rng, edit budget) {
+  var finding = budget.at_most(if fit == :exact { steps } else { steps / 2 }, (edit part) => {
+    find_with_restarts(model, terms, ids.map(_ => 0.0), edit rng, edit part)
+  })
+
+  if fit == :closest and finding is not :found(_) {
+    finding = closest_panel(model, terms, edit rng, edit budget)
+  }
+
+  match finding {
     :found(panel) => panel.filter(person => not terms.required.has(person)).map(at => ids[at])
     :impossible => fail :impossible
     :undecided => fail :search_ran_out
   }
 }
 
-pub spec fn is_fair_refill(pool: Pool, before: [Text], withdrawn: [Text], after: Refill) -> Bool {
-  pool.is_valid_panel(after.members)
+pub spec fn is_honest_refill(pool: Pool, before: [Text], withdrawn: [Text], after: Refill) -> Bool {
+  pool.is_full_panel(after.members)
     and (every id in before { withdrawn.has(id) or after.members.has(id) })
     and (every id in after.members { not withdrawn.has(id) })
-    and every id: Text {
+    and (every id: Text {
       after.replacements.has(id) == (after.members.has(id) and not before.has(id))
+    })
+    and every quota: Quota {
+      after.missed.has(quota) == (pool.quotas.has(quota) and not pool.meets(quota, after.members))
     }
 }

@@ -1,13 +1,18 @@
 import ./samples { every_panel, quota, small_pool, village, village_quotas, villagers }
 
 fn refill(pool: Pool, members: [Text], withdrawn: [Text], seed: Int = 1) -> Refill {
-  fill_seats(pool, members, withdrawn, seed, 10_000)
+  fill_seats(pool, members, withdrawn, :exact, seed, 10_000)
+}
+
+fn closest(pool: Pool, members: [Text], withdrawn: [Text], seed: Int = 1) -> Refill {
+  fill_seats(pool, members, withdrawn, :closest, seed, 10_000)
 }
 
 test "a replacement fits the quotas and the households, and hasn't declined" {
   expect refill(village(), ["ann", "di"], ["di", "ed"])
-    == Refill { replacements: ["flo"], members: ["ann", "flo"] }
-  expect refill(village(), ["ann", "di"], []) == Refill { replacements: [], members: ["ann", "di"] }
+    == Refill { replacements: ["flo"], members: ["ann", "flo"], missed: [] }
+  expect refill(village(), ["ann", "di"], [])
+    == Refill { replacements: [], members: ["ann", "di"], missed: [] }
 }
 
 test "a dropout's housemate may replace them" {
@@ -25,7 +30,7 @@ test "a slip in the ids, or too small a budget, is reported as such" {
   expect refill(village(), ["ann", "dee"], []) fails :unknown_volunteer("dee")
   expect refill(village(), ["ann", "ann"], []) fails :repeated_member("ann")
   expect refill(village(), ["ann", "di", "ed"], []) fails :impossible
-  expect fill_seats(village(), ["ann", "di"], ["di"], 1, 0) fails :search_ran_out
+  expect fill_seats(village(), ["ann", "di"], ["di"], each(Fit.all), 1, 0) fails :search_ran_out
 }
 
 test "everyone who suits one empty seat is as likely to get it" {
@@ -59,5 +64,44 @@ test "there's a refill exactly when some valid panel would do" (seed: u32, leave
     expect suitable
       .map(panel => panel.sorted())
       .has(refill(pool, members, withdrawn, seed).members.sorted())
+  }
+}
+
+test "the closest refill names the quotas that it misses" {
+  missed = [quota("area", "farm", 0, 1)]
+  expect closest(village(), ["ann", "di"], ["ann"])
+    == Refill { replacements: ["cy"], members: ["di", "cy"], missed }
+}
+
+test "the closest refill never bends the size or the households" {
+  expect closest(village(), ["ann", "di"], ["cy", "di", "ed", "flo"]) fails :impossible
+  expect closest(village(), ["ann", "bob"], []) fails :impossible
+  expect closest(village(), ["ann", "di", "ed"], []) fails :impossible
+}
+
+fn seats_missed(pool: Pool, members: [Text]) -> Int {
+  pool.quotas.sum(quota => {
+    count = members.count(id => pool.volunteers[id].traits[quota.category] == quota.value)
+    max(quota.min - count, 0) + max(count - quota.max, 0)
+  })
+}
+
+test "no other refill of a small pool comes closer" {
+  for seed in 0..300 {
+    pool = small_pool(seed)
+    ids = pool.volunteers.keys()
+    without_quotas = Pool(pool.volunteers.values(), [], pool.panel_size)
+    panels = every_panel(without_quotas).map(panel => panel.map(person => ids[person]))
+    members = panels.first() else continue
+    dropouts = members.first_items(1 + seed % 3)
+    stayers = members[dropouts.size..]
+    rivals = panels.filter(panel => {
+      stayers.all(id => panel.has(id)) and not dropouts.any(id => panel.has(id))
+    })
+
+    match rivals.map(panel => seats_missed(pool, panel)).min() {
+      some(least) => expect seats_missed(pool, closest(pool, members, dropouts).members) == least
+      none => expect closest(pool, members, dropouts) fails :impossible
+    }
   }
 }

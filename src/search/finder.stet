@@ -1,15 +1,12 @@
 // Finds one valid panel, or shows that there's none, by branch and bound.
 import random { Rng }
 import ./budget { Budget }
-import ./model { Model, Terms }
+import ./model { Finding, Model, Terms }
 import ./repair { NearMiss, repair }
 import ./simplex { Simplex }
 
 // A share of a seat that's within this of 0 or 1 is taken as whole.
 const nearly_whole = 1e-6
-
-// A panel's members are in ascending order.
-pub type Finding = found(List<Size>) | impossible | undecided
 
 // A person is first tried on the panel. If that leads nowhere, their whole kind is left off, apart
 // from those who were seated before, since any of them would lead nowhere too.

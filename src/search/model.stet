@@ -12,6 +12,9 @@ pub data Person {
 // Who has to be on the panel, and who can't be. Nobody is listed twice.
 pub data Terms { required: List<Size> = [], excluded: List<Size> = [] }
 
+// A panel's members are in ascending order.
+pub type Finding = found(List<Size>) | impossible | undecided
+
 // Each household is a group, which chooses one of its members or nobody. Each quota is a row, with
 // a group that takes up the room between its minimum and maximum. The last row is the panel's size.
 pub type Model {

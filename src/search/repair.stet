@@ -2,11 +2,14 @@
 // this finds a panel long before backtracking would, but it can't show that there's none.
 import random { Rng }
 import ./budget { Budget }
-import ./model { Model, Terms }
+import ./model { Finding, Model, Terms }
 import ./simplex { sum_rows }
 
 // Someone who's swapped out sits out for up to this many swaps, so that the swap isn't just undone.
 const longest_rest = 5
+
+// How many random starts the search for the closest panel makes.
+const closest_tries = 100
 
 // For each person, their share of a seat in a solution that meets the terms, and what seating them
 // adds to a panel's price, once the quotas that they use up are counted.
@@ -32,8 +35,9 @@ pub fn repair(
   edit rng: Rng,
   edit budget: Budget,
 ) -> List<Size>? {
-  var draft = try Draft.rounded(model, terms, start), swaps = 0
-  while not draft.meets_quotas(model) {
+  appeals = scale_advantages(start.advantages)
+  var draft = try Draft.rounded(model, terms, start.shares, appeals), swaps = 0
+  while draft.seats_missed(model) > 0.0 {
     if not budget.step() { return none }
     swaps += 1
     draft.update_urgencies(model)
@@ -50,24 +54,64 @@ pub fn repair(
   draft.members.sorted()
 }
 
-fn Draft.rounded(model: Model, terms: Terms, start: NearMiss) -> Draft? {
+// For when no panel is valid. Looks for one that follows the other rules, and misses the quotas by
+// the fewest seats in all. With one seat to fill, it finds the best there is.
+pub fn closest_panel(model: Model, terms: Terms, edit rng: Rng, edit budget: Budget) -> Finding {
+  var drafts = List<Draft>()
+  while drafts.size < closest_tries and not budget.is_spent() {
+    lots = model.people.map(_ => rng.float())
+
+    // These appeals are all less than one seat's harm, so they only break ties.
+    appeals = model.people.map(_ => rng.float())
+    var draft = Draft.rounded(model, terms, lots, appeals) else return :impossible
+    if draft.settle(model, edit budget) { drafts.push(draft) }
+  }
+
+  closest = drafts.min_by(draft => draft.seats_missed(model)) else return :undecided
+  :found(closest.members.sorted())
+}
+
+// Gives each seat in turn to whoever suits it best, until none changes hands. Returns false if the
+// budget ran out first.
+fn Draft.settle(edit self, model: Model, edit budget: Budget) -> Bool {
+  loop {
+    var is_settled = true
+    for member in @members.filter(person => @movable_from[person] == 0) {
+      if not budget.step() { return false }
+      @unseat(model, member)
+      best = @best_to_seat(model, 0) else panic("the member could take the seat back")
+      @seat(model, best)
+      if best != member { is_settled = false }
+    }
+
+    if is_settled { return true }
+  }
+}
+
+// Returns none if the terms and the households leave no way to fill just the panel's seats.
+fn Draft.rounded(model: Model, terms: Terms, shares: [F64], take appeals: List<F64>) -> Draft? {
   var draft = Draft {
     members: [],
     counts: model.totals.map(_ => 0.0),
     urgencies: model.totals.map(_ => 1.0),
     is_home_seated: model.households.map(_ => false),
-    appeals: scale_advantages(start.advantages),
+    appeals,
     movable_from: model.people.map(_ => 0),
   }
 
   for person in terms.required + terms.excluded { draft.movable_from[person] = Int.max_value() }
   free = model.everyone().filter(person => draft.movable_from[person] == 0)
-  for person in terms.required + free.sorted_by(person => -start.shares[person]) {
+  for person in terms.required + free.sorted_by(person => -shares[person]) {
     if draft.members.size == model.panel_size { break }
     if not draft.is_home_seated[model.choice_of(person).group] { draft.seat(model, person) }
   }
 
-  if draft.members.size == model.panel_size { draft } else { none }
+  is_full = draft.members.size == model.panel_size
+  if is_full and draft.members.first_items(terms.required.size) == terms.required {
+    draft
+  } else {
+    none
+  }
 }
 
 // Prices may be of any size, so these are measured against the closer calls among them. They're
@@ -90,12 +134,10 @@ fn Draft.unseat(edit self, model: Model, person: Size) {
   for row in model.choice_of(person).rows { @counts[row] -= 1.0 }
 }
 
-fn Draft.meets_quotas(self, model: Model) -> Bool {
-  for row, count in @counts {
-    if model.miss(row, count) > 0.0 { return false }
-  }
-
-  true
+fn Draft.seats_missed(self, model: Model) -> F64 {
+  var missed = 0.0
+  for row, count in @counts { missed += model.miss(row, count) }
+  missed
 }
 
 // A quota that stays missed grows more urgent, until a swap mends it at the cost of others.
