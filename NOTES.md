@@ -4,6 +4,9 @@
 - **May a replacement break a quota when nobody else fits?** SPEC.md only says "suitable". With
   many tight quotas that's the usual case, so the caller chooses: `replace_dropouts` fails, and
   `closest_replacements` names the quotas that it misses.
+- **Should there be a cap on the highest chance?** SPEC.md asks to raise the lowest, so here there's
+  none. A volunteer who's in several scarce groups at once often ends up on every panel, even in a
+  large pool, which could reward someone who misreports their traits.
 - **Do replacements count toward a published chance?** Here they don't. A chance is that of being
   on the drawn panel, since nobody knows beforehand who will drop out.
 
@@ -18,3 +21,17 @@
 6. Replacing dropouts unseats nobody who stayed, never calls back someone who withdrew, and leaves
    a panel that still meets rule 1, apart from any quotas that we chose to bend and were told of.
 7. Anyone with the same inputs and random numbers gets the same list and the same panel.
+
+## Other rules
+- Ids, households, categories and values are compared exactly, so "Mill" and "mill" differ.
+- A blank household is refused. Someone who lives with no other volunteer can have `none`.
+- A trait in a category that has no quotas is ignored.
+- A lottery has at most a billion numbers. No panel is listed twice or without a number, and its
+  members are in the pool's order.
+- The quotas that `:impossible` lists can't be met together, and are narrowed down as far as the
+  budget allows. If it lists none, there are fewer households than seats.
+- Evening out the chances of volunteers with the same traits, and the final checks, aren't counted
+  against the budget.
+- A dropout's housemate may replace them. So may someone who had no chance in the draw, if they fit.
+- A refill's `members` has those who stayed first, and then the replacements. The panel that's
+  passed in needn't be valid or full, so a refill can be asked for again, or with wider quotas.
