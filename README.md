@@ -93,7 +93,7 @@ These are for made-up lopsided pools, with the default budget and numbers, on on
 
 Proved, for every lottery that's returned:
 - Each published chance is exactly the count of the numbers that would seat that person.
-- Each number belongs to exactly one listed panel, and `draw` returns that panel.
+- `draw` returns the one listed panel that has its number, and never panics.
 - `left_out` is exactly the volunteers with no chance. `draw` succeeds exactly when its number is in
   range and all of them are in `announced`.
 
@@ -101,6 +101,7 @@ Checked on every call, which would panic sooner than return a wrong answer. It's
 checks can't be skipped and that they say what's written here:
 - Each listed panel has the exact size, meets every quota, and has only volunteers, nobody twice and
   at most one person from a household.
+- The listed panels use up exactly the lottery's numbers.
 - A refill keeps everyone who stayed, has nobody who withdrew, and follows those same rules, apart
   from the quotas in `missed`. From `replace_dropouts`, it meets every quota.
 

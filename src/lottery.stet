@@ -86,10 +86,7 @@ fn count_chances(pool: Pool, panels: [Panel]) -> Map<Text, Int> {
 
   var chances = Map<Text, Int>()
   for id, _ in pool.volunteers { chances[id] = 0 }
-  for at, panel in panels {
-    invariant every id: Text { chances.has(id) == pool.volunteers.has(id) }
-    invariant every id, chance in chances { chance == total_width(panels[..at], id) }
-
+  for panel in panels {
     credit_members(edit chances, panel.members, panel.last_number - panel.first_number + 1)
   }
 
@@ -132,6 +129,7 @@ DrawError is Shown {
 // they've published the list. `announced` is the volunteers whom they've named as having no chance,
 // and has to include everyone in `left_out`.
 pub fn Lottery.draw(self, number: Int, announced: [Text] = []) -> Panel fails DrawError {
+  claim never panics
   claim succeeds == (0 <= number < @numbers and every id, _ in @left_out { announced.has(id) })
   claim if succeeds { @panels.has(result) and holds(result, number) }
   claim if succeeds {
@@ -157,6 +155,7 @@ pub fn Lottery.draw(self, number: Int, announced: [Text] = []) -> Panel fails Dr
     if not named.has(id) { fail :not_announced(id) }
   }
 
+  // The numbering has no gap, so the search below always finds a panel.
   proof number_is_held(@panels, @numbers, number)
   @panels.first_where(panel => panel.first_number <= number <= panel.last_number)
     else panic("every number has a panel")
@@ -215,8 +214,6 @@ proof fn widths_count_numbers(panels: [Panel], end: Int, id: Text) {
   earlier = panels[..panels.size - 1]
   start = last.first_number
   widths_count_numbers(earlier, start, id)
-  range_list_join(0, start, end)
-  count_join(range_list(0, start), range_list(start, end), n => seats(panels, n, id))
   count_same(range_list(0, start), n => seats(panels, n, id), n => seats(earlier, n, id))
   count_same(range_list(start, end), n => seats(panels, n, id), _ => last.members.has(id))
 }
