@@ -88,6 +88,7 @@ These are for made-up lopsided pools, with the default budget and numbers, on on
 | 10,000 | 200 | 25, give or take 1 | 90 s | 126 | 126 |
 | 1,000 | 150 | 42, exact | 9 s | 599 | 630 |
 | 1,000 | 150 | 57, exact | 7 s | 0, as the budget ran out | |
+| 1,000 | 150 | 57, exact, with ten times the budget | 72 s | 509 | 580 |
 
 ## How sure it is
 
