@@ -206,3 +206,9 @@ test "with 33 exact quotas, the lowest chance still comes within 10% of the ceil
   lottery = build_lottery(town(300, 50, [2, 4, 3, 5, 3, 2, 6, 8], 0, 3), 1, budget: 150_000)
   expect lottery.left_out.is_empty() and lowest_chance(lottery) >= lottery.ceiling * 90 / 100
 }
+
+test "swapping leaves enough steps to rule people out of a small pool" {
+  seed = each(60584, 62487, 79215, 129650)
+  lottery = build_lottery(small_pool(seed), seed, numbers: 30, budget: 1000)
+  expect lottery.left_out.all((_, reason) => reason == :fits_no_panel)
+}

@@ -31,9 +31,11 @@ pub fn find_panel(
 
     if not has_tried_repair and near_miss is some(start) {
       has_tried_repair = true
-      repaired = budget.at_most(budget.left - budget.left / 8, (edit part) => {
-        repair(model, terms, start, edit rng, edit part)
-      })
+
+      // Only backtracking can rule a panel out, so it keeps the steps beyond one per possible swap.
+      steps = min(budget.left - budget.left / 8, model.people.size * model.panel_size)
+      repaired =
+        budget.at_most(steps, (edit part) => repair(model, terms, start, edit rng, edit part))
 
       if repaired is some(members) { return :found(members) }
     }
