@@ -26,6 +26,10 @@ fn audit(lottery: Lottery) {
   expect seatings == lottery.chances
   expect lottery.left_out.keys() == seatings.keys().filter(id => seatings[id] == 0)
   expect Set.of(lottery.panels.map(panel => panel.members)).size == lottery.panels.size
+  for panel in lottery.panels {
+    expect panel.members == seatings.keys().filter(id => panel.members.has(id))
+  }
+
   expect_like_chances_for_like_people(lottery)
 }
 
@@ -100,12 +104,60 @@ test "those whom the numbers or the budget don't reach are told so" {
   expect build_lottery(pool, 1, budget: 0) fails :search_ran_out
 }
 
+test "when the budget or the numbers run short, those who signed up last lose no more by it" {
+  ids = List.filled_by(6, at => "p{at}")
+  volunteers = ids.map(id => Volunteer { id, traits: Map.of_pairs([("name", id)]) })
+  pool = Pool(volunteers, ids.map(id => quota("name", id, 0, 1)), 1)
+  (numbers, budget) = each((3, 4), (3, 6), (3, 100))
+  var losses = Map.of(ids, id => (id, 0))
+  for seed in 0..600 {
+    for id, _ in build_lottery(pool, seed, numbers, budget).left_out { losses.increment(id) }
+  }
+
+  // No standard deviation here is above 12.3, and this allows four.
+  mean = losses.values().sum() / ids.size
+  expect mean >= 300 and losses.all((_, count) => (count - mean).abs() <= 49)
+}
+
 test "an impossible pool fails with the quotas that conflict" {
   young = quota("age", "young", 2, 2)
   no_farms = quota("area", "farm", 0, 0)
   quotas = [young, quota("age", "old", 0, 3), quota("area", "town", 0, 3), no_farms]
   expect build_lottery(Pool(villagers(), quotas, 3), 1) fails :impossible([young, no_farms])
   expect build_lottery(skills_pool(5), 1) fails :impossible([_, _, _])
+}
+
+// The pool with only these quotas in force.
+fn relaxed(pool: Pool, kept: [Quota]) -> Pool {
+  quotas = pool.quotas.map(quota => {
+    if kept.has(quota) { quota } else { Quota { ..quota, min: 0, max: pool.panel_size } }
+  })
+
+  Pool(pool.volunteers.values(), quotas, pool.panel_size)
+}
+
+test "the quotas that are said to conflict do, on any budget, and a full one lists no spare" {
+  set_time_limit(120s)
+  var conflicts = 0
+  for seed in 0..100 {
+    // The quotas were set for a panel that's one seat smaller.
+    fitting = small_pool(seed)
+    pool = Pool(fitting.volunteers.values(), fitting.quotas, fitting.panel_size + 1)
+    for budget in [1, 2, 3, 5, 8, 13, 21, 34, 55, default_budget] {
+      _ = build_lottery(pool, seed, 1, budget) catch e {
+        :impossible(listed) = e else continue
+        conflicts += 1
+        expect listed.all(quota => pool.quotas.has(quota))
+        expect every_panel(relaxed(pool, listed)).is_empty()
+        if budget < default_budget { continue }
+        for spared in listed {
+          expect not every_panel(relaxed(pool, listed.filter(quota => quota != spared))).is_empty()
+        }
+      }
+    }
+  }
+
+  expect conflicts > 300
 }
 
 test "too few households is impossible whatever the quotas" {
@@ -119,6 +171,11 @@ test "a quota's range may be far beyond the panel's size" {
   audit(build_lottery(Pool(villagers(), [old_people, quota("age", "young", 1, huge)], 2), 1, 20))
   too_many = Pool(villagers(), [old_people, quota("age", "young", huge, huge)], 2)
   expect build_lottery(too_many, 1) fails :impossible([Quota { value: "young", .. }])
+}
+
+test "a panel's members are in the pool's order, whatever their ids" {
+  pool = Pool(villagers()[1..].reversed(), [], 5)
+  expect build_lottery(pool, 1).draw(0).members == ["flo", "ed", "di", "cy", "bob"]
 }
 
 test "the same seed gives the same list" {

@@ -44,6 +44,18 @@ test "everyone who suits one empty seat is as likely to get it" {
   expect wins.all((_, count) => 255 <= count <= 345)  // That's three standard deviations.
 }
 
+test "everyone who comes equally close to suiting one empty seat is as likely to get it" {
+  // Both young volunteers have withdrawn, so any of the three who are left misses the same quotas.
+  var wins = Map<Text, Int>()
+  pool = Pool(villagers(), village_quotas()[..2], 2)
+  for seed in 0..900 {
+    wins.increment(closest(pool, ["ann", "di"], ["ann", "cy"], seed).replacements[0])
+  }
+
+  expect wins.keys().sorted() == ["bob", "ed", "flo"]
+  expect wins.all((_, count) => 258 <= count <= 342)  // That's three standard deviations.
+}
+
 test "there's a refill exactly when some valid panel would do" (seed: u32, leavers: [Bool; 11]) {
   pool = small_pool(seed)
   ids = pool.volunteers.keys()
@@ -71,6 +83,12 @@ test "the closest refill names the quotas that it misses" {
   missed = [quota("area", "farm", 0, 1)]
   expect closest(village(), ["ann", "di"], ["ann"])
     == Refill { replacements: ["cy"], members: ["di", "cy"], missed }
+}
+
+test "a refill lists those who stayed first, in the order that they were given" {
+  pool = Pool(villagers(), [], 4)
+  expect refill(pool, ["flo", "di", "ed", "cy"], ["di", "bob"]).members
+    == ["flo", "ed", "cy", "ann"]
 }
 
 test "the closest refill never bends the size or the households" {
