@@ -105,9 +105,10 @@ test "those whom the numbers or the budget don't reach are told so" {
 }
 
 test "when the budget or the numbers run short, those who signed up last lose no more by it" {
+  // In the first pool no two are alike, and in the second they all are.
   ids = List.filled_by(6, at => "p{at}")
   volunteers = ids.map(id => Volunteer { id, traits: Map.of_pairs([("name", id)]) })
-  pool = Pool(volunteers, ids.map(id => quota("name", id, 0, 1)), 1)
+  pool = Pool(volunteers, each(ids.map(id => quota("name", id, 0, 1)), []), 1)
   (numbers, budget) = each((3, 4), (3, 6), (3, 100))
   var losses = Map.of(ids, id => (id, 0))
   for seed in 0..600 {

@@ -30,7 +30,7 @@ pub fn balance(model: Model, start: Mix, ideal: [F64], edit rng: Rng, edit budge
     pursue(model, edit mix, Aim { targets: ideal, sharpness: 1 }, edit rng, edit part)
   })
 
-  even_out(model, edit mix)
+  even_out(model, edit mix, edit rng)
   var fairest = if mix.is_fairer_than(start) { copy mix } else { copy start }
   equals = ideal.map(share => if share > 0.0 { 1.0 } else { 0.0 })
   for sharpness in sharpnesses {
@@ -38,7 +38,7 @@ pub fn balance(model: Model, start: Mix, ideal: [F64], edit rng: Rng, edit budge
     if mix.is_fairer_than(fairest) { fairest = copy mix }
   }
 
-  even_out(model, edit fairest)
+  even_out(model, edit fairest, edit rng)
   fairest
 }
 
