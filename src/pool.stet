@@ -159,6 +159,11 @@ pub spec fn Pool.is_valid_panel(self, members: [Text]) -> Bool {
   @is_full_panel(members) and every quota in @quotas { @meets(quota, members) }
 }
 
+// The same rule, with only these quotas in force.
+pub spec fn Pool.is_panel_for(self, quotas: [Quota], members: [Text]) -> Bool {
+  @is_full_panel(members) and every quota in quotas { @meets(quota, members) }
+}
+
 pub spec fn Pool.is_full_panel(self, members: [Text]) -> Bool {
   members.size == @panel_size
     and (every id in members { @volunteers.has(id) })

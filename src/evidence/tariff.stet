@@ -1,0 +1,139 @@
+// Adds up multiples of a pool's limits, which gives each volunteer a cost, and an allowance that no
+// panel's costs exceed. That's so for any multiples, so the search may work them out in floating
+// point: a rounding error can make the sum less useful, but can't make it false.
+import ./rules { Case, Limit, Rules }
+
+// The largest weight is scaled to this. That keeps nearly all of a float's precision, and leaves
+// room in an i128 to multiply by any quota.
+const largest_rate = 1 << 50
+
+pub type Tariff { pub readonly costs: Map<Text, i128> = Map(), pub readonly allowance: i128 = 0 }
+
+// There's a weight for each of the rules' rows. A positive one leans on its floor, and a negative
+// one on its cap.
+pub fn Tariff.new(rules: Rules, case: Case, weights: [F64]) -> Tariff {
+  claim every members: List<Text> {
+    if rules.admits(case, members) { result.affords(members) }
+  }
+
+  var tariff = Tariff {}
+  for row, rate in whole_rates(weights) {
+    invariant every members: List<Text> {
+      if rules.admits(case, members) { tariff.affords(members) }
+    }
+
+    if rate > 0 { tariff.charge(rules.rows.floors[row], -rate) }
+    if rate < 0 { tariff.charge(rules.rows.caps[row], -rate) }
+  }
+
+  // The other limits' multiples follow from those. A later limit is stricter, so it goes first.
+  tariff.lift_costs(case.caps)
+  tariff.lift_costs(rules.households)
+  tariff.lower_costs(case.floors)
+  tariff
+}
+
+fn whole_rates(weights: [F64]) -> List<Int> {
+  largest = weights.map(weight => weight.abs()).max() else return []
+  weights.map(weight => {
+    (weight / largest * F64(largest_rate)).round().to_int(-largest_rate, largest_rate) else 0
+  })
+}
+
+// Uses each cap to bring its people's costs up to 0.
+fn Tariff.lift_costs(edit self, caps: [Limit]) {
+  claim every members: List<Text> {
+    if (old self).affords(members) and every cap in caps { cap.taken(members) <= cap.seats } {
+      @affords(members)
+    }
+  }
+
+  for cap in reverse caps {
+    invariant every members: List<Text> {
+      if (old self).affords(members) and every each in caps { each.taken(members) <= each.seats } {
+        @affords(members)
+      }
+    }
+
+    lowest = @lowest_cost(cap)
+    if lowest < 0 { @charge(cap, -lowest) }
+  }
+}
+
+// Uses each floor to take what its people are sure to cost off the allowance.
+fn Tariff.lower_costs(edit self, floors: [Limit]) {
+  claim every members: List<Text> {
+    if (old self).affords(members)
+        and every floor in floors { floor.taken(members) >= floor.seats } {
+      @affords(members)
+    }
+  }
+
+  for floor in reverse floors {
+    invariant every members: List<Text> {
+      if (old self).affords(members)
+          and every each in floors { each.taken(members) >= each.seats } {
+        @affords(members)
+      }
+    }
+
+    lowest = @lowest_cost(floor)
+    if lowest > 0 { @charge(floor, -lowest) }
+  }
+}
+
+fn Tariff.lowest_cost(self, limit: Limit) -> i128 { limit.people.map(id => @cost(id)).min() else 0 }
+
+pub fn Tariff.cost(self, id: Text) -> i128 { @costs.get(id) else 0 }
+
+// Adds a multiple of a limit. It should be positive for a cap, and negative for a floor.
+fn Tariff.charge(edit self, limit: Limit, rate: i128) {
+  claim every members: List<Text> {
+    if (old self).affords(members) and rate * limit.taken(members) <= rate * limit.seats {
+      @affords(members)
+    }
+  }
+
+  for id in limit.people {
+    invariant @allowance == old @allowance
+    invariant every other: Text {
+      @cost(other)
+        == (old self).cost(other)
+          + if limit.people.has(other) and not _rest.has(other) { rate } else { 0 }
+    }
+
+    @costs.get_or_insert(id, 0) += rate
+  }
+
+  @allowance += rate * limit.seats
+  prove every members: List<Text> {
+    @bill(members) == (old self).bill(members) + rate * limit.taken(members)
+  } by {
+    bill_is_linear(old self, self, limit, rate, members)
+  }
+}
+
+// Whether even a panel of nobody would cost too much, so that every panel does.
+pub fn Tariff.affords_no_panel(self) -> Bool {
+  claim if result {
+    every members: List<Text> { not @affords(members) }
+  }
+
+  @allowance < 0 and @costs.all((_, cost) => cost >= 0)
+}
+
+pub spec fn Tariff.bill(self, members: [Text]) -> Int { members.sum(id => @cost(id)) }
+
+pub spec fn Tariff.affords(self, members: [Text]) -> Bool { @bill(members) <= @allowance }
+
+proof fn bill_is_linear(before: Tariff, after: Tariff, limit: Limit, rate: Int, members: [Text]) {
+  require every id: Text {
+    after.cost(id) == before.cost(id) + if limit.people.has(id) { rate } else { 0 }
+  }
+
+  claim after.bill(members) == before.bill(members) + rate * limit.taken(members)
+
+  if members.size > 0 {
+    bill_is_linear(before, after, limit, rate, members[..members.size - 1])
+  }
+}
