@@ -35,6 +35,9 @@ pub fn build_lottery(
   budget: Size = default_budget,
 ) -> Lottery fails BuildError {
   claim if succeeds { identical(result.pool, pool) and result.numbers == numbers }
+  claim if fails :impossible(quotas) {
+    pool.is_conflict(quotas) and every members: List<Text> { not pool.is_valid_panel(members) }
+  }
 
   build.build(pool, seed, numbers, budget)
 }

@@ -1,5 +1,7 @@
 // Runs the stages of the search, and publishes what they arrive at.
 import random { Rng }
+import ./evidence/argument { refutes }
+import ./evidence/rules { Case, Rules }
 import ./lottery { Lottery, Numbers, Proposal, Reason, publish }
 import ./pool { Pool, Quota }
 import ./search/balance { balance }
@@ -30,12 +32,16 @@ BuildError is Shown {
 
 pub fn build(pool: Pool, seed: Int, numbers: Numbers, steps: Size) -> Lottery fails BuildError {
   claim if succeeds { identical(result.pool, pool) and result.numbers == numbers }
+  claim if fails :impossible(quotas) { pool.is_conflict(quotas) }
 
   var rng = random.new(seed), budget = Budget(steps)
   model = Model(pool, pool.quotas)
   first = match any_panel(model, edit rng, edit budget) {
     :found(members) => members
-    :impossible => fail :impossible(conflicting_quotas(pool, edit rng, edit budget))
+    :impossible(argument) => {
+      if not refutes(argument, Rules(pool, pool.quotas), Case {}) { fail :search_ran_out }
+      fail :impossible(conflicting_quotas(pool, edit rng, edit budget))
+    }
     :undecided => fail :search_ran_out
   }
 
@@ -71,14 +77,21 @@ fn any_panel(model: Model, edit rng: Rng, edit budget: Budget) -> Finding {
 // Narrows an impossible pool's quotas down, by dropping each that it's shown to be impossible
 // without.
 fn conflicting_quotas(pool: Pool, edit rng: Rng, edit budget: Budget) -> List<Quota> {
+  proved require pool.is_conflict(pool.quotas)
+  claim pool.is_conflict(result)
+
   var conflict = copy pool.quotas
   for done, quota in pool.quotas {
+    invariant pool.is_conflict(conflict)
+
     if budget.is_spent() { break }
     others = conflict.filter(other => other != quota)
     steps = budget.left / (pool.quotas.size - done)
     finding =
       budget.at_most(steps, (edit part) => any_panel(Model(pool, others), edit rng, edit part))
-    if finding is :impossible { conflict = others }
+    if finding is :impossible(argument) and refutes(argument, Rules(pool, others), Case {}) {
+      conflict = others
+    }
   }
 
   conflict

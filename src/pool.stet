@@ -164,6 +164,12 @@ pub spec fn Pool.is_panel_for(self, quotas: [Quota], members: [Text]) -> Bool {
   @is_full_panel(members) and every quota in quotas { @meets(quota, members) }
 }
 
+// Whether these are some of the pool's quotas, and no panel meets them together.
+pub spec fn Pool.is_conflict(self, quotas: [Quota]) -> Bool {
+  (every quota in quotas { @quotas.has(quota) })
+    and every members: List<Text> { not @is_panel_for(quotas, members) }
+}
+
 pub spec fn Pool.is_full_panel(self, members: [Text]) -> Bool {
   members.size == @panel_size
     and (every id in members { @volunteers.has(id) })

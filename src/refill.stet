@@ -91,7 +91,7 @@ fn find_replacements(
 
   match finding {
     :found(panel) => panel.filter(person => not terms.required.has(person)).map(at => ids[at])
-    :impossible => fail :impossible
+    :impossible(_) => fail :impossible
     :undecided => fail :search_ran_out
   }
 }

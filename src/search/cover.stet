@@ -49,7 +49,7 @@ fn Cover.try_open_people(edit self, model: Model, steps: Int, edit rng: Rng, edi
       (edit part) => find_panel(model, terms, prices, edit rng, edit part),
     ) {
       :found(members) => @add(members)
-      :impossible => for at, other in model.people {
+      :impossible(_) => for at, other in model.people {
         if other.kind == model.people[person].kind { @standings[at] = :ruled_out }
       }
       :undecided => {}

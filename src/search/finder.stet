@@ -1,5 +1,7 @@
 // Finds one valid panel, or shows that there's none, by branch and bound.
 import random { Rng }
+import ../evidence/argument { Argument, Step }
+import ../evidence/rules { Limit }
 import ./budget { Budget }
 import ./model { Finding, Model, Terms }
 import ./repair { NearMiss, repair }
@@ -21,9 +23,9 @@ pub fn find_panel(
   edit rng: Rng,
   edit budget: Budget,
 ) -> Finding {
-  var decisions = List<Decision>(), has_tried_repair = false
+  var decisions = List<Decision>(), argument = Argument(), has_tried_repair = false
   loop {
-    near_miss = match dive(model, terms, prices, edit decisions, edit budget) {
+    near_miss = match dive(model, terms, prices, edit decisions, edit argument, edit budget) {
       :whole(members) => return :found(members)
       :unfinished => return :undecided
       :dead_end(near_miss) => near_miss
@@ -41,7 +43,7 @@ pub fn find_panel(
     }
 
     while decisions.last() is some(:pass_over(_)) { _ = decisions.pop() }
-    some(:seat(person)) = decisions.pop() else return :impossible
+    some(:seat(person)) = decisions.pop() else return :impossible(argument)
     decisions.push(:pass_over(person))
   }
 }
@@ -79,6 +81,7 @@ fn dive(
   terms: Terms,
   prices: [F64],
   edit decisions: List<Decision>,
+  edit argument: Argument,
   edit budget: Budget,
 ) -> Dive {
   is_allowed = allowed_choices(model, terms, decisions) else return :dead_end(none)
@@ -88,7 +91,10 @@ fn dive(
   loop {
     shares = match simplex.solve(model.program, edit budget) {
       :solved(amounts) => model.people.map(person => amounts[person.choice])
-      :blocked(_) => return :dead_end(last)
+      :blocked(obstacle) => {
+        argument.push(:dead_end(obstacle.weights))
+        return :dead_end(last)
+      }
       :unfinished => return :unfinished
     }
 
@@ -100,8 +106,18 @@ fn dive(
     advantages = last.take().map(earlier => earlier.advantages) else model.advantages(simplex.worth)
     last = NearMiss { shares, advantages }
     decisions.push(:seat(next))
+    argument.push(:split(seats_of_kind(model, terms, decisions, model.people[next].kind)))
     for rival in model.rivals_of(next) { simplex.ban(model.program, rival) }
   }
+}
+
+// The argument counts a kind's seats and doesn't name who has them, so that passing over the rest
+// of a kind is just the other side of a split.
+fn seats_of_kind(model: Model, terms: Terms, decisions: [Decision], kind: Size) -> Limit {
+  required = terms.required.count(person => model.people[person].kind == kind)
+  seated =
+    decisions.count(decision => decision is :seat(person) and model.people[person].kind == kind)
+  Limit { people: model.kin[kind], seats: required + seated }
 }
 
 // Returns none if the terms contradict each other.

@@ -1,4 +1,6 @@
 import random
+import ../evidence/argument { refutes }
+import ../evidence/rules { Case, Rules }
 import ../pool { Pool }
 import ../samples { every_panel, skills_pool, small_pool, village }
 
@@ -17,13 +19,21 @@ test "it prefers people with high prices, within the rules" {
 }
 
 test "terms that contradict each other are impossible" {
-  expect search(village(), Terms { required: [0, 1] }) == :impossible
-  expect search(village(), Terms { required: [0], excluded: [0] }) == :impossible
+  expect search(village(), Terms { required: [0, 1] }) is :impossible(_)
+  expect search(village(), Terms { required: [0], excluded: [0] }) is :impossible(_)
 }
 
 test "quotas that only fractions of people could meet are impossible" {
   expect search(skills_pool(4), Terms {}) is :found(_)
-  expect search(skills_pool(5), Terms {}) == :impossible
+  expect search(skills_pool(5), Terms {}) is :impossible(_)
+}
+
+test "an argument holds for its own pool, and only when it's whole" {
+  :impossible(argument) = search(skills_pool(5), Terms {}) else panic("five is odd")
+  rules = Rules(skills_pool(5), skills_pool(5).quotas)
+  expect argument.any(step => step is :split(_)) and refutes(argument, rules, Case {})
+  expect not refutes(argument[..argument.size - 1], rules, Case {})
+  expect not refutes(argument, Rules(skills_pool(4), skills_pool(4).quotas), Case {})
 }
 
 test "running out of steps isn't mistaken for impossibility" {
@@ -33,12 +43,17 @@ test "running out of steps isn't mistaken for impossibility" {
 
 test "it finds a panel exactly when trying every set of volunteers does" (seed: u32, out: u8) {
   pool = small_pool(seed)
+  ids = pool.volunteers.keys()
   excluded = Int(out) % pool.volunteers.size
   panels = every_panel(pool).filter(panel => not panel.has(excluded))
   for person in 0..pool.volunteers.size {
     match search(pool, Terms { required: [person], excluded: [excluded] }) {
       :found(panel) => expect panel.has(person) and panels.has(panel)
-      :impossible => expect not panels.any(panel => panel.has(person))
+      :impossible(argument) => {
+        expect not panels.any(panel => panel.has(person))
+        case = Case { floors: [Limit([ids[person]], 1)], caps: [Limit([ids[excluded]], 0)] }
+        expect person == excluded or refutes(argument, Rules(pool, pool.quotas), case)
+      }
       :undecided => panic("a small pool needs few steps")
     }
   }

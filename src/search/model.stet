@@ -1,5 +1,6 @@
 // A pool as a linear program, in which a volunteer may have a fraction of a seat. In the search, a
 // person is a position in the pool's volunteers.
+import ../evidence/argument { Argument }
 import ../pool { Pool, Quota }
 import ./simplex { Choice, Group, Program }
 
@@ -13,7 +14,7 @@ pub data Person {
 pub data Terms { required: List<Size> = [], excluded: List<Size> = [] }
 
 // A panel's members are in ascending order.
-pub type Finding = found(List<Size>) | impossible | undecided
+pub type Finding = found(List<Size>) | impossible(Argument) | undecided
 
 // Each household is a group, which chooses one of its members or nobody. Each quota is a row, with
 // a group that takes up the room between its minimum and maximum. The last row is the panel's size.
@@ -24,6 +25,8 @@ pub type Model {
   pub readonly people: List<Person>,
   // The people in each household, in the order of the program's first groups.
   pub readonly households: List<List<Size>>,
+  // The ids of the people of each kind.
+  pub readonly kin: Map<Size, Frozen<Set<Text>>>,
   pub readonly panel_size: Int,
 }
 
@@ -57,7 +60,14 @@ pub fn Model.new(pool: Pool, quotas: [Quota]) -> Model {
   }
 
   totals.push(F64(pool.panel_size))
-  Model { program, capacities, totals, people, households, panel_size: pool.panel_size }
+  kin = ids_by_kind(ids, people)
+  Model { program, capacities, totals, people, households, kin, panel_size: pool.panel_size }
+}
+
+fn ids_by_kind(ids: [Text], people: [Person]) -> Map<Size, Frozen<Set<Text>>> {
+  var kin = Map<Size, Set<Text>>()
+  for at, person in people { kin.get_or_insert(person.kind, Set()).add(ids[at]) }
+  Map.of(kin.entry_list(), entry => (entry.key, Frozen.of(entry.value)))
 }
 
 // Someone who lives with no other volunteer is a household of one.

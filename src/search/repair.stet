@@ -63,7 +63,7 @@ pub fn closest_panel(model: Model, terms: Terms, edit rng: Rng, edit budget: Bud
 
     // These appeals are all less than one seat's harm, so they only break ties.
     appeals = model.people.map(_ => rng.float())
-    var draft = Draft.rounded(model, terms, lots, appeals) else return :impossible
+    var draft = Draft.rounded(model, terms, lots, appeals) else return :impossible([])
     if draft.settle(model, edit budget) { drafts.push(draft) }
   }
 

@@ -23,7 +23,7 @@ pub data Program { choices: List<Choice>, groups: List<Group> }
 
 // A weighted sum of the rows that falls short of its total by `shortfall`, whatever the groups
 // choose. Each unit that a group has to give to a choice adds that choice's regret to it.
-pub data Obstacle { shortfall: F64, regrets: List<F64> }
+pub data Obstacle { weights: List<F64>, shortfall: F64, regrets: List<F64> }
 
 // A search is unfinished if its budget ran out, or if rounding errors spoiled its answer.
 pub type Outcome = solved(List<F64>) | blocked(Obstacle) | unfinished
@@ -261,5 +261,5 @@ fn Simplex.obstacle(self, program: Program, weights: [F64], slopes: [F64]) -> Ou
 
   // Rounding errors grow with the weights, and mustn't pass for a shortfall.
   noise = 1e-13 * math.sum_of(weights, weight => weight.abs()) * F64(program.groups.size)
-  if shortfall > noise { :blocked(Obstacle { shortfall, regrets }) } else { :unfinished }
+  if shortfall > noise { :blocked(Obstacle { weights, shortfall, regrets }) } else { :unfinished }
 }
