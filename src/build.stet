@@ -1,12 +1,13 @@
 // Runs the stages of the search, and publishes what they arrive at.
 import random { Rng }
 import ./evidence/argument { refutes }
+import ./evidence/eligibility { Eligibility }
 import ./evidence/rules { Case, Rules }
-import ./lottery { Lottery, Numbers, Proposal, Reason, publish }
+import ./lottery { Lottery, Numbers, Proposal, publish }
 import ./pool { Pool, Quota }
 import ./search/balance { balance }
 import ./search/budget { Budget }
-import ./search/cover { Standing, cover_everyone }
+import ./search/cover { cover_everyone }
 import ./search/finder { find_with_restarts }
 import ./search/ideal { ideal_chances }
 import ./search/mix { Mix }
@@ -58,16 +59,10 @@ pub fn build(pool: Pool, seed: Int, numbers: Numbers, steps: Size) -> Lottery fa
     Proposal { members: entry.members.map(person => ids[person]), weight: entry.weight }
   })
 
-  var reasons = Map<Text, Reason>()
-  for person, standing in cover.standings { reasons[ids[person]] = reason_if_left_out(standing) }
+  examples = cover.panels.map(members => members.map(person => ids[person]))
+  eligibility = Eligibility(pool, examples, cover.exclusions)
   ceiling = (ideal.ceiling * F64(numbers)).floor().to_int() else panic("a share is at most 1")
-  publish(pool, numbers, proposals, ceiling, id => reasons[id])
-}
-
-table reason_if_left_out(standing: Standing) -> Reason {
-  :open      => :search_ran_out
-  :placed    => :too_few_numbers
-  :ruled_out => :fits_no_panel
+  publish(eligibility, numbers, proposals, ceiling)
 }
 
 fn any_panel(model: Model, edit rng: Rng, edit budget: Budget) -> Finding {

@@ -1,5 +1,6 @@
 // The published lottery and its draw. Nothing here trusts the search: it checks each panel that's
 // proposed, and counts the chances from the list itself.
+import ./evidence/eligibility { Eligibility }
 import ./pool { Pool }
 
 // How many numbers a lottery has. The search can't tell apart chances closer than a billionth.
@@ -33,25 +34,26 @@ pub type Lottery {
   claim every id: Text { @chances.has(id) == @pool.volunteers.has(id) }
   claim every id, chance in @chances { chance == numbers_seating(@panels, @numbers, id) }
   claim every id: Text { @left_out.has(id) == (@chances.get(id) == 0) }
+  claim every id, reason in @left_out { is_true_of(@pool, id, reason) }
 
 // A panel that the search proposes, and how many numbers it should get.
 pub data Proposal { members: List<Text>, weight: Numbers }
 
-// Numbers the proposed panels in order. `why` is asked about each volunteer who's on none of them.
+// Numbers the proposed panels in order.
 pub fn publish(
-  pool: Pool,
+  eligibility: Eligibility,
   numbers: Numbers,
   proposals: [Proposal],
   ceiling: Int,
-  why: fn(Str) -> Reason,
 ) -> Lottery {
-  claim identical(result.pool, pool) and result.numbers == numbers
+  claim identical(result.pool, eligibility.rules.pool) and result.numbers == numbers
 
+  pool = eligibility.rules.pool
   panels = number_panels(pool, numbers, proposals)
   chances = count_chances(pool, panels)
   var left_out = Map<Text, Reason>()
   for id, chance in chances {
-    if chance == 0 { left_out[id] = why(id) }
+    if chance == 0 { left_out[id] = reason_if_left_out(eligibility, id) }
   }
 
   prove every id, chance in chances { chance == numbers_seating(panels, numbers, id) } by {
@@ -59,6 +61,13 @@ pub fn publish(
   }
 
   Lottery { pool, numbers, panels, chances, left_out, ceiling }
+}
+
+fn reason_if_left_out(eligibility: Eligibility, id: Text) -> Reason {
+  claim is_true_of(eligibility.rules.pool, id, result)
+
+  if eligibility.unfit.has(id) { return :fits_no_panel }
+  if eligibility.fit.has(id) { :too_few_numbers } else { :search_ran_out }
 }
 
 fn number_panels(pool: Pool, numbers: Numbers, proposals: [Proposal]) -> List<Panel> {
@@ -159,6 +168,15 @@ pub fn Lottery.draw(self, number: Int, announced: [Text] = []) -> Panel fails Dr
   proof number_is_held(@panels, @numbers, number)
   @panels.first_where(panel => panel.first_number <= number <= panel.last_number)
     else panic("every number has a panel")
+}
+
+// Whether a reason is right about there being a valid panel with this volunteer.
+pub spec fn is_true_of(pool: Pool, id: Text, reason: Reason) -> Bool {
+  match reason {
+    :fits_no_panel => not pool.has_panel_with(id)
+    :too_few_numbers => pool.has_panel_with(id)
+    :search_ran_out => true
+  }
 }
 
 // The panels share out the numbers below `end` in order, with no gap and no overlap.

@@ -7,7 +7,7 @@ fn village_lottery() -> Lottery {
     Proposal { members: ["ann", "ed"], weight: 1 },
   ]
 
-  publish(village(), 10, proposals, 2, _ => :too_few_numbers)
+  publish(Eligibility(village(), [["ann", "flo"]], []), 10, proposals, 2)
 }
 
 test "the panels are numbered in order, and a chance is a share of those numbers" {

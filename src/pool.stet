@@ -159,6 +159,10 @@ pub spec fn Pool.is_valid_panel(self, members: [Text]) -> Bool {
   @is_full_panel(members) and every quota in @quotas { @meets(quota, members) }
 }
 
+pub spec fn Pool.has_panel_with(self, id: Text) -> Bool {
+  any members: List<Text> { @is_valid_panel(members) and members.has(id) }
+}
+
 // The same rule, with only these quotas in force.
 pub spec fn Pool.is_panel_for(self, quotas: [Quota], members: [Text]) -> Bool {
   @is_full_panel(members) and every quota in quotas { @meets(quota, members) }

@@ -1,5 +1,7 @@
 // Collects enough panels to put everyone on one, and finds out who fits none.
 import random { Rng }
+import ../evidence/argument { Argument }
+import ../evidence/eligibility { Exclusion }
 import ./budget { Budget }
 import ./finder { find_panel, usual_steps }
 import ./model { Model, Terms }
@@ -7,12 +9,16 @@ import ./model { Model, Terms }
 // A person is open until they're found on a panel, or shown to fit none.
 pub type Standing = open | placed | ruled_out
 
-// Each panel places someone whom the earlier ones don't.
-pub type Cover { pub readonly panels: List<List<Size>>, pub readonly standings: List<Standing> }
+pub type Cover {
+  // Each panel places someone whom the earlier ones don't.
+  pub readonly panels: List<List<Size>> = [],
+  pub readonly exclusions: List<Exclusion> = [],
+  pub readonly standings: List<Standing>,
+}
 
 // `first` is any valid panel.
 pub fn cover_everyone(model: Model, first: [Size], edit rng: Rng, edit budget: Budget) -> Cover {
-  var cover = Cover { panels: [], standings: model.people.map(_ => Standing.open) }
+  var cover = Cover { standings: model.people.map(_ => Standing.open) }
   cover.add(first)
   var steps = usual_steps(model)
   cover.try_open_people(model, steps, edit rng, edit budget)
@@ -34,6 +40,14 @@ fn Cover.add(edit self, members: [Size]) {
   @panels.push(members)
 }
 
+fn Cover.rule_out(edit self, model: Model, kind: Size, take argument: Argument) {
+  for at, person in model.people {
+    if person.kind == kind { @standings[at] = :ruled_out }
+  }
+
+  @exclusions.push(Exclusion { people: model.kin[kind], argument })
+}
+
 fn Cover.try_open_people(edit self, model: Model, steps: Int, edit rng: Rng, edit budget: Budget) {
   // If the budget runs out, it isn't always those who signed up last who lose by it.
   var order = model.everyone()
@@ -49,9 +63,7 @@ fn Cover.try_open_people(edit self, model: Model, steps: Int, edit rng: Rng, edi
       (edit part) => find_panel(model, terms, prices, edit rng, edit part),
     ) {
       :found(members) => @add(members)
-      :impossible(_) => for at, other in model.people {
-        if other.kind == model.people[person].kind { @standings[at] = :ruled_out }
-      }
+      :impossible(argument) => @rule_out(model, model.people[person].kind, argument)
       :undecided => {}
     }
   }
