@@ -61,8 +61,7 @@ pub fn build(pool: Pool, seed: Int, numbers: Numbers, steps: Size) -> Lottery fa
 
   examples = cover.panels.map(members => members.map(person => ids[person]))
   eligibility = Eligibility(pool, examples, cover.exclusions)
-  ceiling = (ideal.ceiling * F64(numbers)).floor().to_int() else panic("a share is at most 1")
-  publish(eligibility, numbers, proposals, ceiling)
+  publish(eligibility, numbers, proposals, ideal.weights)
 }
 
 fn any_panel(model: Model, edit rng: Rng, edit budget: Budget) -> Finding {

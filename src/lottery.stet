@@ -1,5 +1,6 @@
 // The published lottery and its draw. Nothing here trusts the search: it checks each panel that's
 // proposed, and counts the chances from the list itself.
+import ./evidence/ceiling { find_ceiling }
 import ./evidence/eligibility { Eligibility }
 import ./pool { Pool }
 
@@ -35,6 +36,7 @@ pub type Lottery {
   claim every id, chance in @chances { chance == numbers_seating(@panels, @numbers, id) }
   claim every id: Text { @left_out.has(id) == (@chances.get(id) == 0) }
   claim every id, reason in @left_out { is_true_of(@pool, id, reason) }
+  claim @pool.is_ceiling(@numbers, @ceiling)
 
 // A panel that the search proposes, and how many numbers it should get.
 pub data Proposal { members: List<Text>, weight: Numbers }
@@ -44,7 +46,7 @@ pub fn publish(
   eligibility: Eligibility,
   numbers: Numbers,
   proposals: [Proposal],
-  ceiling: Int,
+  ceiling_weights: [F64],
 ) -> Lottery {
   claim identical(result.pool, eligibility.rules.pool) and result.numbers == numbers
 
@@ -60,6 +62,7 @@ pub fn publish(
     widths_count_numbers(panels, numbers, id)
   }
 
+  ceiling = find_ceiling(eligibility, numbers, ceiling_weights)
   Lottery { pool, numbers, panels, chances, left_out, ceiling }
 }
 

@@ -159,11 +159,7 @@ pub spec fn Pool.is_valid_panel(self, members: [Text]) -> Bool {
   @is_full_panel(members) and every quota in @quotas { @meets(quota, members) }
 }
 
-pub spec fn Pool.has_panel_with(self, id: Text) -> Bool {
-  any members: List<Text> { @is_valid_panel(members) and members.has(id) }
-}
-
-// The same rule, with only these quotas in force.
+// The rule for a panel, with only these quotas in force.
 pub spec fn Pool.is_panel_for(self, quotas: [Quota], members: [Text]) -> Bool {
   @is_full_panel(members) and every quota in quotas { @meets(quota, members) }
 }
@@ -198,4 +194,26 @@ pub spec fn Pool.clash(self, a: Text, b: Text) -> Bool {
 
 pub spec fn Pool.household_of(self, id: Text) -> Text? {
   if @volunteers.get(id) is some(volunteer) { volunteer.household } else { none }
+}
+
+pub spec fn Pool.has_panel_with(self, id: Text) -> Bool {
+  any members: List<Text> { @is_valid_panel(members) and members.has(id) }
+}
+
+// Any lottery at all, as the panel that each of its numbers draws.
+pub spec fn Pool.is_lottery(self, numbers: Int, draws: [List<Text>]) -> Bool {
+  draws.size == numbers and every members in draws { @is_valid_panel(members) }
+}
+
+// Whether every lottery leaves someone who fits a panel with no more numbers than the ceiling.
+pub spec fn Pool.is_ceiling(self, numbers: Int, ceiling: Int) -> Bool {
+  ceiling >= numbers or every draws: List<List<Text>> {
+    if @is_lottery(numbers, draws) {
+      any id: Text { @has_panel_with(id) and times_seated(draws, id) <= ceiling }
+    }
+  }
+}
+
+pub spec fn times_seated(draws: [List<Text>], id: Text) -> Int {
+  draws.count(members => members.has(id))
 }

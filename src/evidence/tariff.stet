@@ -33,6 +33,16 @@ pub fn Tariff.new(rules: Rules, case: Case, weights: [F64]) -> Tariff {
   tariff
 }
 
+pub fn Tariff.of_cap(cap: Limit) -> Tariff {
+  claim every members: List<Text> {
+    if cap.taken(members) <= cap.seats { result.affords(members) }
+  }
+
+  var tariff = Tariff {}
+  tariff.charge(cap, 1)
+  tariff
+}
+
 fn whole_rates(weights: [F64]) -> List<Int> {
   largest = weights.map(weight => weight.abs()).max() else return []
   weights.map(weight => {
@@ -119,8 +129,10 @@ pub fn Tariff.affords_no_panel(self) -> Bool {
     every members: List<Text> { not @affords(members) }
   }
 
-  @allowance < 0 and @costs.all((_, cost) => cost >= 0)
+  @allowance < 0 and @has_no_negative_cost()
 }
+
+pub fn Tariff.has_no_negative_cost(self) -> Bool { @costs.all((_, cost) => cost >= 0) }
 
 pub spec fn Tariff.bill(self, members: [Text]) -> Int { members.sum(id => @cost(id)) }
 

@@ -14,12 +14,13 @@ const margin = 1e-10
 pub data Ideal {
   // Each person's chance, from 0 to 1. It's 0 for those who weren't placed.
   shares: List<F64>,
-  // No lottery gives everyone who was placed more than this, even if the budget cut the work short.
-  ceiling: F64,
+  // The rows' weights in what holds the lowest chance down, as far as the budget let that be found.
+  // There are none if it's a household.
+  weights: List<F64> = [],
 }
 
 // A chance, and the people who stop everyone who's still rising from having more.
-data Level { share: F64, stuck: List<Size>, is_reached: Bool = false }
+data Level { share: F64, stuck: List<Size>, weights: List<F64> = [], is_reached: Bool = false }
 
 // Raises everyone's chance together, and leaves people behind as they get stuck.
 pub fn ideal_chances(
@@ -32,10 +33,11 @@ pub fn ideal_chances(
   var is_allowed = model.program.choices.map(_ => true)
   for at, person in model.people { is_allowed[person.choice] = standings[at] != :ruled_out }
 
-  var ideal = Ideal { shares: standings.map(_ => 0.0), ceiling: 1.0 }
+  var ideal = Ideal { shares: standings.map(_ => 0.0) }, is_lowest = true
   while is_rising.has(true) {
     level = next_level(model, is_allowed, ideal.shares, is_rising, edit rng, edit budget)
-    ideal.ceiling = min(ideal.ceiling, level.share + margin)
+    if is_lowest { ideal.weights = level.weights }
+    is_lowest = false
     if not level.is_reached {
       share_the_rest(edit ideal.shares, is_rising, model.panel_size)
       break
@@ -78,7 +80,11 @@ fn next_level(
 
     // Only rounding errors in the earlier levels can make an obstacle that lowering won't remove.
     if stuck.is_empty() or obstacle.shortfall >= rate * (level.share - margin) { return level }
-    level = Level { share: level.share - obstacle.shortfall / rate, stuck }
+    level = Level {
+      share: level.share - obstacle.shortfall / rate,
+      stuck,
+      weights: obstacle.weights,
+    }
   }
 }
 

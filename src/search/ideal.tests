@@ -1,4 +1,6 @@
 import random
+import ../evidence/ceiling { find_ceiling }
+import ../evidence/eligibility { Eligibility }
 import ../pool { Pool }
 import ../samples { town, village, villagers }
 
@@ -12,10 +14,15 @@ fn percents(ideal: Ideal) -> Text {
   ideal.shares.map(share => (100.0 * share).to_fixed(1)).join(" ")
 }
 
+fn village_ceiling(ideal: Ideal) -> Int {
+  panels: List<List<Text>> = [["ann", "di"], ["bob", "cy"], ["ann", "ed"], ["ann", "flo"]]
+  find_ceiling(Eligibility(village(), panels, []), 1_000_000_000, ideal.weights)
+}
+
 test "each group shares its seats evenly" {
   ideal = ideal_of(village())
   expect percents(ideal) == "50.0 25.0 50.0 25.0 25.0 25.0"
-  expect (ideal.ceiling - 0.25).abs() < 1e-9
+  expect village_ceiling(ideal) == 250_000_000
 }
 
 test "a full household stops rising, and the others go on" {
@@ -24,7 +31,8 @@ test "a full household stops rising, and the others go on" {
 
 test "with no budget, it guesses equal chances and claims no ceiling that's too low" {
   ideal = ideal_of(village(), steps: 0)
-  expect percents(ideal) == "33.3 33.3 33.3 33.3 33.3 33.3" and ideal.ceiling >= 0.25
+  expect percents(ideal) == "33.3 33.3 33.3 33.3 33.3 33.3"
+    and village_ceiling(ideal) >= 250_000_000
 }
 
 // If rounding errors stopped the levels early, the guess for the rest would miss some quota.
