@@ -54,6 +54,7 @@ pub fn replace_dropouts(
 ) -> Refill fails RefillError {
   claim if succeeds { refill.is_honest_refill(pool, members, withdrawn, result) }
   claim if succeeds { pool.is_valid_panel(result.members) }
+  claim if fails :impossible { refill.has_no_refill(pool, pool.quotas, members, withdrawn) }
 
   refill.fill_seats(pool, members, withdrawn, :exact, seed, budget)
 }
@@ -69,6 +70,7 @@ pub fn closest_replacements(
   budget: Size = default_budget,
 ) -> Refill fails RefillError {
   claim if succeeds { refill.is_honest_refill(pool, members, withdrawn, result) }
+  claim if fails :impossible { refill.has_no_refill(pool, [], members, withdrawn) }
 
   refill.fill_seats(pool, members, withdrawn, :closest, seed, budget)
 }

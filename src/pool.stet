@@ -127,7 +127,7 @@ internal fn Pool.has_trait(self, id: Text, quota: Quota) -> Bool {
 }
 
 // Whether nobody is here twice, and nobody with a housemate.
-fn Pool.are_apart(self, members: [Text]) -> Bool {
+internal fn Pool.are_apart(self, members: [Text]) -> Bool {
   claim result == every i in 0..members.size {
     every j in 0..i { not @clash(members[i], members[j]) }
   }

@@ -1,5 +1,7 @@
 // Fills the seats of members who drop out.
 import random
+import ./evidence/argument { refutes }
+import ./evidence/rules { Case, Limit, Rules }
 import ./pool { Pool, Quota }
 import ./search/budget { Budget }
 import ./search/finder { find_with_restarts }
@@ -40,9 +42,13 @@ pub fn fill_seats(
 ) -> Refill fails RefillError {
   claim if succeeds { is_honest_refill(pool, members, withdrawn, result) }
   claim if succeeds and fit == :exact { pool.is_valid_panel(result.members) }
+  claim if fails :impossible {
+    has_no_refill(pool, binding_quotas(pool, fit), members, withdrawn)
+  }
 
   check_ids(pool, members, withdrawn)
   stayers = members.filter(id => not withdrawn.has(id))
+  if not pool.are_apart(stayers) { fail :impossible }
   replacements = find_replacements(pool, stayers, withdrawn, fit, seed, steps)
   panel = stayers + replacements
   if not pool.can_seat(panel) or replacements.any(id => withdrawn.has(id) or members.has(id)) {
@@ -54,6 +60,13 @@ pub fn fill_seats(
 }
 
 fn check_ids(pool: Pool, members: [Text], withdrawn: [Text]) fails RefillError {
+  claim never fails :impossible
+  claim if succeeds {
+    every i in 0..members.size {
+      every j in 0..i { members[i] != members[j] }
+    }
+  }
+
   // A misspelled dropout would otherwise keep their seat.
   for id in members + withdrawn {
     if not pool.volunteers.has(id) { fail :unknown_volunteer(id) }
@@ -72,6 +85,13 @@ fn find_replacements(
   seed: Int,
   steps: Size,
 ) -> List<Text> fails RefillError {
+  claim if fails :impossible {
+    every panel: List<Text> {
+      not (pool.is_panel_for(binding_quotas(pool, fit), panel)
+        and keeps_to(stayers, withdrawn, panel))
+    }
+  }
+
   ids = pool.volunteers.keys()
   model = Model(pool, pool.quotas)
   terms = Terms {
@@ -91,8 +111,51 @@ fn find_replacements(
 
   match finding {
     :found(panel) => panel.filter(person => not terms.required.has(person)).map(at => ids[at])
-    :impossible(_) => fail :impossible
+    :impossible(argument) => {
+      rules = Rules(pool, binding_quotas(pool, fit))
+      if refutes(argument, rules, refills_of(stayers, withdrawn)) { fail :impossible }
+      fail :search_ran_out
+    }
     :undecided => fail :search_ran_out
+  }
+}
+
+pub fn binding_quotas(pool: Pool, fit: Fit) -> List<Quota> {
+  match fit {
+    :exact => pool.quotas
+    :closest => []
+  }
+}
+
+fn refills_of(stayers: [Text], withdrawn: [Text]) -> Case {
+  claim every panel: List<Text> {
+    if keeps_to(stayers, withdrawn, panel) { result.covers(panel) }
+  }
+
+  var case = Case { caps: [Limit(withdrawn, 0)] }
+  for id in stayers {
+    invariant every panel: List<Text> {
+      if keeps_to(stayers, withdrawn, panel) { case.covers(panel) }
+    }
+
+    case.floors.push(Limit([id], 1))
+  }
+
+  case
+}
+
+spec fn keeps_to(stayers: [Text], withdrawn: [Text], panel: [Text]) -> Bool {
+  (every id in stayers { panel.has(id) }) and every id in panel { not withdrawn.has(id) }
+}
+
+// Whether every panel that meets these quotas unseats someone who stayed, or has someone who
+// withdrew.
+pub spec fn has_no_refill(pool: Pool, quotas: [Quota], before: [Text], withdrawn: [Text]) -> Bool {
+  every after: List<Text> {
+    if pool.is_panel_for(quotas, after) {
+      (any id in before { not withdrawn.has(id) and not after.has(id) })
+        or any id in after { withdrawn.has(id) }
+    }
   }
 }
 

@@ -25,6 +25,10 @@ test "with nobody suitable there's no refill, until the quotas are widened" {
   expect refill(wider, ["ann", "di"], ["ann"]).replacements == ["cy"]
 }
 
+test "there's no refill if two who stayed live together" {
+  expect refill(Pool(villagers(), [], 3), ["ann", "bob", "cy"], ["cy"]) fails :impossible
+}
+
 test "a slip in the ids, or too small a budget, is reported as such" {
   expect refill(village(), ["ann", "di"], ["dee"]) fails :unknown_volunteer("dee")
   expect refill(village(), ["ann", "dee"], []) fails :unknown_volunteer("dee")

@@ -1,6 +1,7 @@
 // Mends a panel that misses a few quotas, by swapping one member at a time. With many exact quotas,
 // this finds a panel long before backtracking would, but it can't show that there's none.
 import random { Rng }
+import ../evidence/argument { Argument }
 import ./budget { Budget }
 import ./model { Finding, Model, Terms }
 import ./simplex { sum_rows }
@@ -63,12 +64,18 @@ pub fn closest_panel(model: Model, terms: Terms, edit rng: Rng, edit budget: Bud
 
     // These appeals are all less than one seat's harm, so they only break ties.
     appeals = model.people.map(_ => rng.float())
-    var draft = Draft.rounded(model, terms, lots, appeals) else return :impossible([])
+    var draft =
+      Draft.rounded(model, terms, lots, appeals) else return :impossible(wrong_size(model, terms))
     if draft.settle(model, edit budget) { drafts.push(draft) }
   }
 
   closest = drafts.min_by(draft => draft.seats_missed(model)) else return :undecided
   :found(closest.members.sorted())
+}
+
+// The argument, from the panel's size alone, that too many are required or too few are available.
+fn wrong_size(model: Model, terms: Terms) -> Argument {
+  [:dead_end([if terms.required.size > model.panel_size { -1.0 } else { 1.0 }])]
 }
 
 // Gives each seat in turn to whoever suits it best, until none changes hands. Returns false if the
