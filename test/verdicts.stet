@@ -1,0 +1,89 @@
+// Plants facts in a pool that's too large to list the panels of, and expects the built package to
+// find them. A false verdict is ruled out by proof, but rounding errors could still spoil an
+// argument, and leave the answer as :search_ran_out.
+import random
+import sortition { Pool, Quota, Volunteer }
+
+const volunteer_count = 10_000
+const panel_size = 210
+const shape: List<Int> = [2, 3, 5, 7, 6]
+
+// Every farmer is rural. A few rural volunteers aren't farmers.
+fn volunteers() -> List<Volunteer> {
+  var rng = random.new(1), people = List<Volunteer>(), home = 0
+  for id in 0..volunteer_count {
+    var traits = Map<Text, Text>()
+    for category, values in shape {
+      traits["c{category}"] = "v{max(rng.below(values), rng.below(values))}"
+    }
+
+    is_farmer = rng.chance(0.1)
+    traits["farmer"] = "{is_farmer}"
+    traits["rural"] = "{is_farmer or rng.chance(0.005)}"
+    if not rng.chance(0.15) { home += 1 }
+    people.push(Volunteer { id: "p{id}", traits, household: "h{home}" })
+  }
+
+  people
+}
+
+fn pool_with(planted: [Quota]) -> Pool {
+  var quotas = List<Quota>()
+  for category, values in shape {
+    for value in 0..values {
+      seats = panel_size / values
+      quotas.push(Quota { category: "c{category}", value: "v{value}", min: seats, max: seats })
+    }
+  }
+
+  free = planted.map(quota => Quota { ..quota, value: "false", min: 0, max: panel_size })
+  Pool(volunteers(), quotas + planted + free, panel_size)
+}
+
+fn farmers_at_least(seats: Int) -> Quota {
+  Quota { category: "farmer", value: "true", min: seats, max: panel_size }
+}
+
+fn rural_at_most(seats: Int) -> Quota {
+  Quota { category: "rural", value: "true", min: 0, max: seats }
+}
+
+fn check(holds: Bool, what: Str) {
+  if not holds { panic("it isn't so that {what}") }
+}
+
+fn check_conflict() {
+  conflict: List<Quota> = [farmers_at_least(6), rural_at_most(5)]
+  pool = pool_with(conflict)
+  _ = sortition.build_lottery(pool, 1) catch :impossible(quotas) {
+    check(quotas == conflict, "just the two planted quotas are listed")
+    return
+  }
+
+  panic("six farmers fit in five rural seats")
+}
+
+// The farmers need all five rural seats, and sharing so few makes theirs the lowest chance.
+fn check_left_out_and_ceiling() {
+  pool = pool_with([farmers_at_least(5), rural_at_most(5)])
+  numbers = 1_000_000_000
+  lottery = sortition.build_lottery(pool, 1, numbers, budget: 60_000)
+  var farmers = 0
+  for id, volunteer in pool.volunteers {
+    is_farmer = volunteer.traits["farmer"] == "true"
+    if is_farmer { farmers += 1 }
+    if volunteer.traits["rural"] == "true" and not is_farmer {
+      check(lottery.left_out.get(id) == :fits_no_panel, "{id} is told that they fit no panel")
+    } else {
+      check(not lottery.left_out.has(id), "{id} has a chance")
+    }
+  }
+
+  Console.print("{lottery.left_out.size} left out, {farmers} farmers, ceiling {lottery.ceiling}")
+  check(lottery.ceiling == 5 * numbers / farmers, "the ceiling is a farmer's share of five seats")
+}
+
+fn main() {
+  check_conflict()
+  check_left_out_and_ceiling()
+}
