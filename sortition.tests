@@ -1,3 +1,4 @@
+import ./src/fairest { fairest_shares }
 import ./src/samples {
   every_panel, quota, resident, skills_pool, small_pool, town, village, village_quotas, villagers,
 }
@@ -217,6 +218,55 @@ test "the lowest chance is as high as that of a rival that sees every panel" {
     rival = rival_lowest_chance(panels, 300)
     expect lowest_chance(lottery) >= rival - 1 and lottery.ceiling >= rival
   }
+}
+
+// The rival may split a number. Whole ones can cost a chance a few, as each that's rounded up for
+// someone worse off comes out of it.
+fn expect_fairest_chances(pool: Pool, seed: Int) {
+  panels = every_panel(pool)
+  if panels.is_empty() { return }
+  lottery = build_lottery(pool, seed)
+  chances = lottery.chances.values().filter(chance => chance > 0).sorted()
+  fairest = fairest_shares(panels).map(share => share * F64(lottery.numbers))
+  expect chances.size == fairest.size and F64(lottery.ceiling + 1) > fairest[0]
+  for rank, chance in chances { expect F64(chance) >= fairest[rank] - 3.0 }
+}
+
+test "every chance, and not just the lowest, is within three numbers of the fairest" {
+  set_time_limit(120s)
+  for seed in 0..300 { expect_fairest_chances(small_pool(seed), seed) }
+}
+
+// p2 and p9 can share 7777 numbers evenly, at no cost to the other ten. Moves between two panels at
+// a time often stop well short of that.
+fn knotted_pool() -> Pool {
+  lines = [
+    "0 1 1 h3", "1 1 1", "0 0 2", "0 1 2 h3", "1 0 2 h3", "1 1 2", "1 1 2 h0", "1 1 2 h2",
+    "0 1 2 h0", "1 0 2 h1", "1 1 2 h0", "1 1 2 h1",
+  ]
+
+  volunteers = List.filled_by(lines.size, at => {
+    words = lines[at].words().map(word => "{word}")
+    traits = Map.of([0, 1, 2], category => ("c{category}", words[category]))
+    Volunteer { id: "p{at}", traits, household: words.get(3) }
+  })
+
+  quotas = [
+    quota("c0", "0", 1, 2),
+    quota("c0", "1", 1, 2),
+    quota("c1", "0", 1, 1),
+    quota("c1", "1", 1, 3),
+    quota("c2", "0", 0, 1),
+    quota("c2", "1", 0, 1),
+    quota("c2", "2", 2, 3),
+  ]
+
+  Pool(volunteers, quotas, 3)
+}
+
+test "a chance is raised even where that takes several moves at once" {
+  set_time_limit(120s)
+  expect_fairest_chances(knotted_pool(), each(715668, each(0..40)))
 }
 
 test "the lowest chance is raised where whole people can't reach the ideal" {

@@ -6,6 +6,7 @@ import ./budget { Budget }
 import ./finder { find_panel, usual_steps }
 import ./mix { Mix }
 import ./model { Model, Terms }
+import ./trade { trade_up }
 
 // Moving numbers between listed panels costs far less than finding a new one.
 const reweighings_per_round = 30
@@ -23,7 +24,8 @@ const sharpest: i32 = 1 << 20
 const sharpnesses: List<i32> = [sharpest, 4, 16, 64, 256, 1024, 4096, sharpest]
 
 // Heads for the ideal shares, which whole people can't always reach, and then lifts the lowest
-// chances at the cost of higher ones. Returns the fairest mix that a stage began or ended with.
+// chances at the cost of higher ones. Any steps that are left go to trades among many panels.
+// Returns the fairest mix that a stage began or ended with.
 pub fn balance(model: Model, start: Mix, ideal: [F64], edit rng: Rng, edit budget: Budget) -> Mix {
   var mix = copy start
   budget.at_most(budget.left - budget.left / 4, (edit part) => {
@@ -38,6 +40,7 @@ pub fn balance(model: Model, start: Mix, ideal: [F64], edit rng: Rng, edit budge
     if mix.is_fairer_than(fairest) { fairest = copy mix }
   }
 
+  trade_up(model, edit fairest, ideal, edit rng, edit budget)
   even_out(model, edit fairest, edit rng)
   fairest
 }

@@ -20,6 +20,14 @@ pub fn Mix.new(people: Size, panels: [List<Size>], numbers: Int) -> Mix {
   mix
 }
 
+pub fn Mix.of_entries(people: Size, entries: [Entry]) -> Mix {
+  var mix = Mix { entries: [], chances: List.filled(people, 0) }
+  for entry in entries { mix.give(entry.members, entry.weight) }
+  mix
+}
+
+pub fn Mix.numbers(self) -> Int { @entries.sum(entry => entry.weight) }
+
 // Whether the lowest chance is higher, or if they tie, the next lowest, and so on.
 pub fn Mix.is_fairer_than(self, other: Mix) -> Bool { @chances.sorted() > other.chances.sorted() }
 

@@ -2,7 +2,7 @@
 // person is a position in the pool's volunteers.
 import ../evidence/argument { Argument }
 import ../pool { Pool, Quota }
-import ./simplex { Choice, Group, Program }
+import ./simplex { Choice, Program }
 
 pub data Person {
   choice: Size,
@@ -47,14 +47,14 @@ pub fn Model.new(pool: Pool, quotas: [Quota]) -> Model {
       choices.push(rows)
     }
 
-    add_group(edit program, choices)
+    program.add_group(choices)
   }
 
   var capacities = households.map(_ => 1.0), totals = List<F64>()
   for row, quota in quotas {
     // A maximum far above the panel's size would only cost precision.
     most = quota.max.clamp(quota.min, max(quota.min, pool.panel_size))
-    add_group(edit program, [[row]])
+    program.add_group([[row]])
     capacities.push(F64(most - quota.min))
     totals.push(F64(most))
   }
@@ -95,15 +95,6 @@ fn rows_of(pool: Pool, quotas: [Quota], id: Text) -> List<Size> {
 
   rows.push(quotas.size)
   rows
-}
-
-// Adds a group with a choice for each list of rows, and a last choice that adds to no row.
-fn add_group(edit program: Program, choices: [List<Size>]) {
-  group = program.groups.size
-  first = program.choices.size
-  for rows in choices { program.choices.push(Choice { group, rows }) }
-  program.choices.push(Choice { group, rows: [] })
-  program.groups.push(Group { first, end: program.choices.size })
 }
 
 pub fn Model.everyone(self) -> List<Size> { List.filled_by(@people.size, person => person) }

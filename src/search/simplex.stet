@@ -21,6 +21,15 @@ pub data Group { first: Size, end: Size }
 
 pub data Program { choices: List<Choice>, groups: List<Group> }
 
+// Adds a group with a choice for each list of rows, and a last choice that adds to no row.
+pub fn Program.add_group(edit self, choices: [List<Size>]) {
+  group = @groups.size
+  first = @choices.size
+  for rows in choices { @choices.push(Choice { group, rows }) }
+  @choices.push(Choice { group, rows: [] })
+  @groups.push(Group { first, end: @choices.size })
+}
+
 // A weighted sum of the rows that falls short of its total by `shortfall`, whatever the groups
 // choose. Each unit that a group has to give to a choice adds that choice's regret to it.
 pub data Obstacle { weights: List<F64>, shortfall: F64, regrets: List<F64> }

@@ -1,0 +1,72 @@
+// A slow rival to the search, which sees every panel and shares no code with it. It works out the
+// best chances that any lottery could give: the lowest as high as it can be, then the next lowest,
+// and so on.
+
+const epsilon = 1e-9
+
+// For everyone who's on some panel, their share of the numbers, from the lowest up.
+pub fn fairest_shares(panels: [List<Size>]) -> List<F64> {
+  people = Set.of(panels.flat_map(panel => panel)).keys()
+  var shares = List<F64?>.filled(people.size, none)
+  while shares.has(none) {
+    // A row with a price is one that keeps the level from being higher.
+    (level, prices) = highest_level(panels, people, shares)
+    for at in 0..people.size {
+      if shares[at] is none and prices[at] > 1e-6 { shares[at] = level }
+    }
+  }
+
+  shares.filter_map(share => share).sorted_by(share => share)
+}
+
+// The most that everyone without a share can have, while the others keep theirs. The columns are
+// the panels' weights, the level, and the part of the shares that's kept. That part starts at 0,
+// and is worth so much that it ends at 1.
+fn highest_level(panels: [List<Size>], people: [Size], shares: [F64?]) -> (F64, List<F64>) {
+  var rows = List<List<F64>>()
+  for at, person in people {
+    seats = panels.map(panel => if panel.has(person) { -1.0 } else { 0.0 })
+    rows.push(seats + if shares[at] is some(share) { [0.0, share] } else { [1.0, 0.0] })
+  }
+
+  nothing = panels.map(_ => 0.0)
+  rows += [panels.map(_ => 1.0) + [0.0, 0.0], nothing + [0.0, 1.0]]
+  (best, prices) = maximize(nothing + [1.0, 1000.0], rows, people.map(_ => 0.0) + [1.0, 1.0])
+  (best - 1000.0, prices)
+}
+
+// The textbook simplex method, with Bland's rule. Each row's sum is at most its limit. Returns the
+// best value, and each row's price.
+fn maximize(values: [F64], rows: [List<F64>], limits: [F64]) -> (F64, List<F64>) {
+  var tableau = List.filled_by(rows.size, i => {
+    rows[i] + List.filled_by(rows.size, j => if i == j { 1.0 } else { 0.0 }) + [limits[i]]
+  })
+
+  tableau.push(values.map(value => -value) + List.filled(rows.size + 1, 0.0))
+  var basis = List.filled_by(rows.size, i => values.size + i)
+  last = values.size + rows.size
+  while tableau[rows.size][..last].find_where(cost => cost < -1e-7) is some(column) {
+    limiting = List.filled_by(rows.size, i => i).filter(i => tableau[i][column] > 1e-7)
+    ratios = tableau.map(row => row[last] / row[column])
+    least = limiting.map(i => ratios[i]).min() else panic("the level has a limit")
+    leaving = limiting.filter(i => ratios[i] < least + epsilon).min_by(i => basis[i])
+      else panic("some row has the least ratio")
+
+    pivot = tableau[leaving].map(entry => entry / tableau[leaving][column])
+    for edit row in tableau {
+      factor = row[column]
+      for j in 0..=last { row[j] -= factor * pivot[j] }
+    }
+
+    tableau[leaving] = pivot
+    basis[leaving] = column
+  }
+
+  (tableau[rows.size][last], copy tableau[rows.size][values.size..last])
+}
+
+test "the rival raises the lowest shares first, and then the others" {
+  // 0, 1 and 2 share one seat, and 3 and 4 share the other.
+  shares = fairest_shares([[0, 3], [1, 3], [2, 3], [2, 4], [1, 4]])
+  expect shares.map(share => share.to_fixed(3)).join(" ") == "0.333 0.333 0.333 0.500 0.500"
+}

@@ -1,0 +1,175 @@
+// Raises chances that no move between two panels can. Such a move may have to cost someone who's
+// worse off, where several at once would make it up to them. So this weighs all the known panels
+// afresh, as a linear program with a row for each person.
+import random { Rng }
+import ./budget { Budget }
+import ./finder { find_panel, usual_steps }
+import ./mix { Entry, Mix }
+import ./model { Model, Terms }
+import ./simplex { Choice, Group, Outcome, Program, Simplex, tolerance }
+
+// How many solutions in a row may be lost in rounding to whole numbers, before a person's turn
+// ends.
+const rounding_tries = 50
+
+// How many searches there are for a panel that gets past an obstacle.
+const panel_tries = 5
+
+// Raises each chance in turn, from the lowest, at the cost of only those that stay at least as
+// high.
+pub fn trade_up(model: Model, edit mix: Mix, ideal: [F64], edit rng: Rng, edit budget: Budget) {
+  // Each person takes at least one program, which has about a pivot for each person.
+  people = model.people.size
+  if budget.left / pivot_steps(model, mix.entries.size) / people < people { return }
+
+  var known = mix.entries.map(entry => entry.members)
+  while not budget.is_spent() and not is_near(mix, ideal) {
+    before = copy mix
+    var order = model.everyone().filter(person => ideal[person] > 0.0)
+    rng.shuffle(edit order)
+    for person in order.sorted_by(person => before.chances[person]) {
+      raise(model, edit mix, edit known, person, edit rng, edit budget)
+    }
+
+    if not mix.is_fairer_than(before) { break }
+  }
+}
+
+// Whether nobody is more than a number short of their ideal share, once that's rounded down.
+fn is_near(mix: Mix, ideal: [F64]) -> Bool {
+  numbers = F64(mix.numbers())
+  for person, chance in mix.chances {
+    if F64(chance + 2) <= ideal[person] * numbers { return false }
+  }
+
+  true
+}
+
+fn raise(
+  model: Model,
+  edit mix: Mix,
+  edit known: List<List<Size>>,
+  person: Size,
+  edit rng: Rng,
+  edit budget: Budget,
+) {
+  // Most people can't gain even one number, so that's tried first.
+  var gain = 1, most = mix.numbers() - mix.chances[person], tries = 0
+  while most > 0 and tries < rounding_tries and not budget.is_spent() {
+    goal = mix.chances[person] + gain
+    var floors = mix.chances.map(chance => F64(min(chance, goal)) / F64(mix.numbers()))
+    floors[person] = F64(goal) / F64(mix.numbers())
+    match weigh_above(model, edit known, floors, edit rng, edit budget) {
+      some(shares) => {
+        traded = Mix.of_entries(model.people.size, whole_entries(known, shares, mix.numbers()))
+        tries += 1
+        if traded.is_fairer_than(mix) { (mix, most, tries) = (traded, most - gain, 0) }
+      }
+      none => most = gain - 1
+    }
+
+    gain = rng.between(1, max(most, 1))
+  }
+}
+
+// A share of the numbers for each known panel, that gives everyone their floor. It adds to the
+// known panels while they aren't enough, and returns none when it finds no more that would help.
+fn weigh_above(
+  model: Model,
+  edit known: List<List<Size>>,
+  floors: [F64],
+  edit rng: Rng,
+  edit budget: Budget,
+) -> List<F64>? {
+  loop {
+    match solve_with(model, known, floors, edit rng, edit budget) {
+      :solved(amounts) => return copy amounts[..known.size]
+      :blocked(obstacle) => {
+        better = try better_panel(model, known, obstacle.weights, edit rng, edit budget)
+        known.push(better)
+      }
+      :unfinished => return none
+    }
+  }
+}
+
+// The first group shares the numbers among the panels. Then each person has a group that tops their
+// row up to one more than their floor, which it can only do if they have that floor.
+fn solve_with(
+  model: Model,
+  panels: [List<Size>],
+  floors: [F64],
+  edit rng: Rng,
+  edit budget: Budget,
+) -> Outcome {
+  var program = Program {
+    choices: panels.map(rows => Choice { group: 0, rows }),
+    groups: [Group { first: 0, end: panels.size }],
+  }
+
+  for person in 0..floors.size { program.add_group([[person]]) }
+
+  // Any solution will do, and with other prices the next may round better.
+  prices = program.choices.map(_ => rng.float())
+  capacities = program.groups.map(_ => 1.0)
+  totals = floors.map(floor => floor + 1.0)
+  var simplex = Simplex(program, capacities, totals, prices, prices.map(_ => true))
+
+  steps = pivot_steps(model, panels.size)
+  var pivots = Budget(budget.left / steps)
+  outcome = simplex.solve(program, edit pivots)
+  budget.charge((budget.left / steps - pivots.left + 1) * steps)
+  outcome
+}
+
+// A pivot goes over the matrix and every panel, and some 20 of those entries make a person's part
+// of a step.
+fn pivot_steps(model: Model, panels: Size) -> Int {
+  people = model.people.size
+  1 + (people + panels * model.panel_size / people) / 20
+}
+
+// A panel whose members weigh more than those of any known one.
+fn better_panel(
+  model: Model,
+  known: [List<Size>],
+  weights: [F64],
+  edit rng: Rng,
+  edit budget: Budget,
+) -> List<Size>? {
+  largest = try weights.max()
+  prices = weights.map(weight => weight / largest)
+  best = try known.map(members => members.sum(person => prices[person])).max()
+  for attempt in 0..panel_tries {
+    // The first panel that a search comes to may not be the best, so later ones stray further.
+    noise = 1e-4 + F64(attempt) / F64(panel_tries)
+    noisy = prices.map(price => price + noise * rng.float())
+    finding = budget.at_most(usual_steps(model), (edit part) => {
+      find_panel(model, Terms {}, noisy, edit rng, edit part)
+    })
+
+    if finding is :found(members) and members.sum(person => prices[person]) > best + tolerance {
+      return members
+    }
+  }
+
+  none
+}
+
+// Rounds the running total, so that exactly all the numbers are handed out.
+fn whole_entries(panels: [List<Size>], shares: [F64], numbers: Int) -> List<Entry> {
+  var entries = List<Entry>(), total = 0.0, given = 0
+  for at, members in panels {
+    total += shares[at]
+    end = if at == panels.size - 1 {
+      numbers
+    } else {
+      (total * F64(numbers)).round().to_int_clamped(given, numbers)
+    }
+
+    if end > given { entries.push(Entry { members, weight: end - given }) }
+    given = end
+  }
+
+  entries
+}
