@@ -1,6 +1,7 @@
 import ./src/fairest { fairest_shares }
 import ./src/samples {
-  every_panel, quota, resident, skills_pool, small_pool, town, village, village_quotas, villagers,
+  crowded_pool, every_panel, quota, resident, skills_pool, small_pool, town, village,
+  village_quotas, villagers,
 }
 
 // This reads the rules from SPEC.md again, and calls nothing of the package's.
@@ -235,6 +236,7 @@ fn expect_fairest_chances(pool: Pool, seed: Int) {
 test "every chance, and not just the lowest, is within three numbers of the fairest" {
   set_time_limit(120s)
   for seed in 0..300 { expect_fairest_chances(small_pool(seed), seed) }
+  for seed in 100..130 { expect_fairest_chances(crowded_pool(seed), seed) }
 }
 
 // p2 and p9 can share 7777 numbers evenly, at no cost to the other ten. Moves between two panels at
@@ -268,6 +270,8 @@ test "a chance is raised even where that takes several moves at once" {
   set_time_limit(120s)
   expect_fairest_chances(knotted_pool(), each(715668, each(0..40)))
 }
+
+test "chances that are tied rise together" { expect_fairest_chances(crowded_pool(4616), 4616) }
 
 test "the lowest chance is raised where whole people can't reach the ideal" {
   // Two seats have to bring the skills a, b and c once each. Every panel has just one of the twelve

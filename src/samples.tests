@@ -1,5 +1,5 @@
 // Pools that several files' tests share.
-import random
+import random { Rng }
 import ./pool { Pool, Quota, Volunteer }
 
 pub fn resident(id: Str, age: Str, area: Str, household: Text? = none) -> Volunteer {
@@ -37,14 +37,28 @@ pub fn village() -> Pool { Pool(villagers(), village_quotas(), 2) }
 // A pool that's small enough to list every panel of. Its quotas are set around the counts of its
 // first few volunteers, so that they're often tight and usually possible.
 pub fn small_pool(seed: Int) -> Pool {
-  var rng = random.new(seed), volunteers = List<Volunteer>(), quotas = List<Quota>()
+  var rng = random.new(seed)
   count = rng.between(4, 11)
   size = rng.between(1, count / 2 + 1)
+  tight_pool(edit rng, count, size, housed: 0.3, homes: 3)
+}
+
+// The same with up to 24 volunteers, and more of them living together.
+pub fn crowded_pool(seed: Int) -> Pool {
+  var rng = random.new(seed)
+  count = rng.between(12, 24)
+  size = rng.between(1, 5)
+  tight_pool(edit rng, count, size, housed: 0.5, homes: 4)
+}
+
+// `housed` is the part of the volunteers who name one of the homes.
+fn tight_pool(edit rng: Rng, count: Int, size: Int, housed: F64, homes: Int) -> Pool {
+  var volunteers = List<Volunteer>(), quotas = List<Quota>()
   values = List.filled_by(rng.between(1, 5), _ => rng.between(2, 3))
   for id in 0..count {
     var traits = Map<Text, Text>()
     for category, choices in values { traits["c{category}"] = "v{rng.below(choices)}" }
-    household: Text? = if rng.chance(0.3) { "h{rng.below(3)}" } else { none }
+    household: Text? = if rng.chance(housed) { "h{rng.below(homes)}" } else { none }
     volunteers.push(Volunteer { id: "p{id}", traits, household })
   }
 
@@ -62,19 +76,18 @@ pub fn small_pool(seed: Int) -> Pool {
 // Every valid panel, as positions in the pool, found by trying every set of volunteers.
 pub fn every_panel(pool: Pool) -> List<List<Size>> {
   ids = pool.volunteers.keys()
-  var panels = List<List<Size>>()
-  for mask in 0..(1 << ids.size) {
-    var members = List<Size>()
-    for at in 0..ids.size {
-      if ((mask >> at) & 1) == 1 { members.push(at) }
-    }
+  sets_of(pool.panel_size, ids.size).filter(members => pool.allows(members.map(at => ids[at])))
+}
 
-    if members.size == pool.panel_size and pool.allows(members.map(at => ids[at])) {
-      panels.push(members)
-    }
+// Every ascending list of this many numbers below `end`.
+fn sets_of(size: Int, end: Size) -> List<List<Size>> {
+  if size == 0 { return [[]] }
+  var sets = List<List<Size>>()
+  for last in 0..end {
+    for earlier in sets_of(size - 1, last) { sets.push(earlier + [last]) }
   }
 
-  panels
+  sets
 }
 
 // Each volunteer has two of three skills, and each skill is wanted this many times. Fractions of

@@ -10,28 +10,26 @@ import ./simplex { Choice, Group, Outcome, Program, Simplex, tolerance }
 
 // How many solutions in a row may be lost in rounding to whole numbers, before a person's turn
 // ends.
-const rounding_tries = 50
+const rounding_tries = 20
 
 // How many searches there are for a panel that gets past an obstacle.
 const panel_tries = 5
 
-// Raises each chance in turn, from the lowest, at the cost of only those that stay at least as
-// high.
+// Raises everyone's chance together, and leaves behind each who can't be raised even alone.
 pub fn trade_up(model: Model, edit mix: Mix, ideal: [F64], edit rng: Rng, edit budget: Budget) {
   // Each person takes at least one program, which has about a pivot for each person.
   people = model.people.size
   if budget.left / pivot_steps(model, mix.entries.size) / people < people { return }
 
   var known = mix.entries.map(entry => entry.members)
-  while not budget.is_spent() and not is_near(mix, ideal) {
-    before = copy mix
-    var order = model.everyone().filter(person => ideal[person] > 0.0)
-    rng.shuffle(edit order)
-    for person in order.sorted_by(person => before.chances[person]) {
-      raise(model, edit mix, edit known, person, edit rng, edit budget)
+  var rising = model.everyone().filter(person => ideal[person] > 0.0)
+  rng.shuffle(edit rising)
+  while not rising.is_empty() and not budget.is_spent() and not is_near(mix, ideal) {
+    _ = raise(model, edit mix, edit known, rising, edit rng, edit budget)
+    lowest = rising.min_by(person => mix.chances[person]) else panic("someone is rising")
+    if not raise(model, edit mix, edit known, [lowest], edit rng, edit budget) {
+      rising.retain(person => person != lowest)
     }
-
-    if not mix.is_fairer_than(before) { break }
   }
 }
 
@@ -45,20 +43,24 @@ fn is_near(mix: Mix, ideal: [F64]) -> Bool {
   true
 }
 
+// Raises the lowest chance among these people, at the cost of only those who stay at least as high.
+// Returns whether it rose.
 fn raise(
   model: Model,
   edit mix: Mix,
   edit known: List<List<Size>>,
-  person: Size,
+  people: [Size],
   edit rng: Rng,
   edit budget: Budget,
-) {
-  // Most people can't gain even one number, so that's tried first.
-  var gain = 1, most = mix.numbers() - mix.chances[person], tries = 0
+) -> Bool {
+  start = lowest_chance(mix, people)
+
+  // Usually they can't gain even one number, so that's tried first.
+  var gain = 1, most = mix.numbers() - start, tries = 0
   while most > 0 and tries < rounding_tries and not budget.is_spent() {
-    goal = mix.chances[person] + gain
+    goal = lowest_chance(mix, people) + gain
     var floors = mix.chances.map(chance => F64(min(chance, goal)) / F64(mix.numbers()))
-    floors[person] = F64(goal) / F64(mix.numbers())
+    for person in people { floors[person] = F64(goal) / F64(mix.numbers()) }
     match weigh_above(model, edit known, floors, edit rng, edit budget) {
       some(shares) => {
         traded = Mix.of_entries(model.people.size, whole_entries(known, shares, mix.numbers()))
@@ -70,6 +72,12 @@ fn raise(
 
     gain = rng.between(1, max(most, 1))
   }
+
+  lowest_chance(mix, people) > start
+}
+
+fn lowest_chance(mix: Mix, people: [Size]) -> Int {
+  people.map(person => mix.chances[person]).min() else panic("there's someone to raise")
 }
 
 // A share of the numbers for each known panel, that gives everyone their floor. It adds to the
