@@ -273,6 +273,11 @@ test "a chance is raised even where that takes several moves at once" {
 
 test "chances that are tied rise together" { expect_fairest_chances(crowded_pool(4616), 4616) }
 
+test "a trade isn't lost where its weights are seldom whole" {
+  set_time_limit(120s)
+  expect_fairest_chances(crowded_pool(6158), 6158)
+}
+
 test "the lowest chance is raised where whole people can't reach the ideal" {
   // Two seats have to bring the skills a, b and c once each. Every panel has just one of the twelve
   // volunteers with two skills or none, though halves of four of them would also add up.

@@ -8,8 +8,7 @@ import ./mix { Entry, Mix }
 import ./model { Model, Terms }
 import ./simplex { Choice, Group, Outcome, Program, Simplex, tolerance }
 
-// How many solutions in a row may be lost in rounding to whole numbers, before a person's turn
-// ends.
+// How many solutions in a row may be lost in rounding to whole numbers, before a raise ends.
 const rounding_tries = 20
 
 // How many searches there are for a panel that gets past an obstacle.
@@ -17,7 +16,8 @@ const panel_tries = 5
 
 // Raises everyone's chance together, and leaves behind each who can't be raised even alone.
 pub fn trade_up(model: Model, edit mix: Mix, ideal: [F64], edit rng: Rng, edit budget: Budget) {
-  // Each person takes at least one program, which has about a pivot for each person.
+  // Each person takes at least one program, which has about a pivot for each person. A large pool's
+  // budget wouldn't get far with that.
   people = model.people.size
   if budget.left / pivot_steps(model, mix.entries.size) / people < people { return }
 
@@ -59,13 +59,16 @@ fn raise(
   var gain = 1, most = mix.numbers() - start, tries = 0
   while most > 0 and tries < rounding_tries and not budget.is_spent() {
     goal = lowest_chance(mix, people) + gain
-    var floors = mix.chances.map(chance => F64(min(chance, goal)) / F64(mix.numbers()))
-    for person in people { floors[person] = F64(goal) / F64(mix.numbers()) }
-    match weigh_above(model, edit known, floors, edit rng, edit budget) {
-      some(shares) => {
-        traded = Mix.of_entries(model.people.size, whole_entries(known, shares, mix.numbers()))
+    var floors = mix.chances.map(chance => min(chance, goal))
+    for person in people { floors[person] = goal }
+    match weigh_above(model, edit known, floors, mix.numbers(), edit rng, edit budget) {
+      some(weights) => {
         tries += 1
-        if traded.is_fairer_than(mix) { (mix, most, tries) = (traded, most - gain, 0) }
+        rounded =
+          round_off(model, edit known, weights, floors, mix.numbers(), edit rng, edit budget)
+        if rounded is some(traded) and traded.is_fairer_than(mix) {
+          (mix, most, tries) = (traded, most - gain, 0)
+        }
       }
       none => most = gain - 1
     }
@@ -80,18 +83,51 @@ fn lowest_chance(mix: Mix, people: [Size]) -> Int {
   people.map(person => mix.chances[person]).min() else panic("there's someone to raise")
 }
 
-// A share of the numbers for each known panel, that gives everyone their floor. It adds to the
-// known panels while they aren't enough, and returns none when it finds no more that would help.
+// Hands out the whole numbers in the weights, and then weighs the few that are left again, so that
+// those who lost by the rounding get them. Returns none if that leaves no way to meet the floors.
+fn round_off(
+  model: Model,
+  edit known: List<List<Size>>,
+  take first_weights: List<F64>,
+  floors: [Int],
+  numbers: Int,
+  edit rng: Rng,
+  edit budget: Budget,
+) -> Mix? {
+  var entries = List<Entry>(), weights = first_weights
+  loop {
+    var wholes = weights.map(weight => (weight + 1e-6).floor().to_int_clamped(0, numbers))
+    if wholes.sum() == 0 { wholes[try weights.find_max_by(weight => weight)] = 1 }
+    for at, weight in wholes {
+      if weight > 0 { entries.push(Entry { members: known[at], weight }) }
+    }
+
+    mix = Mix.of_entries(floors.size, entries)
+    left = numbers - mix.numbers()
+    if left <= 0 {
+      return if left == 0 { mix } else { none }
+    }
+
+    owed = List.filled_by(floors.size, person => max(floors[person] - mix.chances[person], 0))
+    weights = try weigh_above(model, edit known, owed, left, edit rng, edit budget)
+  }
+}
+
+// A part of the numbers for each known panel, maybe in fractions, that gives everyone their floor.
+// It adds to the known panels while they aren't enough, and returns none when it finds no more that
+// would help.
 fn weigh_above(
   model: Model,
   edit known: List<List<Size>>,
-  floors: [F64],
+  floors: [Int],
+  numbers: Int,
   edit rng: Rng,
   edit budget: Budget,
 ) -> List<F64>? {
+  shares = floors.map(floor => F64(floor) / F64(numbers))
   loop {
-    match solve_with(model, known, floors, edit rng, edit budget) {
-      :solved(amounts) => return copy amounts[..known.size]
+    match solve_with(model, known, shares, edit rng, edit budget) {
+      :solved(amounts) => return amounts[..known.size].map(share => share * F64(numbers))
       :blocked(obstacle) => {
         better = try better_panel(model, known, obstacle.weights, edit rng, edit budget)
         known.push(better)
@@ -162,22 +198,4 @@ fn better_panel(
   }
 
   none
-}
-
-// Rounds the running total, so that exactly all the numbers are handed out.
-fn whole_entries(panels: [List<Size>], shares: [F64], numbers: Int) -> List<Entry> {
-  var entries = List<Entry>(), total = 0.0, given = 0
-  for at, members in panels {
-    total += shares[at]
-    end = if at == panels.size - 1 {
-      numbers
-    } else {
-      (total * F64(numbers)).round().to_int_clamped(given, numbers)
-    }
-
-    if end > given { entries.push(Entry { members, weight: end - given }) }
-    given = end
-  }
-
-  entries
 }

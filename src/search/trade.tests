@@ -12,8 +12,9 @@ test "on any budget, trades keep the numbers and make nothing less fair" (seed: 
   pool = small_pool(seed)
   panels = every_panel(pool)
   if panels.is_empty() { return }
-  start = Mix(pool.volunteers.size, panels, 100)
+  numbers = each(3, 100, 1_000_000_000)
+  start = Mix(pool.volunteers.size, panels, numbers)
   mix = traded(pool, start, steps)
-  expect mix.numbers() == 100 and not start.is_fairer_than(mix)
+  expect mix.numbers() == numbers and not start.is_fairer_than(mix)
   expect mix.entries.all(entry => entry.weight > 0 and panels.has(entry.members))
 }
