@@ -278,6 +278,17 @@ test "a trade isn't lost where its weights are seldom whole" {
   expect_fairest_chances(crowded_pool(6158), 6158)
 }
 
+test "with a billion numbers, the higher chances are as fair" {
+  set_time_limit(120s)
+  (pool_seed, seed) = each((4616, 715668), (850, 850), (1066, 1066))
+  pool = crowded_pool(pool_seed)
+  chances =
+    build_lottery(pool, seed, 1_000_000_000).chances.values().filter(chance => chance > 0).sorted()
+  for rank, share in fairest_shares(every_panel(pool)) {
+    expect F64(chances[rank]) / 1e9 >= share - 3e-4
+  }
+}
+
 test "the lowest chance is raised where whole people can't reach the ideal" {
   // Two seats have to bring the skills a, b and c once each. Every panel has just one of the twelve
   // volunteers with two skills or none, though halves of four of them would also add up.

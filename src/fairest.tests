@@ -32,7 +32,17 @@ fn highest_level(panels: [List<Size>], people: [Size], shares: [F64?]) -> (F64, 
   nothing = panels.map(_ => 0.0)
   rows += [panels.map(_ => 1.0) + [0.0, 0.0], nothing + [0.0, 1.0]]
   (best, prices) = maximize(nothing + [1.0, 1000.0], rows, people.map(_ => 0.0) + [1.0, 1.0])
-  (best - 1000.0, prices)
+  (simplest_fraction(best - 1000.0), prices)
+}
+
+// A level is a fraction, and any rounding error in it would be multiplied by the later levels.
+fn simplest_fraction(near: F64) -> F64 {
+  for parts in 1..100_000 {
+    fraction = (near * F64(parts)).round() / F64(parts)
+    if (fraction - near).abs() < epsilon { return fraction }
+  }
+
+  panic("a small pool's levels are simple fractions")
 }
 
 // The textbook simplex method, with Bland's rule. Each row's sum is at most its limit. Returns the

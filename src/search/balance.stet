@@ -6,7 +6,7 @@ import ./budget { Budget }
 import ./finder { find_panel, usual_steps }
 import ./mix { Mix }
 import ./model { Model, Terms }
-import ./trade { trade_up }
+import ./trade { steps_to_save, trade_up }
 
 // Moving numbers between listed panels costs far less than finding a new one.
 const reweighings_per_round = 30
@@ -23,10 +23,27 @@ const sharpest: i32 = 1 << 20
 // one move improves, so then the search starts gently, and sharpens by degrees.
 const sharpnesses: List<i32> = [sharpest, 4, 16, 64, 256, 1024, 4096, sharpest]
 
-// Heads for the ideal shares, which whole people can't always reach, and then lifts the lowest
-// chances at the cost of higher ones. Any steps that are left go to trades among many panels.
-// Returns the fairest mix that a stage began or ended with.
+// Moves numbers between two panels at a time, and then trades them among many with the steps that
+// are left.
 pub fn balance(model: Model, start: Mix, ideal: [F64], edit rng: Rng, edit budget: Budget) -> Mix {
+  var mix = budget.at_most(budget.left - steps_to_save(model, start, budget), (edit part) => {
+    move_in_stages(model, start, ideal, edit rng, edit part)
+  })
+
+  trade_up(model, edit mix, ideal, edit rng, edit budget)
+  even_out(model, edit mix, edit rng)
+  mix
+}
+
+// Heads for the ideal shares, which whole people can't always reach, and then lifts the lowest
+// chances at the cost of higher ones. Returns the fairest mix that a stage began or ended with.
+fn move_in_stages(
+  model: Model,
+  start: Mix,
+  ideal: [F64],
+  edit rng: Rng,
+  edit budget: Budget,
+) -> Mix {
   var mix = copy start
   budget.at_most(budget.left - budget.left / 4, (edit part) => {
     pursue(model, edit mix, Aim { targets: ideal, sharpness: 1 }, edit rng, edit part)
@@ -40,8 +57,6 @@ pub fn balance(model: Model, start: Mix, ideal: [F64], edit rng: Rng, edit budge
     if mix.is_fairer_than(fairest) { fairest = copy mix }
   }
 
-  trade_up(model, edit fairest, ideal, edit rng, edit budget)
-  even_out(model, edit fairest, edit rng)
   fairest
 }
 

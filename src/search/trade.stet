@@ -11,15 +11,15 @@ import ./simplex { Choice, Group, Outcome, Program, Simplex, tolerance }
 // How many solutions in a row may be lost in rounding to whole numbers, before a raise ends.
 const rounding_tries = 20
 
+// The solver can't tell apart shares that are much closer than one part in this many.
+const finest_division = 100_000
+
 // How many searches there are for a panel that gets past an obstacle.
 const panel_tries = 5
 
 // Raises everyone's chance together, and leaves behind each who can't be raised even alone.
 pub fn trade_up(model: Model, edit mix: Mix, ideal: [F64], edit rng: Rng, edit budget: Budget) {
-  // Each person takes at least one program, which has about a pivot for each person. A large pool's
-  // budget wouldn't get far with that.
-  people = model.people.size
-  if budget.left / pivot_steps(model, mix.entries.size) / people < people { return }
+  if budget.left < fewest_steps(model, mix) { return }
 
   var known = mix.entries.map(entry => entry.members)
   var rising = model.everyone().filter(person => ideal[person] > 0.0)
@@ -31,6 +31,17 @@ pub fn trade_up(model: Model, edit mix: Mix, ideal: [F64], edit rng: Rng, edit b
       rising.retain(person => person != lowest)
     }
   }
+}
+
+// How many steps the earlier stages should leave for trades, since with many numbers they can use
+// any budget up on tiny moves. It's none in a large pool, where trades wouldn't get far.
+pub fn steps_to_save(model: Model, mix: Mix, budget: Budget) -> Int {
+  if budget.left / 30 >= fewest_steps(model, mix) { budget.left / 2 } else { 0 }
+}
+
+// Each person takes at least one program, which has about a pivot for each person.
+fn fewest_steps(model: Model, mix: Mix) -> Int {
+  model.people.size * model.people.size * pivot_steps(model, mix.entries.size)
 }
 
 // Whether nobody is more than a number short of their ideal share, once that's rounded down.
@@ -55,9 +66,10 @@ fn raise(
 ) -> Bool {
   start = lowest_chance(mix, people)
 
-  // Usually they can't gain even one number, so that's tried first.
-  var gain = 1, most = mix.numbers() - start, tries = 0
-  while most > 0 and tries < rounding_tries and not budget.is_spent() {
+  // Usually they can't gain at all, so the least gain that the solver can see is tried first.
+  least = mix.numbers().ceil_div(finest_division)
+  var gain = least, most = mix.numbers() - start, tries = 0
+  while most >= least and tries < rounding_tries and not budget.is_spent() {
     goal = lowest_chance(mix, people) + gain
     var floors = mix.chances.map(chance => min(chance, goal))
     for person in people { floors[person] = goal }
@@ -73,7 +85,7 @@ fn raise(
       none => most = gain - 1
     }
 
-    gain = rng.between(1, max(most, 1))
+    gain = rng.between(least, max(most, least))
   }
 
   lowest_chance(mix, people) > start
