@@ -33,7 +33,7 @@ pub fn build_lottery(
   seed: Int,
   numbers: Numbers = 10_000,
   budget: Size = default_budget,
-) -> Lottery fails BuildError {
+) -> Lottery fails BuildError uses nothing {
   claim if succeeds { identical(result.pool, pool) and result.numbers == numbers }
   claim if fails :impossible(quotas) {
     pool.is_conflict(quotas) and every members: List<Text> { not pool.is_valid_panel(members) }
@@ -51,7 +51,7 @@ pub fn replace_dropouts(
   withdrawn: [Text],
   seed: Int,
   budget: Size = default_budget,
-) -> Refill fails RefillError {
+) -> Refill fails RefillError uses nothing {
   claim if succeeds { refill.is_honest_refill(pool, members, withdrawn, result) }
   claim if succeeds { pool.is_valid_panel(result.members) }
   claim if fails :impossible { refill.has_no_refill(pool, pool.quotas, members, withdrawn) }
@@ -68,7 +68,7 @@ pub fn closest_replacements(
   withdrawn: [Text],
   seed: Int,
   budget: Size = default_budget,
-) -> Refill fails RefillError {
+) -> Refill fails RefillError uses nothing {
   claim if succeeds { refill.is_honest_refill(pool, members, withdrawn, result) }
   claim if fails :impossible { refill.has_no_refill(pool, [], members, withdrawn) }
 
