@@ -15,6 +15,11 @@ test "a panel has only volunteers, and none of them twice" {
   expect not pool.allows(["ed", "ed"]) and not pool.allows(["ed", "zed"])
 }
 
+test "ids and households that differ only in case are different" {
+  people = [resident("al", "old", "town", "Mill"), resident("Al", "old", "town", "mill")]
+  expect Pool(people, [], 2).allows(["al", "Al"])
+}
+
 test "a size or a quota that makes no sense is refused" {
   expect Pool(villagers(), [], 0) fails :size_not_positive(0)
   expect Pool([], [quota("age", "old", 2, 1)], 2) fails :bad_range(_)

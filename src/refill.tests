@@ -83,6 +83,24 @@ test "there's a refill exactly when some valid panel would do" (seed: u32, leave
   }
 }
 
+test "on any budget, a refill is sound or says that it ran out" (seed: u32, steps: u8) {
+  pool = small_pool(seed)
+  ids = pool.volunteers.keys()
+  members = (every_panel(pool).first() else return).map(person => ids[person])
+  dropouts = members.first_items(2)
+  fit = each(Fit.all)
+  refilled = fill_seats(pool, members, dropouts, fit, seed, steps) catch e {
+    if e is not :search_ran_out {
+      expect fill_seats(pool, members, dropouts, fit, seed, 10_000) fails :impossible
+    }
+
+    return
+  }
+
+  expect refilled.members == members[dropouts.size..] + refilled.replacements
+  expect refilled.missed.is_empty() == (seats_missed(pool, refilled.members) == 0)
+}
+
 test "the closest refill names the quotas that it misses" {
   missed = [quota("area", "farm", 0, 1)]
   expect closest(village(), ["ann", "di"], ["ann"])
