@@ -76,6 +76,7 @@ fn conflicting_quotas(pool: Pool, edit rng: Rng, edit budget: Budget) -> List<Qu
 
   var conflict = copy pool.quotas
   for done, quota in pool.quotas {
+    // Wherever the budget ends this, what's left still conflicts.
     invariant pool.is_conflict(conflict)
 
     if budget.is_spent() { break }

@@ -133,14 +133,7 @@ fn refills_of(stayers: [Text], withdrawn: [Text]) -> Case {
   }
 
   var case = Case { caps: [Limit(withdrawn, 0)] }
-  for id in stayers {
-    invariant every panel: List<Text> {
-      if keeps_to(stayers, withdrawn, panel) { case.covers(panel) }
-    }
-
-    case.floors.push(Limit([id], 1))
-  }
-
+  for id in stayers { case.floors.push(Limit([id], 1)) }
   case
 }
 

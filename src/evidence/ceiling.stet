@@ -14,8 +14,6 @@ pub fn find_ceiling(eligibility: Eligibility, numbers: Size, weights: [F64]) -> 
   without_unfit = Case { caps: [Limit(eligibility.unfit.keys(), 0)] }
   prove every members: List<Text> {
     if rules.pool.is_valid_panel(members) { rules.admits(without_unfit, members) }
-  } by {
-    prove every id in members { not eligibility.unfit.has(id) }
   }
 
   by_quotas = ceiling_by(Tariff(rules, without_unfit, weights), eligibility, numbers)
@@ -60,11 +58,6 @@ proof fn someone_has_at_most(tariff: Tariff, ids: [Text], draws: [List<Text>], m
   require every id: Text { tariff.cost(id) >= 0 }
   require spent(tariff, ids, draws) < (most + 1) * ids.sum(id => tariff.cost(id))
   claim any id in ids { times_seated(draws, id) <= most }
-
-  if every id in ids { times_seated(draws, id) > most } {
-    sum_le(ids, id => (most + 1) * tariff.cost(id), id => tariff.cost(id) * times_seated(draws, id))
-    sum_scaled(ids, most + 1, id => tariff.cost(id), id => (most + 1) * tariff.cost(id))
-  }
 }
 
 proof fn seats_use_allowance(tariff: Tariff, ids: [Text], draws: [List<Text>]) {
@@ -102,7 +95,6 @@ proof fn part_of_bill(tariff: Tariff, ids: [Text], members: [Text]) {
     some(at) => {
       others = members.without(at)
       part_of_bill(tariff, earlier, others)
-      sum_without(members, at, id => tariff.cost(id))
       sum_same(
         earlier,
         id => if members.has(id) { tariff.cost(id) } else { 0 },

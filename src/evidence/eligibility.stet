@@ -22,14 +22,10 @@ pub fn Eligibility.new(pool: Pool, panels: [List<Text>], exclusions: [Exclusion]
   rules = Rules(pool, pool.quotas)
   var fit = Set<Text>(), unfit = Set<Text>()
   for members in panels {
-    invariant every id in fit { pool.has_panel_with(id) }
-
     if pool.allows(members) { fit.extend(members) }
   }
 
   for exclusion in exclusions {
-    invariant every id in unfit { not pool.has_panel_with(id) }
-
     if exclusion.holds(rules) { unfit.add_all(exclusion.people) }
   }
 

@@ -59,12 +59,6 @@ fn Tariff.lift_costs(edit self, caps: [Limit]) {
   }
 
   for cap in reverse caps {
-    invariant every members: List<Text> {
-      if (old self).affords(members) and every each in caps { each.taken(members) <= each.seats } {
-        @affords(members)
-      }
-    }
-
     lowest = @lowest_cost(cap)
     if lowest < 0 { @charge(cap, -lowest) }
   }
@@ -80,13 +74,6 @@ fn Tariff.lower_costs(edit self, floors: [Limit]) {
   }
 
   for floor in reverse floors {
-    invariant every members: List<Text> {
-      if (old self).affords(members)
-          and every each in floors { each.taken(members) >= each.seats } {
-        @affords(members)
-      }
-    }
-
     lowest = @lowest_cost(floor)
     if lowest > 0 { @charge(floor, -lowest) }
   }
@@ -105,7 +92,6 @@ fn Tariff.charge(edit self, limit: Limit, rate: i128) {
   }
 
   for id in limit.people {
-    invariant @allowance == old @allowance
     invariant every other: Text {
       @cost(other)
         == (old self).cost(other)
