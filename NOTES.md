@@ -9,6 +9,10 @@
   large pool, which could reward someone who misreports their traits.
 - **Do replacements count toward a published chance?** Here they don't. A chance is that of being
   on the drawn panel, since nobody knows beforehand who will drop out.
+- **How exactly must rule 5 hold?** SPEC.md asks to raise the lowest chances "within a search
+  budget", and the very best lottery can take any amount of search. Here rule 5 is what the search
+  works toward until its budget ends, and whole numbers can leave a chance a few short. A lottery is
+  returned even if the search was cut off, and only `ceiling` shows how far short the lowest may be.
 
 ## Rules that must always hold
 1. Whichever number comes up, the panel has exactly the size we asked for, meets every quota, and
@@ -21,6 +25,8 @@
 6. Replacing dropouts unseats nobody who stayed, never calls back someone who withdrew, and leaves
    a panel that still meets rule 1, apart from any quotas that we chose to bend and were told of.
 7. Anyone with the same inputs and random numbers gets the same list and the same panel.
+8. We're only told that a panel or a refill is impossible when it is, and no lottery could beat the
+   ceiling that we publish.
 
 ## Other rules
 - Ids, households, categories and values are compared exactly, so "Mill" and "mill" differ.
@@ -30,6 +36,9 @@
   members are in the pool's order.
 - The quotas that `:impossible` lists can't be met together, and are narrowed down as far as the
   budget allows. If it lists none, there are fewer households than seats.
+- Who misses out when the budget or the numbers run short goes by lot, and so do ties among
+  replacements. Signing up early is no advantage.
+- A seed gives the same list only with the same version of the package.
 - Evening out the chances of volunteers with the same traits, and the final checks, aren't counted
   against the budget.
 - A dropout's housemate may replace them. So may someone who had no chance in the draw, if they fit.

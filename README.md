@@ -69,15 +69,16 @@ demo/main.stet is a longer example.
 | `pool.allows(members)`, `pool.missed_quotas(members)` | Check any panel. |
 
 The package has no randomness of its own. The same arguments give the same list, so others can
-rebuild it from the seed. The chances are only real if the drawn number is uniform, and unknown
-until the list is published.
+rebuild it from the seed, with the same version of the package. The chances are only real if the
+drawn number is uniform, and unknown until the list is published.
 
 ## The search and its budget
 
 The search first puts everyone that it can on some panel. It then works out the fairest chances that
 fractions of people would allow, and moves numbers among old and new panels to get close to them.
-The budget counts steps, each about one pass over the volunteers. If someone is left out with
-`:search_ran_out`, or the lowest chance is well below the ceiling, try a larger one.
+In a small pool, it ends by trading numbers among many panels at once, which evens out the higher
+chances too. The budget counts steps, each about one pass over the volunteers. If someone is left
+out with `:search_ran_out`, or the lowest chance is well below the ceiling, try a larger one.
 
 These are for made-up lopsided pools, with the default budget and numbers, on one core:
 
@@ -97,6 +98,20 @@ Proved, for every lottery that's returned:
 - `draw` returns the one listed panel that has its number, and never panics.
 - `left_out` is exactly the volunteers with no chance. `draw` succeeds exactly when its number is in
   range and all of them are in `announced`.
+- Someone who's left out with `:fits_no_panel` is on no valid panel, and someone with
+  `:too_few_numbers` is on at least one.
+- No lottery of as many numbers gives more than the ceiling to everyone who fits a panel.
+
+Proved, for every `:impossible`:
+- From `build_lottery`, the listed quotas are the pool's, and no panel meets them together.
+- From `replace_dropouts`, no valid panel keeps everyone who stayed and has nobody who withdrew.
+  From `closest_replacements`, none does even without the quotas.
+
+The search works in floating point, and isn't proved. It hands over its reasons for those verdicts
+and the ceiling, and the code in src/evidence checks them in whole numbers on every call. What's
+proved is that a reason which passes is right, in a pool of any size. One that didn't pass would
+leave the answer as `:search_ran_out`, or the ceiling higher. So the proofs stop short of saying
+that a verdict is ever reached, that the ceiling is close, or that a search never panics.
 
 Checked on every call, which would panic sooner than return a wrong answer. It's proved that these
 checks can't be skipped and that they say what's written here:
@@ -108,12 +123,19 @@ checks can't be skipped and that they say what's written here:
 
 Only tested, mostly against every possible panel of small pools:
 - The search finds a lottery or a refill when there is one and the budget allows, and passes those
-  checks. `:impossible`, `:fits_no_panel` and the ceiling, which rest on floating-point arithmetic,
-  are true.
-- The lowest chance is close to the best possible. The search doesn't promise the very best, and
-  the higher chances are less finely balanced than the lowest.
+  checks. When there's none, or someone fits no panel, it says so. On a full budget, `:impossible`
+  lists no quota that it could do without. In a pool of 10,000, it finds a planted conflict, planted
+  exclusions and the exact ceiling.
+- In pools of up to 24, with the default budget, the lowest chance, the next lowest and so on are
+  each within three numbers in 10,000 of the best possible. In larger pools only the lowest is
+  tested, against the ceiling. The search doesn't promise the very best: when the budget runs out,
+  as it usually does in a large pool, a chance can be lower than it had to be.
 - Volunteers with the same traits, who live with no other volunteer, have the same chance to within
-  one number.
-- The closest replacements miss by the fewest seats in small pools, and everyone who suits a single
-  empty seat is as likely to get it.
-- Bad input is refused, and the same arguments give the same list.
+  one number. When the budget or the numbers run short, who misses out doesn't depend on the order
+  of signing up.
+- The closest replacements miss by the fewest seats in small pools. Everyone who suits a single
+  empty seat is as likely to get it, and if nobody does, so is everyone who comes closest.
+- No panel is listed twice, and its members are in the pool's order. A refill has those who stayed
+  first.
+- Bad input is refused. The same arguments give the same list, in both development and optimized
+  builds. The compiler checks that the search reads no clock, file or other outside source.
