@@ -127,7 +127,7 @@ Only tested, mostly against every possible panel of small pools:
   lists no quota that it could do without. In a pool of 10,000, it finds a planted conflict, planted
   exclusions and the exact ceiling.
 - In pools of up to 24, with the default budget, the lowest chance, the next lowest and so on are
-  each within three numbers in 10,000 of the best possible. In larger pools only the lowest is
+  each within a few numbers in 10,000 of the best possible. In larger pools only the lowest is
   tested, against the ceiling. The search doesn't promise the very best: when the budget runs out,
   as it usually does in a large pool, a chance can be lower than it had to be.
 - Volunteers with the same traits, who live with no other volunteer, have the same chance to within
