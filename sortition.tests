@@ -122,6 +122,37 @@ test "when the budget or the numbers run short, those who signed up last lose no
   expect mean >= 300 and losses.all((_, count) => (count - mean).abs() <= 49)
 }
 
+// There's a volunteer for each mix of four two-way traits, and a panel is any two opposites. So
+// nobody is better placed than anyone else, and halves of four people can meet the quotas too.
+fn opposites_pool() -> Pool {
+  categories = [0, 1, 2, 3]
+  volunteers = List.filled_by(16, at => {
+    traits = Map.of(categories, category => ("c{category}", "{(at >> category) & 1}"))
+    Volunteer { id: "p{at.zero_pad(2)}", traits }
+  })
+
+  quotas = categories.flat_map(at => [quota("c{at}", "0", 1, 1), quota("c{at}", "1", 1, 1)])
+  Pool(volunteers, quotas, 2)
+}
+
+test "where two seats go by lot, an early place or an early id is no advantage" {
+  set_time_limit(120s)
+  pool = opposites_pool()
+  is_refill = each(true, false)
+  var wins = Map.of(pool.volunteers.keys(), id => (id, 0))
+  for seed in 0..2400 {
+    members = if is_refill {
+      replace_dropouts(pool, [], [], seed).members
+    } else {
+      build_lottery(pool, seed, numbers: 1, budget: 40).panels[0].members
+    }
+
+    for id in members { wins.increment(id) }
+  }
+
+  expect wins.all((_, count) => 235 <= count <= 365)  // That's four standard deviations.
+}
+
 test "an impossible pool fails with the quotas that conflict" {
   young = quota("age", "young", 2, 2)
   no_farms = quota("area", "farm", 0, 0)
