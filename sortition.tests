@@ -1,3 +1,4 @@
+import random
 import ./src/fairest { fairest_shares }
 import ./src/samples {
   crowded_pool, every_panel, quota, resident, skills_pool, small_pool, town, village,
@@ -151,6 +152,26 @@ test "where two seats go by lot, an early place or an early id is no advantage" 
   }
 
   expect wins.all((_, count) => 235 <= count <= 365)  // That's four standard deviations.
+}
+
+// Everything that a volunteer can gain or lose by, with the members of each panel sorted.
+fn outcomes(pool: Pool, seed: Int, numbers: Numbers, budget: Size) -> Text {
+  lottery = build_lottery(pool, seed, numbers, budget) catch e { return "{e}" }
+  listed = lottery.panels.map(panel => (panel.last_number, panel.members.sorted()))
+  reasons = lottery.left_out.map((id, reason) => "{id} {reason}").sorted()
+  members = lottery.panels[0].members.sorted()
+  dropouts = members.first_items(3)
+  refill = closest_replacements(pool, members, dropouts, seed).replacements.sorted() catch _ { [] }
+  "{listed} {reasons} {lottery.ceiling} {refill}"
+}
+
+test "the order of signing up changes nothing" (seed: u32, numbers: u8, budget: u8) {
+  pool = crowded_pool(seed)
+  var rng = random.new(seed), volunteers = pool.volunteers.values()
+  rng.shuffle(edit volunteers)
+  reordered = Pool(volunteers, pool.quotas, pool.panel_size)
+  expect outcomes(reordered, seed, Int(numbers) + 1, 4 * Int(budget))
+    == outcomes(pool, seed, Int(numbers) + 1, 4 * Int(budget))
 }
 
 test "an impossible pool fails with the quotas that conflict" {
