@@ -37,7 +37,7 @@
 - The quotas that `:impossible` lists can't be met together, and are narrowed down as far as the
   budget allows. If it lists none, there are fewer households than seats.
 - Who misses out when the budget or the numbers run short goes by lot, and so do ties among
-  replacements. Signing up early is no advantage.
+  replacements. The order of signing up changes nothing but the order in which people are listed.
 - A seed gives the same list only with the same version of the package.
 - Evening out the chances of volunteers with the same traits, and the final checks, aren't counted
   against the budget.

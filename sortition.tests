@@ -100,10 +100,10 @@ test "those whom the numbers or the budget don't reach are told so" {
   pool = Pool(villagers(), [], 1)
   expect build_lottery(pool, 1, numbers: 4).left_out.values() == [Reason.too_few_numbers; 2]
 
-  // The one panel that's found has Ann or Bob, and each can take the other's seat.
+  // The one panel that's found has someone who lives apart, and the other three can take that seat.
   hurried = build_lottery(pool, 1, budget: 2)
-  expect hurried.chances.values() == [5000, 5000, 0, 0, 0, 0]
-  expect hurried.left_out.values() == [Reason.search_ran_out; 4]
+  expect hurried.chances.values() == [0, 0, 2500, 2500, 2500, 2500]
+  expect hurried.left_out.values() == [Reason.search_ran_out; 2]
   expect build_lottery(pool, 1, budget: 0) fails :search_ran_out
 }
 

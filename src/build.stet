@@ -36,12 +36,13 @@ pub fn build(pool: Pool, seed: Int, numbers: Numbers, steps: Size) -> Lottery fa
   claim if fails :impossible(quotas) { pool.is_conflict(quotas) }
 
   var rng = random.new(seed), budget = Budget(steps)
-  model = Model(pool, pool.quotas)
+  shuffled = pool.shuffled(edit rng)
+  model = Model(shuffled, pool.quotas)
   first = match any_panel(model, edit rng, edit budget) {
     :found(members) => members
     :impossible(argument) => {
       if not refutes(argument, Rules(pool, pool.quotas), Case {}) { fail :search_ran_out }
-      fail :impossible(conflicting_quotas(pool, edit rng, edit budget))
+      fail :impossible(conflicting_quotas(pool, shuffled, edit rng, edit budget))
     }
     :undecided => fail :search_ran_out
   }
@@ -54,9 +55,10 @@ pub fn build(pool: Pool, seed: Int, numbers: Numbers, steps: Size) -> Lottery fa
   start = Mix(model.people.size, cover.panels, numbers)
   mix = balance(model, start, ideal.shares, edit rng, edit budget)
 
-  ids = pool.volunteers.keys()
+  ids = shuffled.volunteers.keys()
   proposals = mix.entries.map(entry => {
-    Proposal { members: entry.members.map(person => ids[person]), weight: entry.weight }
+    members = pool.in_order(entry.members.map(person => ids[person]))
+    Proposal { members, weight: entry.weight }
   })
 
   examples = cover.panels.map(members => members.map(person => ids[person]))
@@ -70,7 +72,12 @@ fn any_panel(model: Model, edit rng: Rng, edit budget: Budget) -> Finding {
 
 // Narrows an impossible pool's quotas down, by dropping each that it's shown to be impossible
 // without.
-fn conflicting_quotas(pool: Pool, edit rng: Rng, edit budget: Budget) -> List<Quota> {
+fn conflicting_quotas(
+  pool: Pool,
+  shuffled: Pool,
+  edit rng: Rng,
+  edit budget: Budget,
+) -> List<Quota> {
   proved require pool.is_conflict(pool.quotas)
   claim pool.is_conflict(result)
 
@@ -83,7 +90,7 @@ fn conflicting_quotas(pool: Pool, edit rng: Rng, edit budget: Budget) -> List<Qu
     others = conflict.filter(other => other != quota)
     steps = budget.left / (pool.quotas.size - done)
     finding =
-      budget.at_most(steps, (edit part) => any_panel(Model(pool, others), edit rng, edit part))
+      budget.at_most(steps, (edit part) => any_panel(Model(shuffled, others), edit rng, edit part))
     if finding is :impossible(argument) and refutes(argument, Rules(pool, others), Case {}) {
       conflict = others
     }

@@ -1,4 +1,5 @@
 // What the organizers supply, and the rule that says which panels it allows.
+import random { Rng }
 
 pub data Volunteer {
   id: Text,
@@ -90,6 +91,20 @@ fn check_volunteer(volunteer: Volunteer, categories: Map<Text, Set<Text>>) fails
     value = volunteer.traits.get(category) else fail :missing_trait(volunteer.id, category)
     if not values.has(value) { fail :value_without_quota(volunteer.id, category, value) }
   }
+}
+
+// The same pool in an order that's drawn by lot, and owes nothing to the order of signing up. A
+// search gives its ties to whoever comes first, so it has to work on one of these.
+internal fn Pool.shuffled(self, edit rng: Rng) -> Pool {
+  var ids = @volunteers.keys().sorted()
+  rng.shuffle(edit ids)
+  Pool { ..self, volunteers: Map.of(ids, id => (id, @volunteers[id])) }
+}
+
+// These volunteers, in the pool's order.
+internal fn Pool.in_order(self, ids: [Text]) -> List<Text> {
+  places = ids.map(id => @volunteers.position(id) else panic("they're volunteers"))
+  places.sorted().map(place => @volunteers.key_at(place))
 }
 
 // Whether the volunteers with these ids make a valid panel.

@@ -92,15 +92,16 @@ fn find_replacements(
     }
   }
 
-  ids = pool.volunteers.keys()
-  model = Model(pool, pool.quotas)
+  var rng = random.new(seed), budget = Budget(steps)
+  shuffled = pool.shuffled(edit rng)
+  ids = shuffled.volunteers.keys()
+  model = Model(shuffled, pool.quotas)
   terms = Terms {
     required: model.everyone().filter(person => stayers.has(ids[person])),
     excluded: model.everyone().filter(person => withdrawn.has(ids[person])),
   }
 
   // With equal prices, the search's own noise is the lot.
-  var rng = random.new(seed), budget = Budget(steps)
   var finding = budget.at_most(if fit == :exact { steps } else { steps / 2 }, (edit part) => {
     find_with_restarts(model, terms, ids.map(_ => 0.0), edit rng, edit part)
   })
@@ -110,7 +111,9 @@ fn find_replacements(
   }
 
   match finding {
-    :found(panel) => panel.filter(person => not terms.required.has(person)).map(at => ids[at])
+    :found(panel) => {
+      pool.in_order(panel.filter(person => not terms.required.has(person)).map(at => ids[at]))
+    }
     :impossible(argument) => {
       rules = Rules(pool, binding_quotas(pool, fit))
       if refutes(argument, rules, refills_of(stayers, withdrawn)) { fail :impossible }

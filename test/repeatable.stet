@@ -6,7 +6,7 @@ import random
 import sha256
 import sortition { Pool, Quota, Volunteer }
 
-const pinned = "9401909464dc8b063325187caac5bf00602178c82de02f169fd51dc6f57480be"
+const pinned = "8136d9950ae7d3ceffd077f9d75c79e2980580e8e5f6be9f65cf858036b0d161"
 
 const categories: List<Text> = ["age", "area", "work"]
 

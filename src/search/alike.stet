@@ -1,15 +1,11 @@
 // Gives equal chances to people whom the rules can't tell apart. That takes no search, since one of
 // them can always take another's seat.
-import random { Rng }
 import ./mix { Mix }
 import ./model { Model }
 
 // Afterward, the chances of people of one kind differ by at most one number.
-pub fn even_out(model: Model, edit mix: Mix, edit rng: Rng) {
-  // Ties for an odd number go by lot, since it may be someone's only one.
-  var order = model.everyone()
-  rng.shuffle(edit order)
-  for _, kind in order.group_by(person => model.people[person].kind) {
+pub fn even_out(model: Model, edit mix: Mix) {
+  for _, kind in model.everyone().group_by(person => model.people[person].kind) {
     even_out_kind(edit mix, kind.sorted_by(person => -mix.chances[person]))
   }
 }

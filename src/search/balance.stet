@@ -31,7 +31,7 @@ pub fn balance(model: Model, start: Mix, ideal: [F64], edit rng: Rng, edit budge
   })
 
   trade_up(model, edit mix, ideal, edit rng, edit budget)
-  even_out(model, edit mix, edit rng)
+  even_out(model, edit mix)
   mix
 }
 
@@ -49,7 +49,7 @@ fn move_in_stages(
     pursue(model, edit mix, Aim { targets: ideal, sharpness: 1 }, edit rng, edit part)
   })
 
-  even_out(model, edit mix, edit rng)
+  even_out(model, edit mix)
   var fairest = if mix.is_fairer_than(start) { copy mix } else { copy start }
   equals = ideal.map(share => if share > 0.0 { 1.0 } else { 0.0 })
   for sharpness in sharpnesses {

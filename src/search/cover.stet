@@ -49,10 +49,7 @@ fn Cover.rule_out(edit self, model: Model, kind: Size, take argument: Argument) 
 }
 
 fn Cover.try_open_people(edit self, model: Model, steps: Int, edit rng: Rng, edit budget: Budget) {
-  // If the budget runs out, it isn't always those who signed up last who lose by it.
-  var order = model.everyone()
-  rng.shuffle(edit order)
-  for person in order {
+  for person in model.everyone() {
     if @standings[person] != :open or budget.is_spent() { continue }
 
     // The other seats go to open people where they can, so that few panels are needed.

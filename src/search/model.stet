@@ -1,5 +1,5 @@
 // A pool as a linear program, in which a volunteer may have a fraction of a seat. In the search, a
-// person is a position in the pool's volunteers.
+// person is a position in the pool's volunteers. Ties go to the first, so see `Pool.shuffled`.
 import ../evidence/argument { Argument }
 import ../pool { Pool, Quota }
 import ./simplex { Choice, Program }

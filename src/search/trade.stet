@@ -23,7 +23,6 @@ pub fn trade_up(model: Model, edit mix: Mix, ideal: [F64], edit rng: Rng, edit b
 
   var known = mix.entries.map(entry => entry.members)
   var rising = model.everyone().filter(person => ideal[person] > 0.0)
-  rng.shuffle(edit rising)
   while not rising.is_empty() and not budget.is_spent() and not is_near(mix, ideal) {
     _ = raise(model, edit mix, edit known, rising, edit rng, edit budget)
     lowest = rising.min_by(person => mix.chances[person]) else panic("someone is rising")
