@@ -36,4 +36,11 @@ fn check_quick(count: Int, size: Int, shape: [Int], numbers: Numbers, budget: Si
   }
 }
 
-fn main() { check_quick(10_000, 200, [2, 3], 10_000, 100) }
+fn main() {
+  shapes: List<List<Int>> = [[], [2, 3], [2, 3, 4, 5]]
+  for shape in shapes {
+    for numbers in [100, 10_000, 1_000_000_000] {
+      for budget in [100, 1000] { check_quick(10_000, 200, shape, numbers, budget) }
+    }
+  }
+}
