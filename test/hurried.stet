@@ -26,7 +26,7 @@ fn lopsided_pool(count: Int, size: Int, shape: [Int]) -> Pool {
   Pool(volunteers, quotas, size)
 }
 
-// The limit is about ten times what the slowest of these takes.
+// The limit is many times what the slowest of these takes.
 fn check_quick(count: Int, size: Int, shape: [Int], numbers: Numbers, budget: Size) {
   pool = lopsided_pool(count, size, shape)
   _ = tasks.isolated(limits: tasks.Limits { cpu: :total(20s) }, () => {

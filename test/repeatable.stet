@@ -6,7 +6,7 @@ import random
 import sha256
 import sortition { Pool, Quota, Volunteer }
 
-const pinned = "8136d9950ae7d3ceffd077f9d75c79e2980580e8e5f6be9f65cf858036b0d161"
+const pinned = "9c8d612d39cc3958cedada4fb07b889e112401a610b3bca9c47b2972b6a0d23c"
 
 const categories: List<Text> = ["age", "area", "work"]
 

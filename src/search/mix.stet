@@ -20,10 +20,15 @@ pub fn Mix.new(people: Size, panels: [List<Size>], numbers: Int) -> Mix {
   mix
 }
 
+// Entries for the same panel become one.
 pub fn Mix.of_entries(people: Size, entries: [Entry]) -> Mix {
-  var mix = Mix { entries: [], chances: List.filled(people, 0) }
-  for entry in entries { mix.give(entry.members, entry.weight) }
-  mix
+  var weights = Map<List<Size>, Int>(), chances = List.filled(people, 0)
+  for entry in entries {
+    weights.get_or_insert(entry.members, 0) += entry.weight
+    for person in entry.members { chances[person] += entry.weight }
+  }
+
+  Mix { entries: weights.map((members, weight) => Entry { members, weight }), chances }
 }
 
 pub fn Mix.numbers(self) -> Int { @entries.sum(entry => entry.weight) }
