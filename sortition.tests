@@ -107,6 +107,33 @@ test "those whom the numbers or the budget don't reach are told so" {
   expect build_lottery(pool, 1, budget: 0) fails :search_ran_out
 }
 
+// This many valid panels with nobody in common, so that as many numbers are enough for everyone.
+fn pool_of_whole_panels(panels: Int, seed: Int) -> Pool {
+  shape = [2, 3, 4, 3, 6, 4, 2]
+  var rng = random.new(seed), volunteers = List<Volunteer>(), quotas = List<Quota>()
+  for _ in 0..panels {
+    var columns = shape.map(values => List.filled_by(12, seat => seat % values))
+    for edit column in columns { rng.shuffle(edit column) }
+    for seat in 0..12 {
+      var traits = Map<Text, Text>()
+      for category, column in columns { traits["c{category}"] = "v{column[seat]}" }
+      volunteers.push(Volunteer { id: "p{volunteers.size}", traits })
+    }
+  }
+
+  for category, values in shape {
+    seats = 12 / values
+    quotas += List.filled_by(values, value => quota("c{category}", "v{value}", seats, seats))
+  }
+
+  Pool(volunteers, quotas, 12)
+}
+
+test "nobody is told that the numbers were too few when they'd have gone round" {
+  lottery = build_lottery(pool_of_whole_panels(5, 1), 1, numbers: 5, budget: 30_000)
+  expect not lottery.left_out.values().has(:too_few_numbers)
+}
+
 test "when the budget or the numbers run short, those who signed up last lose no more by it" {
   // In the first pool no two are alike, and in the second they all are.
   ids = List.filled_by(6, at => "p{at}")
