@@ -35,7 +35,7 @@ pub type Lottery {
   claim every id: Text { @chances.has(id) == @pool.volunteers.has(id) }
   claim every id, chance in @chances { chance == numbers_seating(@panels, @numbers, id) }
   claim every id: Text { @left_out.has(id) == (@chances.get(id) == 0) }
-  claim every id, reason in @left_out { is_true_of(@pool, id, reason) }
+  claim every id, reason in @left_out { is_true_of(@pool, @numbers, id, reason) }
   claim @pool.is_ceiling(@numbers, @ceiling)
 
 // A panel that the search proposes, and how many numbers it should get.
@@ -55,7 +55,7 @@ pub fn publish(
   chances = count_chances(pool, panels)
   var left_out = Map<Text, Reason>()
   for id, chance in chances {
-    if chance == 0 { left_out[id] = reason_if_left_out(eligibility, id) }
+    if chance == 0 { left_out[id] = reason_if_left_out(eligibility, numbers, id) }
   }
 
   prove every id, chance in chances { chance == numbers_seating(panels, numbers, id) } by {
@@ -66,8 +66,8 @@ pub fn publish(
   Lottery { pool, numbers, panels, chances, left_out, ceiling }
 }
 
-fn reason_if_left_out(eligibility: Eligibility, id: Text) -> Reason {
-  claim is_true_of(eligibility.rules.pool, id, result)
+fn reason_if_left_out(eligibility: Eligibility, numbers: Numbers, id: Text) -> Reason {
+  claim is_true_of(eligibility.rules.pool, numbers, id, result)
 
   if eligibility.unfit.has(id) { return :fits_no_panel }
   if eligibility.fit.has(id) { :too_few_numbers } else { :search_ran_out }
@@ -173,11 +173,12 @@ pub fn Lottery.draw(self, number: Int, announced: [Text] = []) -> Panel fails Dr
     else panic("every number has a panel")
 }
 
-// Whether a reason is right about there being a valid panel with this volunteer.
-pub spec fn is_true_of(pool: Pool, id: Text, reason: Reason) -> Bool {
+// Whether a reason is right. The numbers are too few if every lottery of them leaves out someone
+// who fits a panel.
+pub spec fn is_true_of(pool: Pool, numbers: Int, id: Text, reason: Reason) -> Bool {
   match reason {
     :fits_no_panel => not pool.has_panel_with(id)
-    :too_few_numbers => pool.has_panel_with(id)
+    :too_few_numbers => pool.has_panel_with(id) and pool.is_ceiling(numbers, 0)
     :search_ran_out => true
   }
 }
