@@ -20,7 +20,7 @@
 2. My published chance is exactly the share of the lottery's numbers that would seat me.
 3. Every number draws exactly one panel, the one that was listed beside it.
 4. If I have no chance, I'm named before the draw, and I'm only told that no panel could include
-   me when that's true.
+   me, or that the numbers can't go round, when that's true.
 5. The lowest chances come first: mine isn't kept low so that a higher one can be higher still.
 6. Replacing dropouts unseats nobody who stayed, never calls back someone who withdrew, and leaves
    a panel that still meets rule 1, apart from any quotas that we chose to bend and were told of.

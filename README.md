@@ -61,7 +61,7 @@ demo/main.stet is a longer example.
 | `build_lottery(pool, seed, numbers: 10_000, budget: 300_000)` | Returns a Lottery. It fails with `:impossible` and the quotas that conflict, or with `:search_ran_out` if it couldn't tell. |
 | `lottery.panels` | The list. Each panel has its members' ids and a range of the numbers 0 to `numbers - 1`. |
 | `lottery.chances` | For each id, how many of the numbers would seat them. |
-| `lottery.left_out` | Everyone with no chance, and why: `:fits_no_panel`, `:search_ran_out` or `:too_few_numbers`. |
+| `lottery.left_out` | Everyone with no chance, and why: `:fits_no_panel`, `:search_ran_out`, `:too_few_numbers` if no lottery of as many could include everyone, or `:no_number_found` if the search can't tell. Either of the last two calls for more numbers. |
 | `lottery.ceiling` | No lottery of as many numbers could give more than this to everyone who fits a panel. It can't always be reached. |
 | `lottery.draw(number, announced)` | Returns that number's panel. It fails unless `announced` has everyone in `left_out`. |
 | `replace_dropouts(pool, members, withdrawn, seed, budget: 300_000)` | Fills the empty seats by lot so that the panel is valid again, or fails. `withdrawn` is **everyone** who has dropped out or declined so far. |
@@ -99,7 +99,8 @@ Proved, for every lottery that's returned:
 - `left_out` is exactly the volunteers with no chance. `draw` succeeds exactly when its number is in
   range and all of them are in `announced`.
 - Someone who's left out with `:fits_no_panel` is on no valid panel, and someone with
-  `:too_few_numbers` is on at least one.
+  `:too_few_numbers` or `:no_number_found` is on at least one. With `:too_few_numbers`, every lottery
+  of as many numbers leaves out someone who fits a panel, though not always the same person.
 - No lottery of as many numbers gives more than the ceiling to everyone who fits a panel.
 
 Proved, for every `:impossible`:
@@ -110,7 +111,7 @@ Proved, for every `:impossible`:
 The search works in floating point, and isn't proved. It hands over its reasons for those verdicts
 and the ceiling, and the code in src/evidence checks them in whole numbers on every call. What's
 proved is that a reason which passes is right, in a pool of any size. One that didn't pass would
-leave the answer as `:search_ran_out`, or the ceiling higher. So the proofs stop short of saying
+leave the answer as `:search_ran_out` or `:no_number_found`, or the ceiling higher. So the proofs stop short of saying
 that a verdict is ever reached, that the ceiling is close, or that a search never panics.
 
 Checked on every call, which would panic sooner than return a wrong answer. It's proved that these

@@ -78,7 +78,7 @@ test "however small the budget, nothing false is published" (seed: u32, budget: 
   for person, id in pool.volunteers.keys() {
     fits = panels.any(panel => panel.has(person))
     if lottery.left_out.get(id) == :fits_no_panel { expect not fits }
-    if lottery.left_out.get(id) == :too_few_numbers { expect fits }
+    if lottery.left_out.get(id) is some(:too_few_numbers | :no_number_found) { expect fits }
   }
 }
 
@@ -131,7 +131,7 @@ fn pool_of_whole_panels(panels: Int, seed: Int) -> Pool {
 
 test "nobody is told that the numbers were too few when they'd have gone round" {
   lottery = build_lottery(pool_of_whole_panels(5, 1), 1, numbers: 5, budget: 30_000)
-  expect not lottery.left_out.values().has(:too_few_numbers)
+  expect Set.of(lottery.left_out.values()).keys() == [Reason.no_number_found]
 }
 
 test "when the budget or the numbers run short, those who signed up last lose no more by it" {

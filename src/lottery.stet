@@ -14,7 +14,8 @@ pub data Panel { first_number: Int, last_number: Int, members: List<Text> }
 pub table Reason  | explanation: Str {
   fits_no_panel   | "no valid panel can include them"
   search_ran_out  | "the search budget ran out before a panel with them was found or ruled out"
-  too_few_numbers | "they fit a valid panel, but there were too few numbers to give it one"
+  too_few_numbers | "they fit a valid panel, but there are too few numbers to include everyone"
+  no_number_found | "they fit a valid panel, but the search found no number to spare for it"
 }
 
 pub type Lottery {
@@ -53,24 +54,33 @@ pub fn publish(
   pool = eligibility.rules.pool
   panels = number_panels(pool, numbers, proposals)
   chances = count_chances(pool, panels)
+  ceiling = find_ceiling(eligibility, numbers, ceiling_weights)
   var left_out = Map<Text, Reason>()
   for id, chance in chances {
-    if chance == 0 { left_out[id] = reason_if_left_out(eligibility, numbers, id) }
+    if chance == 0 {
+      left_out[id] = reason_if_left_out(eligibility, numbers, ceiling, id)
+    }
   }
 
   prove every id, chance in chances { chance == numbers_seating(panels, numbers, id) } by {
     widths_count_numbers(panels, numbers, id)
   }
 
-  ceiling = find_ceiling(eligibility, numbers, ceiling_weights)
   Lottery { pool, numbers, panels, chances, left_out, ceiling }
 }
 
-fn reason_if_left_out(eligibility: Eligibility, numbers: Numbers, id: Text) -> Reason {
+fn reason_if_left_out(
+  eligibility: Eligibility,
+  numbers: Numbers,
+  ceiling: Int,
+  id: Text,
+) -> Reason {
+  proved require eligibility.rules.pool.is_ceiling(numbers, ceiling)
   claim is_true_of(eligibility.rules.pool, numbers, id, result)
 
   if eligibility.unfit.has(id) { return :fits_no_panel }
-  if eligibility.fit.has(id) { :too_few_numbers } else { :search_ran_out }
+  if not eligibility.fit.has(id) { return :search_ran_out }
+  if ceiling == 0 { :too_few_numbers } else { :no_number_found }
 }
 
 fn number_panels(pool: Pool, numbers: Numbers, proposals: [Proposal]) -> List<Panel> {
@@ -179,6 +189,7 @@ pub spec fn is_true_of(pool: Pool, numbers: Int, id: Text, reason: Reason) -> Bo
   match reason {
     :fits_no_panel => not pool.has_panel_with(id)
     :too_few_numbers => pool.has_panel_with(id) and pool.is_ceiling(numbers, 0)
+    :no_number_found => pool.has_panel_with(id)
     :search_ran_out => true
   }
 }
