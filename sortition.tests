@@ -357,6 +357,10 @@ test "a trade isn't lost where its weights are seldom whole" {
   expect_fairest_chances(crowded_pool(6158), 6158)
 }
 
+test "a chance is raised even where the panel that it needs is hard to come by" {
+  expect_fairest_chances(crowded_pool(2146), each(121, 317, 382))
+}
+
 test "with a billion numbers, the higher chances are as fair" {
   set_time_limit(120s)
   (pool_seed, seed) = each((4616, 715668), (850, 850), (1066, 1066))
