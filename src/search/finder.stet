@@ -1,4 +1,5 @@
 // Finds one valid panel, or shows that there's none, by branch and bound.
+import math
 import random { Rng }
 import ../evidence/argument { Argument, Step }
 import ../evidence/rules { Limit }
@@ -69,6 +70,41 @@ pub fn find_with_restarts(
   :undecided
 }
 
+// Returns a panel whose total price is above `least`. Unlike `find_panel`, this only comes back
+// without one if there's none, or if the budget runs out.
+pub fn find_panel_above(
+  model: Model,
+  terms: Terms,
+  prices: [F64],
+  least: F64,
+  edit budget: Budget,
+) -> List<Size>? {
+  var simplex = try simplex_for(model, terms, [], prices)
+  :solved(amounts) = simplex.solve(model.program, edit budget) else return none
+
+  // Whole people can't do better than fractions of them.
+  shares = model.people.map(person => amounts[person.choice])
+  if math.dot(shares, prices) <= least { return none }
+
+  next = nearest_to_seated(model, shares) else return seated_in(model, shares)
+  with_next = Terms { ..terms, required: terms.required + [next] }
+  without_next = Terms { ..terms, excluded: terms.excluded + [next] }
+
+  // allow(may-not-terminate): each call settles one more person, and takes a step.
+  find_panel_above(model, with_next, prices, least, edit budget)
+    else find_panel_above(model, without_next, prices, least, edit budget)
+}
+
+// Of those who have just a part of a seat, the one with the largest.
+fn nearest_to_seated(model: Model, shares: [F64]) -> Size? {
+  in_part = model.everyone().filter(person => nearly_whole < shares[person] < 1.0 - nearly_whole)
+  in_part.max_by(person => shares[person])
+}
+
+fn seated_in(model: Model, shares: [F64]) -> List<Size> {
+  model.everyone().filter(person => shares[person] > 0.5)
+}
+
 // Several times the steps that a panel takes, if the search seldom has to go back.
 pub fn usual_steps(model: Model) -> Int { 10 * model.totals.size * (model.totals.size.isqrt() + 4) }
 
@@ -84,9 +120,7 @@ fn dive(
   edit argument: Argument,
   edit budget: Budget,
 ) -> Dive {
-  is_allowed = allowed_choices(model, terms, decisions) else return :dead_end(none)
-  choice_prices = model.choice_prices(prices)
-  var simplex = Simplex(model.program, model.capacities, model.totals, choice_prices, is_allowed)
+  var simplex = simplex_for(model, terms, decisions, prices) else return :dead_end(none)
   var last: NearMiss? = none
   loop {
     shares = match simplex.solve(model.program, edit budget) {
@@ -98,9 +132,7 @@ fn dive(
       :unfinished => return :unfinished
     }
 
-    in_part = model.everyone().filter(person => nearly_whole < shares[person] < 1.0 - nearly_whole)
-    next = in_part.max_by(person => shares[person])
-      else return :whole(model.everyone().filter(person => shares[person] > 0.5))
+    next = nearest_to_seated(model, shares) else return :whole(seated_in(model, shares))
 
     // The advantages are the first solution's, since each decision distorts them.
     advantages = last.take().map(earlier => earlier.advantages) else model.advantages(simplex.worth)
@@ -118,6 +150,11 @@ fn seats_of_kind(model: Model, terms: Terms, decisions: [Decision], kind: Size) 
   seated =
     decisions.count(decision => decision is :seat(person) and model.people[person].kind == kind)
   Limit { people: model.kin[kind], seats: required + seated }
+}
+
+fn simplex_for(model: Model, terms: Terms, decisions: [Decision], prices: [F64]) -> Simplex? {
+  is_allowed = try allowed_choices(model, terms, decisions)
+  Simplex(model.program, model.capacities, model.totals, model.choice_prices(prices), is_allowed)
 }
 
 // Returns none if the terms contradict each other.

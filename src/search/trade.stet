@@ -3,7 +3,7 @@
 // afresh, as a linear program with a row for each person.
 import random { Rng }
 import ./budget { Budget }
-import ./finder { find_panel, usual_steps }
+import ./finder { find_panel_above, usual_steps }
 import ./mix { Entry, Mix }
 import ./model { Model, Terms }
 import ./simplex { Choice, Group, Outcome, Program, Simplex, tolerance }
@@ -14,8 +14,8 @@ const rounding_tries = 20
 // The solver can't tell apart shares that are much closer than one part in this many.
 const finest_division = 100_000
 
-// How many searches there are for a panel that gets past an obstacle.
-const panel_tries = 5
+// The search for a panel that gets past an obstacle may take as long as finding this many panels.
+const panel_effort = 5
 
 // Raises everyone's chance together, and leaves behind each who can't be raised even alone.
 pub fn trade_up(model: Model, edit mix: Mix, ideal: [F64], edit rng: Rng, edit budget: Budget) {
@@ -193,20 +193,12 @@ fn better_panel(
   edit budget: Budget,
 ) -> List<Size>? {
   largest = try weights.max()
-  prices = weights.map(weight => weight / largest)
+
+  // The noise breaks ties, and adds less than the tolerance to a panel's price.
+  noise = tolerance / F64(model.panel_size)
+  prices = weights.map(weight => weight / largest + noise * rng.float())
   best = try known.map(members => members.sum(person => prices[person])).max()
-  for attempt in 0..panel_tries {
-    // The first panel that a search comes to may not be the best, so later ones stray further.
-    noise = 1e-4 + F64(attempt) / F64(panel_tries)
-    noisy = prices.map(price => price + noise * rng.float())
-    finding = budget.at_most(usual_steps(model), (edit part) => {
-      find_panel(model, Terms {}, noisy, edit rng, edit part)
-    })
-
-    if finding is :found(members) and members.sum(person => prices[person]) > best + tolerance {
-      return members
-    }
-  }
-
-  none
+  budget.at_most(panel_effort * usual_steps(model), (edit part) => {
+    find_panel_above(model, Terms {}, prices, best + tolerance, edit part)
+  })
 }
