@@ -372,6 +372,16 @@ test "with a billion numbers, the higher chances are as fair" {
   }
 }
 
+test "a larger budget doesn't undo the fair chances that a small one reaches" {
+  set_time_limit(120s)
+  pool = town(50, 12, [5, 3], 0, 98)
+  seed = each(0, 3, 7)
+  hurried = build_lottery(pool, seed, budget: 10_000).chances.values().sorted()
+  for rank, chance in build_lottery(pool, seed).chances.values().sorted() {
+    expect chance >= hurried[rank] - 50
+  }
+}
+
 test "the lowest chance is raised where whole people can't reach the ideal" {
   // Two seats have to bring the skills a, b and c once each. Every panel has just one of the twelve
   // volunteers with two skills or none, though halves of four of them would also add up.
