@@ -361,6 +361,11 @@ test "a chance is raised even where the panel that it needs is hard to come by" 
   expect_fairest_chances(crowded_pool(2146), each(121, 317, 382))
 }
 
+test "finished trades are kept, even where a middling chance ends a few numbers lower" {
+  seed = each(1987, 12790, 13222)
+  expect_fairest_chances(crowded_pool(seed), seed)
+}
+
 test "with a billion numbers, the higher chances are as fair" {
   set_time_limit(120s)
   (pool_seed, seed) = each((4616, 715668), (850, 850), (1066, 1066))

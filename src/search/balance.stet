@@ -30,7 +30,11 @@ pub fn balance(model: Model, start: Mix, ideal: [F64], edit rng: Rng, edit budge
     move_in_stages(model, start, ideal, edit rng, edit part)
   })
 
-  trade_up(model, edit mix, ideal, edit rng, edit budget)
+  var traded = copy mix
+  trade_up(model, edit traded, ideal, edit rng, edit budget)
+
+  // Trades upset the higher chances and mend them last, so ones that were cut off may not pay.
+  if not budget.is_spent() or traded.improves_on(mix) { mix = traded }
   even_out(model, edit mix)
   mix
 }
@@ -50,11 +54,11 @@ fn move_in_stages(
   })
 
   even_out(model, edit mix)
-  var fairest = if mix.is_fairer_than(start) { copy mix } else { copy start }
+  var fairest = if mix.improves_on(start) { copy mix } else { copy start }
   equals = ideal.map(share => if share > 0.0 { 1.0 } else { 0.0 })
   for sharpness in sharpnesses {
     pursue(model, edit mix, Aim { targets: equals, sharpness }, edit rng, edit budget)
-    if mix.is_fairer_than(fairest) { fairest = copy mix }
+    if mix.improves_on(fairest) { fairest = copy mix }
   }
 
   fairest

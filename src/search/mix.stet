@@ -1,5 +1,8 @@
 // The panels collected so far, and how many of the lottery's numbers each one has.
 
+// A loss is dear if it's more than one part in this many of the numbers.
+const dear_part = 400
+
 pub data Entry { members: List<Size>, weight: Int }
 
 pub type Mix {
@@ -35,6 +38,28 @@ pub fn Mix.numbers(self) -> Int { @entries.sum(entry => entry.weight) }
 
 // Whether the lowest chance is higher, or if they tie, the next lowest, and so on.
 pub fn Mix.is_fairer_than(self, other: Mix) -> Bool { @chances.sorted() > other.chances.sorted() }
+
+// The same, unless the fairer one pays dearly for its lead. To gain someone a single number, a
+// search may upset all the higher chances, and not get to mend them.
+pub fn Mix.improves_on(self, other: Mix) -> Bool {
+  if @is_fairer_than(other) { not @pays_dearly(other) } else { other.pays_dearly(self) }
+}
+
+// Whether some chance is far below the other mix's, and no lower one has gained more than rounding
+// could give it.
+fn Mix.pays_dearly(self, other: Mix) -> Bool {
+  theirs = other.chances.sorted()
+  lowest = theirs.find_where(chance => chance > 0)
+  numbers = @numbers()
+  for rank, chance in @chances.sorted() {
+    // Of 10,000 numbers that's two, but none for the lowest chance, and never over 1% of a chance.
+    rounding = if rank == lowest { numbers / 100_000 } else { numbers.ceil_div(5000) }
+    if chance - theirs[rank] > min(rounding, theirs[rank] / 100) { return false }
+    if theirs[rank] - chance > numbers.ceil_div(dear_part) { return true }
+  }
+
+  false
+}
 
 fn Mix.give(edit self, members: [Size], weight: Int) {
   for person in members { @chances[person] += weight }
