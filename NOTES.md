@@ -4,6 +4,17 @@
 - **May a replacement break a quota when nobody else fits?** SPEC.md only says "suitable". With
   many tight quotas that's the usual case, so the caller chooses: `replace_dropouts` fails, and
   `closest_replacements` names the quotas that it misses.
+- **Does a quota of 0 to 0 bar someone for good?** Here it's a quota like any other, so
+  `closest_replacements` seats a volunteer from "out of town" if that misses by the fewest seats.
+  To prevent that, the caller has to list them in `withdrawn`. The package could bar them itself.
+- **Should households that differ only in case or spaces be refused?** Here "2 Mill Lane" with and
+  without a space after it are two households, so both people can be seated, with no warning.
+  Refusing such a pair would catch the slip, but also codes that really differ by case.
+- **Should the lot for several empty seats be even?** For one seat, everyone who suits is as likely.
+  For more, it favors those who can be paired in many ways: in one pool of 22, two volunteers who
+  only fit together had 3 in 100, and the others 10. Evening that out would take a second lottery.
+- **Should a lottery be returned when the search has left most people out?** Here it is, and `draw`
+  only asks that they're named. With 57 exact quotas that was 731 of 1,000. It could fail instead.
 - **Should there be a cap on the highest chance?** SPEC.md asks to raise the lowest, so here there's
   none. A volunteer who's in several scarce groups at once often ends up on every panel, even in a
   large pool, which could reward someone who misreports their traits.
@@ -11,8 +22,11 @@
   on the drawn panel, since nobody knows beforehand who will drop out.
 - **How exactly must rule 5 hold?** SPEC.md asks to raise the lowest chances "within a search
   budget", and the very best lottery can take any amount of search. Here rule 5 is what the search
-  works toward until its budget ends, and whole numbers can leave a chance a few short. A lottery is
-  returned even if the search was cut off, and only `ceiling` shows how far short the lowest may be.
+  works toward, until its budget ends or it finds no more moves, and whole numbers can leave a
+  chance a few short. `ceiling` shows how far short the lowest may be, but nothing shows it for the
+  others. In about 1 in 20 made-up pools of 28 to 250, a higher chance is over a point in 100 below
+  what fractions of people would allow. In one pool of 40 volunteers, it's 2547 where ten times the
+  budget gives 3707. A larger default would mend some, and make large pools as much slower.
 
 ## Rules that must always hold
 1. Whichever number comes up, the panel has exactly the size we asked for, meets every quota, and
@@ -38,6 +52,8 @@
   budget allows. If it lists none, there are fewer households than seats.
 - Who misses out when the budget or the numbers run short goes by lot, and so do ties among
   replacements. The order of signing up changes nothing but the order in which people are listed.
+- Gains of up to 2 numbers in 10,000 each may be passed up, if they would cost a higher chance over
+  25. A number in 10,000 for the lowest chance never is.
 - A seed gives the same list only with the same version of the package.
 - Evening out the chances of volunteers with the same traits, and the final checks, aren't counted
   against the budget.

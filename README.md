@@ -78,18 +78,22 @@ The search first puts everyone that it can on some panel. It then works out the 
 fractions of people would allow, and moves numbers among old and new panels to get close to them.
 In a small pool, it ends by trading numbers among many panels at once, which evens out the higher
 chances too. The budget counts steps, each about one pass over the volunteers. If someone is left
-out with `:search_ran_out`, or the lowest chance is well below the ceiling, try a larger one.
+out with `:search_ran_out`, or the lowest chance is well below the ceiling, try a larger one. The
+ceiling says nothing of the higher chances. In a pool of 25 to 80, ten times the budget takes
+seconds, and often evens those out further.
 
-These are for made-up lopsided pools, with the default budget and numbers, on one core:
+These are for made-up lopsided pools, with seed 1 and the default budget and numbers, on one core.
+Each is `town` in src/samples.tests with seed 1. Its categories have 2, 4, 3, 5, 3, 2 and 6 values,
+and then 8 and 9 for 42 quotas, or 8, 12 and 12 for 57.
 
 | Volunteers | Seats | Quotas | Time | Lowest chance | Ceiling |
 |-:|-:|-|-:|-:|-:|
-| 200 | 30 | 25, give or take 1 | 2 s | 940 | 943 |
-| 2,000 | 110 | 25, exact | 16 s | 337 | 338 |
-| 10,000 | 200 | 25, give or take 1 | 90 s | 126 | 126 |
-| 1,000 | 150 | 42, exact | 9 s | 599 | 630 |
-| 1,000 | 150 | 57, exact | 7 s | 0, as the budget ran out | |
-| 1,000 | 150 | 57, exact, with ten times the budget | 72 s | 509 | 580 |
+| 200 | 30 | 25, give or take 1 | 2 s | 786 | 789 |
+| 2,000 | 110 | 25, exact | 16 s | 354 | 354 |
+| 10,000 | 200 | 25, give or take 1 | 110 s | 130 | 131 |
+| 1,000 | 150 | 42, exact | 11 s | 553 | 603 |
+| 1,000 | 150 | 57, exact | 9 s | 0 for 731 people, as the budget ran out | |
+| 1,000 | 150 | 57, exact, with ten times the budget | 80 s | 0 for 259 people | |
 
 ## How sure it is
 
@@ -99,8 +103,8 @@ Proved, for every lottery that's returned:
 - `left_out` is exactly the volunteers with no chance. `draw` succeeds exactly when its number is in
   range and all of them are in `announced`.
 - Someone who's left out with `:fits_no_panel` is on no valid panel, and someone with
-  `:too_few_numbers` or `:no_number_found` is on at least one. With `:too_few_numbers`, every lottery
-  of as many numbers leaves out someone who fits a panel, though not always the same person.
+  `:too_few_numbers` or `:no_number_found` is on at least one. With `:too_few_numbers`, every
+  lottery of as many numbers leaves out someone who fits a panel, though not always the same person.
 - No lottery of as many numbers gives more than the ceiling to everyone who fits a panel.
 
 Proved, for every `:impossible`:
@@ -111,8 +115,9 @@ Proved, for every `:impossible`:
 The search works in floating point, and isn't proved. It hands over its reasons for those verdicts
 and the ceiling, and the code in src/evidence checks them in whole numbers on every call. What's
 proved is that a reason which passes is right, in a pool of any size. One that didn't pass would
-leave the answer as `:search_ran_out` or `:no_number_found`, or the ceiling higher. So the proofs stop short of saying
-that a verdict is ever reached, that the ceiling is close, or that a search never panics.
+leave the answer as `:search_ran_out` or `:no_number_found`, or the ceiling higher. So the proofs
+stop short of saying that a verdict is ever reached, that the ceiling is close, or that a search
+never panics.
 
 Checked on every call, which would panic sooner than return a wrong answer. It's proved that these
 checks can't be skipped and that they say what's written here:
@@ -128,12 +133,16 @@ Only tested, mostly against every possible panel of small pools:
   lists no quota that it could do without. In a pool of 10,000, it finds a planted conflict, planted
   exclusions and the exact ceiling.
 - In pools of up to 24, with the default budget, the lowest chance, the next lowest and so on are
-  each within a few numbers in 10,000 of the best possible. In larger pools only the lowest is
-  tested, against the ceiling. The search doesn't promise the very best: when the budget runs out,
-  as it usually does in a large pool, a chance can be lower than it had to be.
+  each within a few numbers in 10,000 of the best possible. In larger pools the lowest is tested
+  against the ceiling. The search doesn't promise the very best: in a pool of 25 or more, a higher
+  chance can be ten points in 100 lower than it had to be.
+- In pools of 45 to 70, more search doesn't cost a high chance much just to gain a number or two
+  for another, unless that's the lowest.
 - Volunteers with the same traits, who live with no other volunteer, have the same chance to within
-  one number. When the budget or the numbers run short, who misses out doesn't depend on the order
-  of signing up.
+  one number.
+- The order of signing up changes no chance, no panel and no refill. Among volunteers who are placed
+  alike, an early id is no advantage either.
+- A small budget gives an answer in seconds, for 200 seats from 10,000 volunteers.
 - The closest replacements miss by the fewest seats in small pools. Everyone who suits a single
   empty seat is as likely to get it, and if nobody does, so is everyone who comes closest.
 - No panel is listed twice, and its members are in the pool's order. A refill has those who stayed

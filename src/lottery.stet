@@ -27,8 +27,8 @@ pub type Lottery {
   pub readonly chances: Map<Text, Int>,
   // The volunteers whom no number would seat.
   pub readonly left_out: Map<Text, Reason>,
-  // No lottery of as many numbers gives more than this to everyone who fits a panel. If everyone's
-  // chance is near it or above, a larger budget has little to add.
+  // No lottery of as many numbers gives more than this to everyone who fits a panel. If the lowest
+  // chance is near it, a larger budget can do little for that one, but may even out higher ones.
   pub readonly ceiling: Int,
 }
   claim every panel in @panels { @pool.is_valid_panel(panel.members) }
