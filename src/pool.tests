@@ -43,3 +43,25 @@ test "a pool says which quotas a panel misses" {
   expect village().missed_quotas(["ann", "di"]) == []
   expect village().missed_quotas(["ed", "flo"]) == village_quotas()[..2]
 }
+
+// Ann, Bob, Cy and Di give these households, and a panel has one young member and one old.
+fn pool_living_at(homes: [Text?]) -> Pool {
+  people = [("Ann", "young"), ("Bob", "old"), ("Cy", "young"), ("Di", "old")]
+  volunteers = List.filled_by(4, at => {
+    resident(people[at].0, people[at].1, "town", homes.get(at) else none)
+  })
+
+  Pool(volunteers, village_quotas()[..2], 2)
+}
+
+test "one household that's typed in two ways is refused" {
+  (anns, bobs) = each(
+    ("2 Mill Lane", "2 Mill Lane "),
+    ("2 Mill Lane", "2 mill  lane"),
+    ("2 Mill Lane", "2\u{a0}Mill Lane"),
+    ("4 Rue Émile", "4 RUE ÉMILE"),
+    ("4 Rue Émile", "4 rue émile"),
+  )
+
+  expect pool_living_at([anns, bobs]) fails _
+}
