@@ -1,3 +1,4 @@
+import random { Rng }
 import ./samples { quota, resident, village, village_quotas, villagers }
 
 test "a panel has the exact size, meets each quota and has one person from a household" {
@@ -64,4 +65,76 @@ test "one household that's typed in two ways is refused" {
   )
 
   expect pool_living_at([anns, bobs]) fails _
+}
+
+// No two of these are one household, though some are close. Each is in small letters and capitals,
+// with a | wherever the typist may change from one to the other.
+const addresses: List<(Text, Text)> = [
+  ("1 12 |m|ill| |l|ane", "1 12 |M|ILL| |L|ANE"),
+  ("11 2 |m|ill| |l|ane", "11 2 |M|ILL| |L|ANE"),
+  ("1 12 |m|ill|l|ane", "1 12 |M|ILL|L|ANE"),
+  ("1 12 |m|ill| |l|ane.", "1 12 |M|ILL| |L|ANE."),
+  ("4 |rue |é|mile", "4 |RUE |É|MILE"),
+  ("4 |rue |e|mile", "4 |RUE |E|MILE"),
+  ("|у|лица |м|ира 7", "|У|ЛИЦА |М|ИРА 7"),
+  ("|ο|δο|ς 3", "|Ο|ΔΟ|Σ 3"),
+  ("|g|ro|ß|e |s|tra|ß|e 5|a", "|G|RO|SS|E |S|TRA|ẞ|E 5|A"),
+  ("|ı|ş|ı|k |i|ş|i 8", "|I|Ş|I|K |İ|Ş|İ 8"),
+  ("|𐐨 6", "|𐐀 6"),
+  ("東町 9", "東町 9"),
+]
+
+// Unicode's White_Space, with just the ends of the run from U+2000.
+const spaces = " \t\n\u{b}\u{c}\r\u{85}\u{a0}\u{1680}\u{2000}\u{200a}\u{2028}\u{2029}\u{202f}"
+  + "\u{205f}\u{3000}"
+
+fn white_space(edit rng: Rng) -> Text {
+  kinds = spaces.char_list()
+  List.filled_by(rng.between(1, 3), _ => "{kinds[rng.below(kinds.size)]}").join("")
+}
+
+// The address as someone might type it, who slips this often at each chance to.
+fn typed(address: Size, slips: F64, edit rng: Rng) -> Text {
+  (small, capitals) = addresses[address]
+  var letters = "", text = ""
+  for at, piece in small.split('|').list() {
+    letters.add(if rng.chance(slips) { capitals.split('|').list()[at] } else { piece })
+  }
+
+  if rng.chance(slips) { text.add(white_space(edit rng)) }
+  for c in letters.chars {
+    text.add(if c == ' ' and rng.chance(slips) { white_space(edit rng) } else { "{c}" })
+  }
+
+  if rng.chance(slips) { text.add(white_space(edit rng)) }
+  text
+}
+
+test "a pool is refused exactly when two volunteers typed one address differently" {
+  var refusals = 0
+  for seed in 0..2000 {
+    var rng = random.new(seed)
+    slips = [0.02, 0.1, 0.5][seed % 3]
+    homes = List.filled_by(rng.between(2, 8), _ => rng.below(addresses.size))
+    spellings = homes.map(address => typed(address, slips, edit rng))
+    people = List.filled_by(homes.size, at => resident("p{at}", "old", "town", spellings[at]))
+
+    var pairs = List<(Size, Size)>()
+    for later in 0..homes.size {
+      for earlier in 0..later {
+        if homes[earlier] == homes[later] and spellings[earlier] != spellings[later] {
+          pairs.push((earlier, later))
+        }
+      }
+    }
+
+    if pairs.is_empty() {
+      expect Pool(people, [], 1).volunteers.values() == people
+    } else {
+      refusals += 1
+      expect Pool(people, [], 1) fails _
+    }
+  }
+
+  expect 500 < refusals < 1500
 }
