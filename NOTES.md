@@ -7,9 +7,10 @@
 - **Does a quota of 0 to 0 bar someone for good?** Here it's a quota like any other, so
   `closest_replacements` seats a volunteer from "out of town" if that misses by the fewest seats.
   To prevent that, the caller has to list them in `withdrawn`. The package could bar them itself.
-- **Should households that differ only in case or spaces be refused?** Here "2 Mill Lane" with and
-  without a space after it are two households, so both people can be seated, with no warning.
-  Refusing such a pair would catch the slip, but also codes that really differ by case.
+- **Should differences that can't be seen be refused too?** Only capitals and white space are, as
+  the owner asked for no further guesses. So an "É" that's stored as one character and one that's
+  stored as two, or an address with and without a zero-width space, still make two households,
+  although they look the same, and both people can be seated.
 - **Should the lot for several empty seats be even?** For one seat, everyone who suits is as likely.
   For more, it favors those who can be paired in many ways: in one pool of 22, two volunteers who
   only fit together had 3 in 100, and the others 10. Evening that out would take a second lottery.
@@ -41,9 +42,14 @@
 7. Anyone with the same inputs and random numbers gets the same list and the same panel.
 8. We're only told that a panel or a refill is impossible when it is, and no lottery could beat the
    ceiling that we publish.
+9. No accepted pool has two households that differ only in capitals or white space, and no other
+   pool is refused for that.
 
 ## Other rules
-- Ids, households, categories and values are compared exactly, so "Mill" and "mill" differ.
+- Ids, categories and values are compared exactly, so "Al" and "al" differ.
+- Capitals include SS for ß, and the Turkish I for ı and İ for i. Two small spellings don't clash
+  just because they have the same capitals, so "Straße" and "Strasse" are two households.
+- Two spellings of a household are only reported once the pool has no other bad input.
 - A blank household is refused. Someone who lives with no other volunteer can have `none`.
 - A trait in a category that has no quotas is ignored.
 - A lottery has at most a billion numbers. No panel is listed twice or without a number, and its

@@ -72,6 +72,19 @@ The package has no randomness of its own. The same arguments give the same list,
 rebuild it from the seed, with the same version of the package. The chances are only real if the
 drawn number is uniform, and unknown until the list is published.
 
+## Households
+
+Volunteers live together if they give exactly the same household. `Pool` refuses two that differ
+only in capitals, in any alphabet, in white space at either end, or in how much or what kind is
+between two words. It fails with `:household_typed_two_ways`, which has both ids and both spellings,
+so that you can correct one. The pair is the first volunteer whose spelling clashes with an earlier
+one, and the earliest that it clashes with. The message quotes the spellings, and shows a tab as
+`\t` and a no-break space as `\u{00a0}`.
+
+It guesses no further. Punctuation, abbreviations, accents, zero-width characters and where the
+words break all tell households apart, so "9 High St", "9 High St." and "9 High Street" are three,
+and their people can be seated together. Tidy those before you make the pool.
+
 ## The search and its budget
 
 The search first puts everyone that it can on some panel. It then works out the fairest chances that
@@ -147,5 +160,7 @@ Only tested, mostly against every possible panel of small pools:
   empty seat is as likely to get it, and if nobody does, so is everyone who comes closest.
 - No panel is listed twice, and its members are in the pool's order. A refill has those who stayed
   first.
+- A pool is refused for a household's spelling exactly when two differ only in capitals or white
+  space, and the first such pair is named.
 - Bad input is refused. The same arguments give the same list, in both development and optimized
   builds. The compiler checks that the search reads no clock, file or other outside source.

@@ -271,6 +271,19 @@ test "the village's chances are as even as its quotas allow" {
   expect lottery.ceiling == 2500
 }
 
+test "housemates who typed their address alike are accepted, and kept apart" {
+  people = [
+    resident("Ann", "young", "town", "2 Mill Lane"),
+    resident("Bob", "old", "town", "2 Mill Lane"),
+    resident("Cy", "young", "town"),
+    resident("Di", "old", "town"),
+  ]
+
+  lottery = build_lottery(Pool(people, village_quotas()[..2], 2), 2)
+  expect lottery.panels.map(panel => panel.members.join(" ")).sorted() == ["Ann Di", "Bob Cy"]
+  expect lottery.chances.values() == [5000; 4]
+}
+
 fn lowest_chance(lottery: Lottery) -> Int {
   lottery.chances.values().filter(chance => chance > 0).min() else panic("someone has a chance")
 }

@@ -1,11 +1,13 @@
 // What the organizers supply, and the rule that says which panels it allows.
 import random { Rng }
+import ./spelling { first_clash, quoted }
 
 pub data Volunteer {
   id: Text,
   // A value for each category, such as "region" and "north".
   traits: Map<Text, Text>,
-  // Volunteers who give the same text live together.
+  // Volunteers who give the same text live together. A pool is refused if two texts differ only in
+  // capitals or white space.
   household: Text? = none,
 }
 
@@ -16,6 +18,7 @@ pub type InputError =
   | size_not_positive(Int)
   | repeated_volunteer(Text)
   | blank_household(Text)
+  | household_typed_two_ways(earlier_id: Text, earlier_spelling: Text, id: Text, spelling: Text)
   | bad_range(Quota)
   | repeated_quota(Quota)
   | missing_trait(id: Text, category: Text)
@@ -27,6 +30,10 @@ InputError is Shown {
       :size_not_positive(size) => "a panel can't have {size} members"
       :repeated_volunteer(id) => "two volunteers have the id {id}"
       :blank_household(id) => "{id} has a blank household, where none would mean living apart"
+      :household_typed_two_ways(earlier_id, earlier_spelling, id, spelling) => {
+        "{earlier_id}'s household {quoted(earlier_spelling)} and {id}'s {quoted(spelling)} "
+          + "differ only in capitals or white space"
+      }
       :bad_range(quota) => "the quota for {quota.label()} can't be {quota.min} to {quota.max}"
       :repeated_quota(quota) => "there are two quotas for {quota.label()}"
       :missing_trait(id, category) => "{id} has no value for {category}"
@@ -67,6 +74,7 @@ pub fn Pool.new(volunteers: [Volunteer], quotas: [Quota], panel_size: Int) -> Po
     by_id[volunteer.id] = volunteer
   }
 
+  check_households(volunteers)
   Pool { volunteers: by_id, quotas, panel_size }
 }
 
@@ -91,6 +99,19 @@ fn check_volunteer(volunteer: Volunteer, categories: Map<Text, Set<Text>>) fails
     value = volunteer.traits.get(category) else fail :missing_trait(volunteer.id, category)
     if not values.has(value) { fail :value_without_quota(volunteer.id, category, value) }
   }
+}
+
+// Housemates who typed their address differently could otherwise be seated together.
+fn check_households(volunteers: [Volunteer]) fails InputError {
+  housed = volunteers.filter(volunteer => volunteer.household is not none)
+  spellings = housed.filter_map(volunteer => volunteer.household)
+  (earlier, later) = first_clash(spellings) else return
+  fail :household_typed_two_ways(
+    housed[earlier].id,
+    spellings[earlier],
+    housed[later].id,
+    spellings[later],
+  )
 }
 
 // The same pool in an order that's drawn by lot, and owes nothing to the order of signing up. A

@@ -16,8 +16,8 @@ test "a panel has only volunteers, and none of them twice" {
   expect not pool.allows(["ed", "ed"]) and not pool.allows(["ed", "zed"])
 }
 
-test "ids and households that differ only in case are different" {
-  people = [resident("al", "old", "town", "Mill"), resident("Al", "old", "town", "mill")]
+test "ids that differ only in case are different" {
+  people = [resident("al", "old", "town", "Mill"), resident("Al", "old", "town", "Farm")]
   expect Pool(people, [], 2).allows(["al", "Al"])
 }
 
@@ -55,6 +55,11 @@ fn pool_living_at(homes: [Text?]) -> Pool {
   Pool(volunteers, village_quotas()[..2], 2)
 }
 
+fn refusal(homes: [Text?]) -> InputError {
+  _ = pool_living_at(homes) catch e { return e }
+  panic("the pool is accepted")
+}
+
 test "one household that's typed in two ways is refused" {
   (anns, bobs) = each(
     ("2 Mill Lane", "2 Mill Lane "),
@@ -64,7 +69,29 @@ test "one household that's typed in two ways is refused" {
     ("4 Rue Émile", "4 rue émile"),
   )
 
-  expect pool_living_at([anns, bobs]) fails _
+  expect refusal([anns, bobs]) == :household_typed_two_ways("Ann", anns, "Bob", bobs)
+}
+
+test "the refusal names the first volunteer to clash, and the earliest that they clash with" {
+  expect refusal(["2 Mill Lane", "2 Mill Lane", "2 MILL LANE", "2 mill lane"])
+    == :household_typed_two_ways("Ann", "2 Mill Lane", "Cy", "2 MILL LANE")
+  expect refusal([none, "Mill", none, "mill"])
+    == :household_typed_two_ways("Bob", "Mill", "Di", "mill")
+}
+
+test "the refusal's message shows a stray space" {
+  expect "{refusal(["2 Mill Lane", "2 Mill Lane "])}"
+    == `Ann's household "2 Mill Lane" and Bob's "2 Mill Lane " `
+      + "differ only in capitals or white space"
+}
+
+test "any other slip is reported before two spellings are" {
+  expect refusal(["Mill", "mill", " ", "\t"]) == :blank_household("Cy")
+}
+
+test "punctuation and where the words break tell households apart" {
+  pool = pool_living_at(["Flat 1 12 Mill Lane", "Flat 11 2 Mill Lane", "9 High St", "9 High St."])
+  expect pool.allows(["Ann", "Bob"]) and pool.allows(["Cy", "Di"])
 }
 
 // No two of these are one household, though some are close. Each is in small letters and capitals,
@@ -128,11 +155,12 @@ test "a pool is refused exactly when two volunteers typed one address differentl
       }
     }
 
-    if pairs.is_empty() {
-      expect Pool(people, [], 1).volunteers.values() == people
-    } else {
+    if pairs.first() is some((earlier, later)) {
       refusals += 1
-      expect Pool(people, [], 1) fails _
+      (a, b) = (spellings[earlier], spellings[later])
+      expect Pool(people, [], 1) fails :household_typed_two_ways("p{earlier}", a, "p{later}", b)
+    } else {
+      expect Pool(people, [], 1).volunteers.values() == people
     }
   }
 
