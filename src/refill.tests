@@ -1,4 +1,4 @@
-import ./samples { every_panel, quota, small_pool, village, village_quotas, villagers }
+import ./samples { every_panel, quota, resident, small_pool, village, village_quotas, villagers }
 
 fn refill(pool: Pool, members: [Text], withdrawn: [Text], seed: Int = 1) -> Refill {
   fill_seats(pool, members, withdrawn, :exact, seed, 10_000)
@@ -117,6 +117,41 @@ test "the closest refill never bends the size or the households" {
   expect closest(village(), ["ann", "di"], ["cy", "di", "ed", "flo"]) fails :impossible
   expect closest(village(), ["ann", "bob"], []) fails :impossible
   expect closest(village(), ["ann", "di", "ed"], []) fails :impossible
+}
+
+// A panel has one young member and one old. Cy is the only volunteer who lives away.
+fn pool_with_seats_away(most: Int) -> Pool {
+  people = [
+    resident("Ann", "young", "town"),
+    resident("Bob", "old", "town"),
+    resident("Cy", "young", "away"),
+    resident("Di", "old", "town"),
+  ]
+
+  Pool(people, village_quotas()[..3] + [quota("area", "away", 0, most)], 2)
+}
+
+test "the closest refill passes over someone whom a quota bars" {
+  pool = pool_with_seats_away(0)
+  seed = each(0..50)
+  expect refill(pool, ["Ann", "Bob"], ["Ann"], seed) fails :impossible
+  expect closest(pool, ["Ann", "Bob"], ["Ann"], seed)
+    == Refill { replacements: ["Di"], members: ["Bob", "Di"], missed: village_quotas()[..2] }
+}
+
+test "there's no closest refill if a quota bars everyone who's left" {
+  expect closest(pool_with_seats_away(0), ["Ann", "Bob"], ["Ann", "Di"]) fails :impossible
+}
+
+test "a maximum of 1 bars nobody" {
+  expect fill_seats(pool_with_seats_away(1), ["Ann", "Bob"], ["Ann"], each(Fit.all), 1, 10_000)
+    == Refill { replacements: ["Cy"], members: ["Bob", "Cy"], missed: [] }
+}
+
+test "a member who stays keeps their seat, though a quota would bar them" {
+  missed = [quota("area", "away", 0, 0)]
+  expect closest(pool_with_seats_away(0), ["Cy", "Bob"], ["Bob"])
+    == Refill { replacements: ["Di"], members: ["Cy", "Di"], missed }
 }
 
 fn seats_missed(pool: Pool, members: [Text]) -> Int {
