@@ -224,6 +224,10 @@ pub spec fn Pool.counts_toward(self, id: Text, quota: Quota) -> Bool {
     and value == quota.value
 }
 
+pub spec fn Pool.is_barred(self, id: Text) -> Bool {
+  any quota in @quotas { quota.max == 0 and @counts_toward(id, quota) }
+}
+
 pub spec fn Pool.clash(self, a: Text, b: Text) -> Bool {
   a == b or (@household_of(a) is not none and @household_of(a) == @household_of(b))
 }

@@ -159,6 +159,7 @@ pub spec fn is_honest_refill(pool: Pool, before: [Text], withdrawn: [Text], afte
   pool.is_full_panel(after.members)
     and (every id in before { withdrawn.has(id) or after.members.has(id) })
     and (every id in after.members { not withdrawn.has(id) })
+    and (every id in after.replacements { not pool.is_barred(id) })
     and (every id: Text {
       after.replacements.has(id) == (after.members.has(id) and not before.has(id))
     })

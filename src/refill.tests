@@ -180,3 +180,41 @@ test "no other refill of a small pool comes closer" {
     }
   }
 }
+
+fn is_in_a_quota_of_0(pool: Pool, id: Text) -> Bool {
+  pool.quotas.any(quota => {
+    quota.max == 0 and pool.volunteers[id].traits[quota.category] == quota.value
+  })
+}
+
+test "whoever was on the panel, the closest refill is the closest that brings in nobody barred" {
+  var barred_stayers = 0, made_impossible = 0, made_further = 0
+  for seed in 0..600 {
+    pool = small_pool(seed)
+    ids = pool.volunteers.keys()
+    var rng = random.new(seed), shuffled = copy ids
+    rng.shuffle(edit shuffled)
+    members = shuffled.first_items(rng.between(0, pool.panel_size))
+    withdrawn = ids.filter(_ => rng.chance(0.2))
+    stayers = members.filter(id => not withdrawn.has(id))
+    if stayers.any(id => is_in_a_quota_of_0(pool, id)) { barred_stayers += 1 }
+
+    without_quotas = Pool(pool.volunteers.values(), [], pool.panel_size)
+    refills = every_panel(without_quotas)
+      .map(panel => panel.map(person => ids[person]).sorted())
+      .filter(panel => stayers.all(id => panel.has(id)) and not withdrawn.any(id => panel.has(id)))
+    rivals =
+      refills.filter(panel => panel.all(id => stayers.has(id) or not is_in_a_quota_of_0(pool, id)))
+
+    if rivals.map(panel => seats_missed(pool, panel)).min() is some(least) {
+      if refills.any(panel => seats_missed(pool, panel) < least) { made_further += 1 }
+      after = closest(pool, members, withdrawn, seed).members
+      expect rivals.has(after.sorted()) and seats_missed(pool, after) == least
+    } else {
+      if not refills.is_empty() { made_impossible += 1 }
+      expect closest(pool, members, withdrawn, seed) fails :impossible
+    }
+  }
+
+  expect barred_stayers > 20 and made_impossible > 20 and made_further > 0
+}
