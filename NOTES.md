@@ -4,9 +4,6 @@
 - **May a replacement break a quota when nobody else fits?** SPEC.md only says "suitable". With
   many tight quotas that's the usual case, so the caller chooses: `replace_dropouts` fails, and
   `closest_replacements` names the quotas that it misses.
-- **Does a quota of 0 to 0 bar someone for good?** Here it's a quota like any other, so
-  `closest_replacements` seats a volunteer from "out of town" if that misses by the fewest seats.
-  To prevent that, the caller has to list them in `withdrawn`. The package could bar them itself.
 - **Should differences that can't be seen be refused too?** Only capitals and white space are, as
   the owner asked for no further guesses. So an "É" that's stored as one character and one that's
   stored as two, or an address with and without a zero-width space, still make two households,
@@ -44,6 +41,7 @@
    ceiling that we publish.
 9. No accepted pool has two households that differ only in capitals or white space, and no other
    pool is refused for that.
+10. No replacement ever counts toward a quota whose maximum is 0.
 
 ## Other rules
 - Ids, categories and values are compared exactly, so "Al" and "al" differ.
@@ -63,6 +61,7 @@
 - A seed gives the same list only with the same version of the package.
 - Evening out the chances of volunteers with the same traits, and the final checks, aren't counted
   against the budget.
-- A dropout's housemate may replace them. So may someone who had no chance in the draw, if they fit.
+- A dropout's housemate may replace them. So may someone who had no chance in the draw, unless a
+  quota whose maximum is 0 bars them.
 - A refill's `members` has those who stayed first, and then the replacements. The panel that's
   passed in needn't be valid or full, so a refill can be asked for again, or with wider quotas.

@@ -65,7 +65,7 @@ demo/main.stet is a longer example.
 | `lottery.ceiling` | No lottery of as many numbers could give more than this to everyone who fits a panel. It can't always be reached. |
 | `lottery.draw(number, announced)` | Returns that number's panel. It fails unless `announced` has everyone in `left_out`. |
 | `replace_dropouts(pool, members, withdrawn, seed, budget: 300_000)` | Fills the empty seats by lot so that the panel is valid again, or fails. `withdrawn` is **everyone** who has dropped out or declined so far. |
-| `closest_replacements(…)` | The same, but if it finds no valid refill, it returns the closest that it finds, and lists the quotas that are `missed`. With many tight quotas, most members have no exact replacement. |
+| `closest_replacements(…)` | The same, but if it finds no valid refill, it returns the closest that it finds, and lists the quotas that are `missed`. With many tight quotas, most members have no exact replacement. It never brings in someone who counts toward a quota whose maximum is 0, and fails with `:impossible` if the others can't fill the seats. To allow such a replacement, raise that maximum to 1. A member who stays keeps their seat even so, and that quota is `missed`. |
 | `pool.allows(members)`, `pool.missed_quotas(members)` | Check any panel. |
 
 The package has no randomness of its own. The same arguments give the same list, so others can
@@ -123,7 +123,8 @@ Proved, for every lottery that's returned:
 Proved, for every `:impossible`:
 - From `build_lottery`, the listed quotas are the pool's, and no panel meets them together.
 - From `replace_dropouts`, no valid panel keeps everyone who stayed and has nobody who withdrew.
-  From `closest_replacements`, none does even without the quotas.
+  From `closest_replacements`, none does even without the quotas, unless it brings in someone who
+  counts toward a quota whose maximum is 0.
 
 The search works in floating point, and isn't proved. It hands over its reasons for those verdicts
 and the ceiling, and the code in src/evidence checks them in whole numbers on every call. What's
@@ -139,6 +140,7 @@ checks can't be skipped and that they say what's written here:
 - The listed panels use up exactly the lottery's numbers.
 - A refill keeps everyone who stayed, has nobody who withdrew, and follows those same rules, apart
   from the quotas in `missed`. From `replace_dropouts`, it meets every quota.
+- No replacement counts toward a quota whose maximum is 0.
 
 Only tested, mostly against every possible panel of small pools:
 - The search finds a lottery or a refill when there is one and the budget allows, and passes those
@@ -156,8 +158,9 @@ Only tested, mostly against every possible panel of small pools:
 - The order of signing up changes no chance, no panel and no refill. Among volunteers who are placed
   alike, an early id is no advantage either.
 - A small budget gives an answer in seconds, for 200 seats from 10,000 volunteers.
-- The closest replacements miss by the fewest seats in small pools. Everyone who suits a single
-  empty seat is as likely to get it, and if nobody does, so is everyone who comes closest.
+- In small pools, the closest replacements miss by the fewest seats, among the volunteers whom no
+  quota bars. Everyone who suits a single empty seat is as likely to get it, and if nobody does, so
+  is everyone who comes closest.
 - No panel is listed twice, and its members are in the pool's order. A refill has those who stayed
   first.
 - A pool is refused for a household's spelling exactly when two differ only in capitals or white

@@ -61,7 +61,7 @@ pub fn replace_dropouts(
 
 // Like `replace_dropouts`, but if it finds no valid refill, it returns the closest that it finds,
 // counted in seats over or under the quotas. The panel's size and the rule on households still
-// hold.
+// hold, and nobody is brought in who counts toward a quota whose maximum is 0.
 pub fn closest_replacements(
   pool: Pool,
   members: [Text],
@@ -70,7 +70,7 @@ pub fn closest_replacements(
   budget: Size = default_budget,
 ) -> Refill fails RefillError uses nothing {
   claim if succeeds { refill.is_honest_refill(pool, members, withdrawn, result) }
-  claim if fails :impossible { refill.has_no_refill(pool, [], members, withdrawn) }
+  claim if fails :impossible { refill.has_no_closest_refill(pool, members, withdrawn) }
 
   refill.fill_seats(pool, members, withdrawn, :closest, seed, budget)
 }

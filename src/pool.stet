@@ -162,6 +162,13 @@ internal fn Pool.has_trait(self, id: Text, quota: Quota) -> Bool {
   volunteer.traits.get(quota.category) == quota.value
 }
 
+// Whether they count toward a quota whose maximum is 0.
+internal fn Pool.bars(self, id: Text) -> Bool {
+  claim result == @is_barred(id)
+
+  @quotas.any(quota => quota.max == 0 and @has_trait(id, quota))
+}
+
 // Whether nobody is here twice, and nobody with a housemate.
 internal fn Pool.are_apart(self, members: [Text]) -> Bool {
   claim result == every i in 0..members.size {

@@ -30,6 +30,7 @@ RefillError is Shown {
 }
 
 // Whether a refill has to meet the quotas, or may come as close as it can if it finds no way to.
+// Neither brings in someone whom a quota bars.
 pub type Fit = exact | closest
 
 pub fn fill_seats(
@@ -42,9 +43,11 @@ pub fn fill_seats(
 ) -> Refill fails RefillError {
   claim if succeeds { is_honest_refill(pool, members, withdrawn, result) }
   claim if succeeds and fit == :exact { pool.is_valid_panel(result.members) }
-  claim if fails :impossible {
-    has_no_refill(pool, binding_quotas(pool, fit), members, withdrawn)
+  claim if fails :impossible and fit == :exact {
+    has_no_refill(pool, pool.quotas, members, withdrawn)
   }
+
+  claim if fails :impossible and fit == :closest { has_no_closest_refill(pool, members, withdrawn) }
 
   check_ids(pool, members, withdrawn)
   stayers = members.filter(id => not withdrawn.has(id))
@@ -55,6 +58,7 @@ pub fn fill_seats(
     panic("the search fills the panel with volunteers who are free to serve")
   }
 
+  if replacements.any(id => pool.bars(id)) { panic("the search leaves out whom a quota bars") }
   if fit == :exact and not pool.allows(panel) { panic("an exact refill meets the quotas") }
   Refill { replacements, members: panel, missed: pool.missed_quotas(panel) }
 }
@@ -88,7 +92,7 @@ fn find_replacements(
   claim if fails :impossible {
     every panel: List<Text> {
       not (pool.is_panel_for(binding_quotas(pool, fit), panel)
-        and keeps_to(stayers, withdrawn, panel))
+        and keeps_to(stayers, kept_out(pool, stayers, withdrawn, fit), panel))
     }
   }
 
@@ -96,18 +100,17 @@ fn find_replacements(
   shuffled = pool.shuffled(edit rng)
   ids = shuffled.volunteers.keys()
   model = Model(shuffled, pool.quotas)
-  terms = Terms {
-    required: model.everyone().filter(person => stayers.has(ids[person])),
-    excluded: model.everyone().filter(person => withdrawn.has(ids[person])),
-  }
+  terms = Terms { required: positions_of(stayers, ids), excluded: positions_of(withdrawn, ids) }
 
   // With equal prices, the search's own noise is the lot.
   var finding = budget.at_most(if fit == :exact { steps } else { steps / 2 }, (edit part) => {
     find_with_restarts(model, terms, ids.map(_ => 0.0), edit rng, edit part)
   })
 
+  unavailable = kept_out(pool, stayers, withdrawn, fit)
   if fit == :closest and finding is not :found(_) {
-    finding = closest_panel(model, terms, edit rng, edit budget)
+    excluded = positions_of(unavailable, ids)
+    finding = closest_panel(model, Terms { ..terms, excluded }, edit rng, edit budget)
   }
 
   match finding {
@@ -116,32 +119,51 @@ fn find_replacements(
     }
     :impossible(argument) => {
       rules = Rules(pool, binding_quotas(pool, fit))
-      if refutes(argument, rules, refills_of(stayers, withdrawn)) { fail :impossible }
+      if refutes(argument, rules, refills_of(stayers, unavailable)) { fail :impossible }
       fail :search_ran_out
     }
     :undecided => fail :search_ran_out
   }
 }
 
-pub fn binding_quotas(pool: Pool, fit: Fit) -> List<Quota> {
+fn positions_of(chosen: [Text], ids: [Text]) -> List<Size> {
+  wanted = Set.of(chosen)
+  var positions = List<Size>()
+  for at, id in ids {
+    if wanted.has(id) { positions.push(at) }
+  }
+
+  positions
+}
+
+// Who can't be on the panel. While the quotas bind, they keep out whom they bar by themselves.
+fn kept_out(pool: Pool, stayers: [Text], withdrawn: [Text], fit: Fit) -> List<Text> {
+  match fit {
+    :exact => withdrawn
+    :closest =>
+      withdrawn + pool.volunteers.keys().filter(id => pool.bars(id) and not stayers.has(id))
+  }
+}
+
+fn binding_quotas(pool: Pool, fit: Fit) -> List<Quota> {
   match fit {
     :exact => pool.quotas
     :closest => []
   }
 }
 
-fn refills_of(stayers: [Text], withdrawn: [Text]) -> Case {
+fn refills_of(stayers: [Text], unavailable: [Text]) -> Case {
   claim every panel: List<Text> {
-    if keeps_to(stayers, withdrawn, panel) { result.covers(panel) }
+    if keeps_to(stayers, unavailable, panel) { result.covers(panel) }
   }
 
-  var case = Case { caps: [Limit(withdrawn, 0)] }
+  var case = Case { caps: [Limit(unavailable, 0)] }
   for id in stayers { case.floors.push(Limit([id], 1)) }
   case
 }
 
-spec fn keeps_to(stayers: [Text], withdrawn: [Text], panel: [Text]) -> Bool {
-  (every id in stayers { panel.has(id) }) and every id in panel { not withdrawn.has(id) }
+spec fn keeps_to(stayers: [Text], unavailable: [Text], panel: [Text]) -> Bool {
+  (every id in stayers { panel.has(id) }) and every id in panel { not unavailable.has(id) }
 }
 
 // Whether every panel that meets these quotas unseats someone who stayed, or has someone who
@@ -151,6 +173,18 @@ pub spec fn has_no_refill(pool: Pool, quotas: [Quota], before: [Text], withdrawn
     if pool.is_panel_for(quotas, after) {
       (any id in before { not withdrawn.has(id) and not after.has(id) })
         or any id in after { withdrawn.has(id) }
+    }
+  }
+}
+
+// Whether every panel, whatever quotas it misses, unseats someone who stayed, has someone who
+// withdrew, or brings in someone whom a quota bars.
+pub spec fn has_no_closest_refill(pool: Pool, before: [Text], withdrawn: [Text]) -> Bool {
+  every after: List<Text> {
+    if pool.is_full_panel(after) {
+      (any id in before { not withdrawn.has(id) and not after.has(id) }) or any id in after {
+        withdrawn.has(id) or (pool.is_barred(id) and not before.has(id))
+      }
     }
   }
 }

@@ -171,7 +171,9 @@ test "no other refill of a small pool comes closer" {
     dropouts = members.first_items(1 + seed % 3)
     stayers = members[dropouts.size..]
     rivals = panels.filter(panel => {
-      stayers.all(id => panel.has(id)) and not dropouts.any(id => panel.has(id))
+      stayers.all(id => panel.has(id))
+        and not dropouts.any(id => panel.has(id))
+        and panel.all(id => stayers.has(id) or not is_in_a_quota_of_0(pool, id))
     })
 
     match rivals.map(panel => seats_missed(pool, panel)).min() {
@@ -189,7 +191,7 @@ fn is_in_a_quota_of_0(pool: Pool, id: Text) -> Bool {
 
 test "whoever was on the panel, the closest refill is the closest that brings in nobody barred" {
   var barred_stayers = 0, made_impossible = 0, made_further = 0
-  for seed in 0..600 {
+  for seed in 0..1000 {
     pool = small_pool(seed)
     ids = pool.volunteers.keys()
     var rng = random.new(seed), shuffled = copy ids
