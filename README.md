@@ -146,7 +146,7 @@ Only tested, mostly against every possible panel of small pools:
 - The search finds a lottery or a refill when there is one and the budget allows, and passes those
   checks. When there's none, or someone fits no panel, it says so. On a full budget, `:impossible`
   lists no quota that it could do without. In a pool of 10,000, it finds a planted conflict, planted
-  exclusions and the exact ceiling.
+  exclusions, the exact ceiling, and that a quota bars everyone who's left for a seat.
 - In pools of up to 24, with the default budget, the lowest chance, the next lowest and so on are
   each within a few numbers in 10,000 of the best possible. In larger pools the lowest is tested
   against the ceiling. The search doesn't promise the very best: in a pool of 25 or more, a higher

@@ -83,7 +83,35 @@ fn check_left_out_and_ceiling() {
   check(lottery.ceiling == 5 * numbers / farmers, "the ceiling is a farmer's share of five seats")
 }
 
+// With no rural seats, nobody rural may replace a dropout, even when nobody else is left.
+fn check_barred_replacements() {
+  pool = pool_with([farmers_at_least(5), rural_at_most(0)])
+  townsfolk = pool.volunteers.keys().filter(id => pool.volunteers[id].traits["rural"] == "false")
+  members = sortition.closest_replacements(pool, [], [], 1).members
+  check(
+    members.all(id => townsfolk.has(id)),
+    "nobody rural is brought in to meet the farmers' quota",
+  )
+
+  stayers = members[1..]
+  withdrawn = townsfolk.filter(id => not stayers.has(id))
+  _ = sortition.closest_replacements(pool, members, withdrawn, 1) catch :impossible { return }
+  panic("only rural volunteers are left for the last seat")
+}
+
+fn check_two_spellings() {
+  late = Volunteer { id: "late", traits: Map(), household: "H5000 " }
+  _ = Pool(volunteers() + [late], [], panel_size) catch e {
+    check(e is :household_typed_two_ways(_, "h5000", "late", "H5000 "), "the planted pair is named")
+    return
+  }
+
+  panic("one household is typed in two ways")
+}
+
 fn main() {
+  check_two_spellings()
+  check_barred_replacements()
   check_conflict()
   check_left_out_and_ceiling()
 }
