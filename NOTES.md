@@ -1,30 +1,10 @@
 # Notes
 
 ## Open questions
-- **May a replacement break a quota when nobody else fits?** SPEC.md only says "suitable". With
-  many tight quotas that's the usual case, so the caller chooses: `replace_dropouts` fails, and
-  `closest_replacements` names the quotas that it misses.
 - **Should differences that can't be seen be refused too?** Only capitals and white space are, as
   the owner asked for no further guesses. So an "É" that's stored as one character and one that's
   stored as two, or an address with and without a zero-width space, still make two households,
   although they look the same, and both people can be seated.
-- **Should the lot for several empty seats be even?** For one seat, everyone who suits is as likely.
-  For more, it favors those who can be paired in many ways: in one pool of 22, two volunteers who
-  only fit together had 3 in 100, and the others 10. Evening that out would take a second lottery.
-- **Should a lottery be returned when the search has left most people out?** Here it is, and `draw`
-  only asks that they're named. With 57 exact quotas that was 731 of 1,000. It could fail instead.
-- **Should there be a cap on the highest chance?** SPEC.md asks to raise the lowest, so here there's
-  none. A volunteer who's in several scarce groups at once often ends up on every panel, even in a
-  large pool, which could reward someone who misreports their traits.
-- **Do replacements count toward a published chance?** Here they don't. A chance is that of being
-  on the drawn panel, since nobody knows beforehand who will drop out.
-- **How exactly must rule 5 hold?** SPEC.md asks to raise the lowest chances "within a search
-  budget", and the very best lottery can take any amount of search. Here rule 5 is what the search
-  works toward, until its budget ends or it finds no more moves, and whole numbers can leave a
-  chance a few short. `ceiling` shows how far short the lowest may be, but nothing shows it for the
-  others. In about 1 in 20 made-up pools of 28 to 250, a higher chance is over a point in 100 below
-  what fractions of people would allow. In one pool of 40 volunteers, it's 2547 where ten times the
-  budget gives 3707. A larger default would mend some, and make large pools as much slower.
 
 ## Rules that must always hold
 1. Whichever number comes up, the panel has exactly the size we asked for, meets every quota, and
@@ -33,7 +13,8 @@
 3. Every number draws exactly one panel, the one that was listed beside it.
 4. If I have no chance, I'm named before the draw, and I'm only told that no panel could include
    me, or that the numbers can't go round, when that's true.
-5. The lowest chances come first: mine isn't kept low so that a higher one can be higher still.
+5. The lowest chances come first, as far as the budget goes: mine isn't kept low so that a higher
+   one can be higher still.
 6. Replacing dropouts unseats nobody who stayed, never calls back someone who withdrew, and leaves
    a panel that still meets rule 1, apart from any quotas that we chose to bend and were told of.
 7. Anyone with the same inputs and random numbers gets the same list and the same panel.
@@ -58,6 +39,9 @@
   replacements. The order of signing up changes nothing but the order in which people are listed.
 - Gains of up to 2 numbers in 10,000 each may be passed up, if they would cost a higher chance over
   25. A number in 10,000 for the lowest chance never is.
+- A lottery is returned even if the search left most people out, as they're all named.
+- A published chance covers the draw alone, and not the chance of being a replacement.
+- A replacement bends a quota only when the caller chooses that, by calling `closest_replacements`.
 - A seed gives the same list only with the same version of the package.
 - Evening out the chances of volunteers with the same traits, and the final checks, aren't counted
   against the budget.

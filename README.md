@@ -108,6 +108,15 @@ and then 8 and 9 for 42 quotas, or 8, 12 and 12 for 57.
 | 1,000 | 150 | 57, exact | 9 s | 0 for 731 people, as the budget ran out | |
 | 1,000 | 150 | 57, exact, with ten times the budget | 80 s | 0 for 259 people | |
 
+## Limits
+
+- The lowest chances come first only as far as the budget goes. In about 1 in 20 made-up pools of 28
+  to 250, a higher chance is over a point in 100 below what fractions of people would allow.
+- There's no cap on the highest chance yet. A volunteer who's in several scarce groups at once often
+  ends up on every panel, even in a large pool, which could reward misreporting one's traits.
+- The lot for several empty seats isn't even. It favors those who can be paired in many ways: in one
+  pool of 22, two volunteers who only fit together had 3 in 100, and the others 10.
+
 ## How sure it is
 
 Proved, for every lottery that's returned:
