@@ -1,10 +1,7 @@
 # Notes
 
 ## Open questions
-- **Should differences that can't be seen be refused too?** Only capitals and white space are, as
-  the owner asked for no further guesses. So an "É" that's stored as one character and one that's
-  stored as two, or an address with and without a zero-width space, still make two households,
-  although they look the same, and both people can be seated.
+None.
 
 ## Rules that must always hold
 1. Whichever number comes up, the panel has exactly the size we asked for, meets every quota, and
@@ -12,17 +9,21 @@
 2. My published chance is exactly the share of the lottery's numbers that would seat me.
 3. Every number draws exactly one panel, the one that was listed beside it.
 4. If I have no chance, I'm named before the draw, and I'm only told that no panel could include
-   me, or that the numbers can't go round, when that's true.
-5. The lowest chances come first, as far as the budget goes: mine isn't kept low so that a higher
-   one can be higher still.
+   me, that the numbers can't go round, or that the cap leaves no room for everyone, when that's
+   true.
+5. The lowest chances come first, as far as the cap and the budget go: mine isn't kept low so that
+   a higher one can be higher still.
 6. Replacing dropouts unseats nobody who stayed, never calls back someone who withdrew, and leaves
    a panel that still meets rule 1, apart from any quotas that we chose to bend and were told of.
 7. Anyone with the same inputs and random numbers gets the same list and the same panel.
-8. We're only told that a panel or a refill is impossible when it is, and no lottery could beat the
-   ceiling that we publish.
+8. We're only told that a panel or a refill is impossible when it is, and no lottery within the
+   cap could beat the ceiling that we publish.
 9. No accepted pool has two households that differ only in capitals or white space, and no other
    pool is refused for that.
 10. No replacement ever counts toward a quota whose maximum is 0.
+11. Nobody's chance is ever above the lottery's cap, however small the budget.
+12. We're only told that a cap can't be met when that's true, and no lottery beats the figure that
+    we're given.
 
 ## Other rules
 - Ids, categories and values are compared exactly, so "Al" and "al" differ.
@@ -31,6 +32,7 @@
 - Two spellings of a household are only reported once the pool has no other bad input.
 - A blank household is refused. Someone who lives with no other volunteer can have `none`.
 - A trait in a category that has no quotas is ignored.
+- A cap that's out of range is refused before any search, so even where the quotas conflict.
 - A lottery has at most a billion numbers. No panel is listed twice or without a number, and its
   members are in the pool's order.
 - The quotas that `:impossible` lists can't be met together, and are narrowed down as far as the
@@ -40,7 +42,7 @@
 - Gains of up to 2 numbers in 10,000 each may be passed up, if they would cost a higher chance over
   25. A number in 10,000 for the lowest chance never is.
 - A lottery is returned even if the search left most people out, as they're all named.
-- A published chance covers the draw alone, and not the chance of being a replacement.
+- A published chance and a cap cover the draw alone, and not the chance of being a replacement.
 - A replacement bends a quota only when the caller chooses that, by calling `closest_replacements`.
 - A seed gives the same list only with the same version of the package.
 - Evening out the chances of volunteers with the same traits, and the final checks, aren't counted

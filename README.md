@@ -114,6 +114,9 @@ and then 8 and 9 for 42 quotas, or 8, 12 and 12 for 57.
   to 250, a higher chance is over a point in 100 below what fractions of people would allow.
 - There's no cap on the highest chance yet. A volunteer who's in several scarce groups at once often
   ends up on every panel, even in a large pool, which could reward misreporting one's traits.
+- Differences that can't be seen still tell households apart. An "É" that's stored as one character
+  and one that's stored as two, or an address with and without a zero-width space, make two
+  households, and both people can be seated.
 - The lot for several empty seats isn't even. It favors those who can be paired in many ways: in one
   pool of 22, two volunteers who only fit together had 3 in 100, and the others 10.
 
