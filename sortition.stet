@@ -27,19 +27,28 @@ pub type RefillError = refill.RefillError
 pub const default_budget = 300_000
 
 // Collects valid panels, and shares the numbers 0 to `numbers - 1` among them so as to raise the
-// lowest chances. The same arguments always give the same lottery.
+// lowest chances. Nobody gets more of them than `cap`, which is from 1 to `numbers`. The same
+// arguments always give the same lottery.
 pub fn build_lottery(
   pool: Pool,
   seed: Int,
   numbers: Numbers = 10_000,
   budget: Size = default_budget,
+  cap: Int? = none,
 ) -> Lottery fails BuildError uses nothing {
+  spec most = cap else numbers
+
+  claim (fails :bad_cap(_, _)) == not (1 <= most <= numbers)
   claim if succeeds { identical(result.pool, pool) and result.numbers == numbers }
+  claim if succeeds {
+    result.cap == most and every _, chance in result.chances { chance <= most }
+  }
+
   claim if fails :impossible(quotas) {
     pool.is_conflict(quotas) and every members: List<Text> { not pool.is_valid_panel(members) }
   }
 
-  build.build(pool, seed, numbers, budget)
+  build.build(pool, seed, numbers, cap else numbers, budget)
 }
 
 // Chooses replacements by lot, so that the panel is valid again and everyone who stayed keeps their

@@ -1,8 +1,8 @@
 import random
 import ./src/fairest { fairest_shares }
 import ./src/samples {
-  crowded_pool, every_panel, quota, resident, skills_pool, small_pool, town, village,
-  village_quotas, villagers,
+  crowded_pool, every_panel, halves, hamlet, quota, resident, skills_pool, small_pool, town,
+  village, village_quotas, villagers,
 }
 
 // This reads the rules from SPEC.md again, and calls nothing of the package's.
@@ -26,7 +26,7 @@ fn audit(lottery: Lottery) {
     for id in members { seatings.increment(id) }
   }
 
-  expect seatings == lottery.chances
+  expect seatings == lottery.chances and seatings.all((_, count) => count <= lottery.cap)
   expect lottery.left_out.keys() == seatings.keys().filter(id => seatings[id] == 0)
   expect Set.of(lottery.panels.map(panel => panel.members)).size == lottery.panels.size
   for panel in lottery.panels {
@@ -450,4 +450,42 @@ test "swapping leaves enough steps to rule people out of a small pool" {
   seed = each(60584, 62487, 79215, 129650)
   lottery = build_lottery(small_pool(seed), seed, numbers: 30, budget: 1000)
   expect lottery.left_out.all((_, reason) => reason == :fits_no_panel)
+}
+
+test "a cap is from 1 to the count of numbers" {
+  cap = each(0, -1, 10_001, Int.min_value(), Int.max_value())
+  expect build_lottery(hamlet(), 1, cap: cap) fails :bad_cap(cap, 10_000)
+  expect build_lottery(hamlet(), 1, numbers: 9, cap: 10) fails :bad_cap(10, 9)
+  expect build_lottery(skills_pool(5), 1, cap: cap) fails :bad_cap(_, _)
+}
+
+test "a cap that nobody reaches changes no chance" {
+  free = build_lottery(hamlet(), 1)
+  expect free.cap == 10_000 and free.chances.values() == [8000] + [2000].repeat(6)
+  capped = build_lottery(hamlet(), 1, cap: 9000)
+  expect capped.cap == 9000 and capped.chances == free.chances and capped.ceiling == 2000
+}
+
+test "a cap of all the numbers is the same as none" (seed: u32, numbers: u8, budget: u8) {
+  pool = each(hamlet(), small_pool(seed))
+  count = Int(numbers) + 1
+  free = build_lottery(pool, seed, count, 4 * Int(budget)) catch _ { return }
+  capped = build_lottery(pool, seed, count, 4 * Int(budget), cap: count)
+  expect capped.panels == free.panels and capped.left_out == free.left_out
+  expect capped.ceiling == free.ceiling and capped.cap == count and free.cap == count
+}
+
+test "quotas that conflict are reported as such, whatever the cap" {
+  quotas = halves(2).map(half => {
+    seats = if half.value is "young" | "farm" { 2 } else { 0 }
+    Quota { ..half, min: seats, max: seats }
+  })
+
+  pool = Pool(hamlet("mill").volunteers.values(), quotas, 2)
+  _ = build_lottery(pool, 1) catch :impossible(conflict) {
+    expect build_lottery(pool, 1, cap: each(1, 9999)) fails :impossible(conflict)
+    return
+  }
+
+  panic("only Ann is young and from a farm")
 }

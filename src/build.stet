@@ -17,6 +17,7 @@ pub type BuildError =
   // No panel meets these quotas together. If the list is empty, the pool has too few households.
   | impossible(List<Quota>)
   | search_ran_out
+  | bad_cap(cap: Int, numbers: Int)
 
 BuildError is Shown {
   fn text(self) -> Text {
@@ -26,15 +27,23 @@ BuildError is Shown {
         ranges = quotas.map(quota => "{quota.min} to {quota.max} with {quota.label()}")
         "no panel of this size, with one person from a household, has {ranges.join(" and ")}"
       }
-      :search_ran_out => "the search budget ran out before a valid panel was found or ruled out"
+      :search_ran_out => {
+        "the search budget ran out before a valid panel, or a lottery within the cap, was found or "
+          + "ruled out"
+      }
+      :bad_cap(cap, numbers) => "a cap has to be from 1 to {numbers}, and can't be {cap}"
     }
   }
 }
 
-pub fn build(pool: Pool, seed: Int, numbers: Numbers, steps: Size) -> Lottery fails BuildError {
+pub fn build(pool: Pool, seed: Int, numbers: Numbers, cap: Int, steps: Size) -> Lottery
+    fails BuildError {
+  claim (fails :bad_cap(_, _)) == not (1 <= cap <= numbers)
   claim if succeeds { identical(result.pool, pool) and result.numbers == numbers }
+  claim if succeeds { result.cap == cap }
   claim if fails :impossible(quotas) { pool.is_conflict(quotas) }
 
+  if not (1 <= cap <= numbers) { fail :bad_cap(cap, numbers) }
   var rng = random.new(seed), budget = Budget(steps)
   shuffled = pool.shuffled(edit rng)
   model = Model(shuffled, pool.quotas)
@@ -54,6 +63,7 @@ pub fn build(pool: Pool, seed: Int, numbers: Numbers, steps: Size) -> Lottery fa
 
   start = Mix(model.people.size, cover.panels, numbers)
   mix = balance(model, start, ideal.shares, edit rng, edit budget)
+  if not mix.is_within(cap) { fail :search_ran_out }
 
   ids = shuffled.volunteers.keys()
   proposals = mix.entries.map(entry => {
@@ -63,7 +73,7 @@ pub fn build(pool: Pool, seed: Int, numbers: Numbers, steps: Size) -> Lottery fa
 
   examples = cover.panels.map(members => members.map(person => ids[person]))
   eligibility = Eligibility(pool, examples, cover.exclusions)
-  publish(eligibility, numbers, proposals, ideal.weights)
+  publish(eligibility, numbers, cap, proposals, ideal.weights)
 }
 
 fn any_panel(model: Model, edit rng: Rng, edit budget: Budget) -> Finding {

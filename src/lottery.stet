@@ -22,6 +22,8 @@ pub type Lottery {
   pub readonly pool: Pool,
   // The numbers run from 0 to `numbers - 1`.
   pub readonly numbers: Numbers,
+  // The most numbers that one volunteer may have. It's all of them if no cap was given.
+  pub readonly cap: Numbers,
   pub readonly panels: List<Panel>,
   // For each volunteer, how many of the numbers would seat them.
   pub readonly chances: Map<Text, Int>,
@@ -35,6 +37,7 @@ pub type Lottery {
   claim is_numbered(@panels, @numbers)
   claim every id: Text { @chances.has(id) == @pool.volunteers.has(id) }
   claim every id, chance in @chances { chance == numbers_seating(@panels, @numbers, id) }
+  claim every _, chance in @chances { chance <= @cap }
   claim every id: Text { @left_out.has(id) == (@chances.get(id) == 0) }
   claim every id, reason in @left_out { is_true_of(@pool, @numbers, id, reason) }
   claim @pool.is_ceiling(@numbers, @ceiling)
@@ -46,14 +49,17 @@ pub data Proposal { members: List<Text>, weight: Numbers }
 pub fn publish(
   eligibility: Eligibility,
   numbers: Numbers,
+  cap: Numbers,
   proposals: [Proposal],
   ceiling_weights: [F64],
 ) -> Lottery {
   claim identical(result.pool, eligibility.rules.pool) and result.numbers == numbers
+  claim result.cap == cap
 
   pool = eligibility.rules.pool
   panels = number_panels(pool, numbers, proposals)
   chances = count_chances(pool, panels)
+  if chances.any((_, chance) => chance > cap) { panic("the search keeps to the cap") }
   ceiling = find_ceiling(eligibility, numbers, ceiling_weights)
   var left_out = Map<Text, Reason>()
   for id, chance in chances {
@@ -66,7 +72,7 @@ pub fn publish(
     widths_count_numbers(panels, numbers, id)
   }
 
-  Lottery { pool, numbers, panels, chances, left_out, ceiling }
+  Lottery { pool, numbers, cap, panels, chances, left_out, ceiling }
 }
 
 fn reason_if_left_out(

@@ -34,6 +34,23 @@ pub fn village_quotas() -> List<Quota> {
 
 pub fn village() -> Pool { Pool(villagers(), village_quotas(), 2) }
 
+// Half of the seats are for the young, and half for farms.
+pub fn halves(seats: Int) -> List<Quota> {
+  ages = ["young", "old"].map(age => quota("age", age, seats / 2, seats / 2))
+  ages + ["farm", "town"].map(area => quota("area", area, seats / 2, seats / 2))
+}
+
+// A panel is Bob with Cy, unless they're given a household, or Ann with one of the other four.
+pub fn hamlet(household: Text? = none) -> Pool {
+  scarce = [
+    resident("Ann", "young", "farm"),
+    resident("Bob", "young", "town", household),
+    resident("Cy", "old", "farm", household),
+  ]
+
+  Pool(scarce + ["Di", "Ed", "Flo", "Gus"].map(id => resident(id, "old", "town")), halves(2), 2)
+}
+
 // A pool that's small enough to list every panel of. Its quotas are set around the counts of its
 // first few volunteers, so that they're often tight and usually possible.
 pub fn small_pool(seed: Int) -> Pool {

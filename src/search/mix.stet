@@ -36,6 +36,8 @@ pub fn Mix.of_entries(people: Size, entries: [Entry]) -> Mix {
 
 pub fn Mix.numbers(self) -> Int { @entries.sum(entry => entry.weight) }
 
+pub fn Mix.is_within(self, cap: Int) -> Bool { @chances.all(chance => chance <= cap) }
+
 // Whether the lowest chance is higher, or if they tie, the next lowest, and so on.
 pub fn Mix.is_fairer_than(self, other: Mix) -> Bool { @chances.sorted() > other.chances.sorted() }
 
