@@ -58,7 +58,7 @@ pub fn build(pool: Pool, seed: Int, numbers: Numbers, cap: Int, steps: Size) -> 
 
   cover = cover_everyone(model, first, edit rng, edit budget)
   ideal = budget.at_most(budget.left / 3, (edit part) => {
-    ideal_chances(model, cover.standings, edit rng, edit part)
+    ideal_chances(model, cover.standings, F64(cap) / F64(numbers), edit rng, edit part)
   })
 
   start = Mix(model.people.size, cover.panels, numbers)
@@ -73,7 +73,7 @@ pub fn build(pool: Pool, seed: Int, numbers: Numbers, cap: Int, steps: Size) -> 
 
   examples = cover.panels.map(members => members.map(person => ids[person]))
   eligibility = Eligibility(pool, examples, cover.exclusions)
-  publish(eligibility, numbers, cap, proposals, ideal.weights)
+  publish(eligibility, numbers, cap, proposals, ideal.squeeze?.weights else [])
 }
 
 fn any_panel(model: Model, edit rng: Rng, edit budget: Budget) -> Finding {

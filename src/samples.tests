@@ -51,6 +51,28 @@ pub fn hamlet(household: Text? = none) -> Pool {
   Pool(scarce + ["Di", "Ed", "Flo", "Gus"].map(id => resident(id, "old", "town")), halves(2), 2)
 }
 
+// Every panel of three has Ann or Bea, and Gus can only sit with both.
+pub fn trio_pool() -> Pool {
+  lines = [
+    "Ann young women", "Bea young women", "Cat old women", "Di old women", "Ed young men",
+    "Fred young men", "Gus old men",
+  ]
+
+  volunteers = lines.map(line => {
+    words = line.words().map(word => "{word}")
+    Volunteer { id: words[0], traits: Map.of_pairs([("age", words[1]), ("sex", words[2])]) }
+  })
+
+  quotas = [
+    quota("age", "old", 0, 1),
+    quota("sex", "men", 0, 1),
+    quota("age", "young", 0, 3),
+    quota("sex", "women", 0, 3),
+  ]
+
+  Pool(volunteers, quotas, 3)
+}
+
 // A pool that's small enough to list every panel of. Its quotas are set around the counts of its
 // first few volunteers, so that they're often tight and usually possible.
 pub fn small_pool(seed: Int) -> Pool {

@@ -11,7 +11,7 @@ fn fair_start(model: Model, edit rng: Rng) -> (List<F64>, Mix)? {
   :found(first) =
     find_with_restarts(model, Terms {}, prices, edit rng, edit budget) else return none
   cover = cover_everyone(model, first, edit rng, edit budget)
-  ideal = ideal_chances(model, cover.standings, edit rng, edit budget).shares
+  ideal = ideal_chances(model, cover.standings, 1.0, edit rng, edit budget).shares
   start = Mix(model.people.size, cover.panels, 10_000)
   mix = balance(model, start, ideal, edit rng, edit budget)
   (ideal, mix)

@@ -29,3 +29,12 @@ pub fn Budget.at_most<T: Owned>(edit self, steps: Int, work: fn(edit Budget) -> 
   @left -= lent - part.left
   answer
 }
+
+// Lets `work` count in larger units, each of which costs this many steps. Starting costs one.
+pub fn Budget.in_units<T: Owned>(edit self, steps: Int, work: fn(edit Budget) -> T) -> T {
+  lent = @left / steps
+  var units = Budget(lent)
+  answer = work(edit units)
+  @charge((lent - units.left + 1) * steps)
+  answer
+}

@@ -4,42 +4,44 @@
 import random { Rng }
 import ./budget { Budget }
 import ./cover { Standing }
+import ./fractions { Fractions, Squeeze }
 import ./model { Model }
-import ./simplex { Outcome, Simplex, tolerance }
+import ./simplex { tolerance }
 
 // Far more than a level's rounding error. It isn't taken off the shares, where later levels would
 // multiply it until it passed for an obstacle.
 const margin = 1e-10
 
 pub data Ideal {
-  // Each person's chance, from 0 to 1. It's 0 for those who weren't placed.
+  // Each person's chance, from 0 to the cap. It's 0 for those who weren't placed, and for those
+  // whom the cap leaves no room for.
   shares: List<F64>,
-  // The rows' weights in what holds the lowest chance down, as far as the budget let that be found.
-  // There are none if it's a household.
-  weights: List<F64> = [],
+  // What holds the lowest chance down, as far as the budget let that be found. There's none if it's
+  // a household, or the cap itself.
+  squeeze: Squeeze? = none,
 }
 
 // A chance, and the people who stop everyone who's still rising from having more.
-data Level { share: F64, stuck: List<Size>, weights: List<F64> = [], is_reached: Bool = false }
+data Level { share: F64, stuck: List<Size>, squeeze: Squeeze? = none, is_reached: Bool = false }
 
-// Raises everyone's chance together, and leaves people behind as they get stuck.
+// Raises everyone's chance together, and leaves people behind as they get stuck. The cap is a share
+// of the numbers, so 1 is no cap.
 pub fn ideal_chances(
   model: Model,
   standings: [Standing],
+  cap: F64,
   edit rng: Rng,
   edit budget: Budget,
 ) -> Ideal {
   var is_rising = standings.map(standing => standing == :placed)
-  var is_allowed = model.program.choices.map(_ => true)
-  for at, person in model.people { is_allowed[person.choice] = standings[at] != :ruled_out }
-
+  var fractions = Fractions(standings)
   var ideal = Ideal { shares: standings.map(_ => 0.0) }, is_lowest = true
   while is_rising.has(true) {
-    level = next_level(model, is_allowed, ideal.shares, is_rising, edit rng, edit budget)
-    if is_lowest { ideal.weights = level.weights }
+    level = next_level(model, edit fractions, ideal.shares, is_rising, cap, edit rng, edit budget)
+    if is_lowest { ideal.squeeze = level.squeeze }
     is_lowest = false
     if not level.is_reached {
-      share_the_rest(edit ideal.shares, is_rising, model.panel_size)
+      share_the_rest(edit ideal.shares, is_rising, model.panel_size, cap)
       break
     }
 
@@ -56,34 +58,38 @@ pub fn ideal_chances(
 // shares of those who are rising are 0.
 fn next_level(
   model: Model,
-  is_allowed: [Bool],
+  edit fractions: Fractions,
   shares: [F64],
   is_rising: [Bool],
+  cap: F64,
   edit rng: Rng,
   edit budget: Budget,
 ) -> Level {
+  rising = model.everyone().filter(person => is_rising[person])
   var level = fullest_household(model, shares, is_rising)
+  if cap < level.share { level = Level { share: cap, stuck: rising } }
   loop {
     floors = List.filled_by(shares.size, at => if is_rising[at] { level.share } else { shares[at] })
-    obstacle = match solve_above(model, is_allowed, floors, edit rng, edit budget) {
-      :solved(_) => return Level { ..level, is_reached: true }
-      :blocked(obstacle) => obstacle
+    squeeze = match fractions.fill(model, floors, cap, edit rng, edit budget) {
+      :filled => return Level { ..level, is_reached: true }
+      :blocked(squeeze) => squeeze
       :unfinished => return level
     }
 
-    var stuck = List<Size>(), rate = 0.0
-    for at, person in model.people {
-      if not is_rising[at] { continue }
-      rate += obstacle.regrets[person.choice]
-      if obstacle.regrets[person.choice] > tolerance { stuck.push(at) }
-    }
+    stuck = rising.filter(person => squeeze.prices[person] > tolerance)
+    var rate = 0.0
+    for person in rising { rate += max(squeeze.prices[person], 0.0) }
 
     // Only rounding errors in the earlier levels can make an obstacle that lowering won't remove.
-    if stuck.is_empty() or obstacle.shortfall >= rate * (level.share - margin) { return level }
-    level = Level {
-      share: level.share - obstacle.shortfall / rate,
-      stuck,
-      weights: obstacle.weights,
+    if stuck.is_empty() { return level }
+    share = level.share - squeeze.shortfall / rate
+    if squeeze.shortfall < rate * (level.share - margin) {
+      level = Level { share, stuck, squeeze }
+    } else if cap < 1.0 and level.share > 0.0 and share > -margin {
+      // The cap leaves these people no room at all.
+      level = Level { share: 0.0, stuck, squeeze }
+    } else {
+      return level
     }
   }
 }
@@ -102,31 +108,12 @@ fn fullest_household(model: Model, shares: [F64], is_rising: [Bool]) -> Level {
   level
 }
 
-// Gives each person their floor, and tries to fill the panel from what's left.
-fn solve_above(
-  model: Model,
-  is_allowed: [Bool],
-  floors: [F64],
-  edit rng: Rng,
-  edit budget: Budget,
-) -> Outcome {
-  var capacities = copy model.capacities, totals = copy model.totals
-  for at, person in model.people {
-    choice = model.program.choices[person.choice]
-    capacities[choice.group] -= floors[at]
-    for row in choice.rows { totals[row] -= floors[at] }
-  }
-
-  // Any solution will do, so the prices only break ties.
-  prices = model.program.choices.map(_ => rng.float())
-  var simplex = Simplex(model.program, capacities, totals, prices, is_allowed)
-  simplex.solve(model.program, edit budget)
-}
-
 // A guess for when the levels can't be finished: an equal part of the seats that remain.
-fn share_the_rest(edit shares: [F64], is_rising: [Bool], panel_size: Int) {
+fn share_the_rest(edit shares: [F64], is_rising: [Bool], panel_size: Int, cap: F64) {
   share = (F64(panel_size) - shares.sum()) / F64(is_rising.count(rising => rising))
   for at, rising in is_rising {
-    if rising { shares[at] = share }
+    if rising {
+      shares[at] = if cap < 1.0 { min(share, cap) } else { share }
+    }
   }
 }

@@ -2,12 +2,12 @@ import random
 import ../evidence/ceiling { find_ceiling }
 import ../evidence/eligibility { Eligibility }
 import ../pool { Pool }
-import ../samples { town, village, villagers }
+import ../samples { hamlet, town, trio_pool, village, villagers }
 
-fn ideal_of(pool: Pool, steps: Int = 10_000, seed: Int = 1) -> Ideal {
+fn ideal_of(pool: Pool, steps: Int = 10_000, seed: Int = 1, cap: F64 = 1.0) -> Ideal {
   var rng = random.new(seed), budget = Budget(steps)
   model = Model(pool, pool.quotas)
-  ideal_chances(model, model.people.map(_ => Standing.placed), edit rng, edit budget)
+  ideal_chances(model, model.people.map(_ => Standing.placed), cap, edit rng, edit budget)
 }
 
 fn percents(ideal: Ideal) -> Text {
@@ -16,7 +16,7 @@ fn percents(ideal: Ideal) -> Text {
 
 fn village_ceiling(ideal: Ideal) -> Int {
   panels: List<List<Text>> = [["ann", "di"], ["bob", "cy"], ["ann", "ed"], ["ann", "flo"]]
-  find_ceiling(Eligibility(village(), panels, []), 1_000_000_000, ideal.weights)
+  find_ceiling(Eligibility(village(), panels, []), 1_000_000_000, ideal.squeeze?.weights else [])
 }
 
 test "each group shares its seats evenly" {
@@ -47,5 +47,32 @@ test "the chances in a pool with many levels meet every quota" {
     }
 
     expect (seats - F64(quota.min)).abs() < 1e-4
+  }
+}
+
+test "under a cap, the lowest chances are still raised first" {
+  expect percents(ideal_of(hamlet(), cap: 0.6)) == "60.0 40.0 40.0 15.0 15.0 15.0 15.0"
+  expect percents(ideal_of(Pool(villagers(), [], 4), cap: 0.75)) == "50.0 50.0 75.0 75.0 75.0 75.0"
+}
+
+test "whoever a cap squeezes out gets nothing, and the others go on" {
+  expect percents(ideal_of(trio_pool(), cap: 0.5)) == "50.0 50.0 50.0 50.0 50.0 50.0 0.0"
+}
+
+test "capped chances meet every quota, and overfill no household" {
+  set_time_limit(120s)
+  pool = town(200, 30, [2, 4, 3, 5, 3, 2, 6], 1, 1)
+  cap = each(0.4, 0.6, 0.9)
+  shares = ideal_of(pool, 30_000, cap: cap).shares
+  expect shares.all(share => 0.0 < share <= cap)
+  for household in Model(pool, pool.quotas).households {
+    expect household.sum(person => shares[person]) < 1.0 + 1e-6
+  }
+
+  ids = pool.volunteers.keys()
+  for quota in pool.quotas {
+    seats =
+      List.filled_by(ids.size, at => if pool.has_trait(ids[at], quota) { shares[at] } else { 0.0 })
+    expect F64(quota.min) - 1e-4 < seats.sum() < F64(quota.max) + 1e-4
   }
 }

@@ -171,10 +171,7 @@ fn solve_with(
   var simplex = Simplex(program, capacities, totals, prices, prices.map(_ => true))
 
   steps = pivot_steps(model, panels.size)
-  var pivots = Budget(budget.left / steps)
-  outcome = simplex.solve(program, edit pivots)
-  budget.charge((budget.left / steps - pivots.left + 1) * steps)
-  outcome
+  budget.in_units(steps, (edit pivots) => simplex.solve(program, edit pivots))
 }
 
 // A pivot goes over the matrix and every panel, and some 20 of those entries make a person's part

@@ -1,0 +1,136 @@
+// Fills a panel with fractions of people, each of whom has a share between a floor and the cap.
+import random { Rng }
+import ./budget { Budget }
+import ./cover { Standing }
+import ./model { Model }
+import ./simplex { Obstacle, Outcome, Program, Simplex, sum_rows, tolerance }
+
+// Why the panel can't be filled: the model's rows, with these weights, fall short by `shortfall`. A
+// person's price is how fast a lower floor for them would mend that, or if it's negative, a higher
+// cap.
+pub data Squeeze { weights: List<F64>, prices: List<F64>, shortfall: F64 }
+
+pub type Filling = filled | blocked(Squeeze) | unfinished
+
+pub type Fractions {
+  is_allowed: List<Bool>,
+  // The households that have a row, in the order of those rows, which follow the model's.
+  watched: List<Size> = [],
+}
+
+pub fn Fractions.new(standings: [Standing]) -> Fractions {
+  Fractions { is_allowed: standings.map(standing => standing != :ruled_out) }
+}
+
+// The floors and the cap are shares of a seat, so a cap of 1 is none.
+pub fn Fractions.fill(
+  edit self,
+  model: Model,
+  floors: [F64],
+  cap: F64,
+  edit rng: Rng,
+  edit budget: Budget,
+) -> Filling {
+  if cap < 1.0 {
+    return @fill_within(model, floors, cap, edit rng, edit budget)
+  }
+
+  // Each person gets their floor, and the model's program fills the panel from what's left.
+  var capacities = copy model.capacities, totals = copy model.totals
+  var is_allowed = model.program.choices.map(_ => true)
+  for at, person in model.people {
+    choice = model.program.choices[person.choice]
+    capacities[choice.group] -= floors[at]
+    for row in choice.rows { totals[row] -= floors[at] }
+    is_allowed[person.choice] = @is_allowed[at]
+  }
+
+  // Any solution will do, so the prices only break ties.
+  prices = model.program.choices.map(_ => rng.float())
+  var simplex = Simplex(model.program, capacities, totals, prices, is_allowed)
+  match simplex.solve(model.program, edit budget) {
+    :solved(_) => :filled
+    :blocked(Obstacle { weights, shortfall, regrets }) => {
+      :blocked(Squeeze { weights, shortfall, prices: model.people.map(one => regrets[one.choice]) })
+    }
+    :unfinished => :unfinished
+  }
+}
+
+// The model's program can't hold a cap, as a household's group may give its whole seat to one
+// member. So here each person is a group, and a household gets a row once a solution overfills it.
+fn Fractions.fill_within(
+  edit self,
+  model: Model,
+  floors: [F64],
+  cap: F64,
+  edit rng: Rng,
+  edit budget: Budget,
+) -> Filling {
+  loop {
+    program = @program(model)
+    amounts = match @solve(model, program, floors, cap, edit rng, edit budget) {
+      :solved(amounts) => amounts
+      :blocked(obstacle) => return :blocked(@squeeze(model, program, obstacle))
+      :unfinished => return :unfinished
+    }
+
+    watched = @watched.size
+    for at, household in model.households {
+      seats = household.sum(person => floors[person] + amounts[program.groups[person].first])
+      if seats > 1.0 + tolerance { @watched.push_unique(at) }
+    }
+
+    if @watched.size == watched { return :filled }
+  }
+}
+
+// There's a group for each person, then one to take up the room in each quota and watched
+// household.
+fn Fractions.program(self, model: Model) -> Program {
+  var rows = model.everyone().map(person => model.choice_of(person).rows)
+  for at, household in @watched {
+    for person in model.households[household] { rows[person].push(model.totals.size + at) }
+  }
+
+  var program = Program { choices: [], groups: [] }
+  for own in rows { program.add_group([own]) }
+  for row in 0..model.totals.size - 1 { program.add_group([[row]]) }
+  for at in 0..@watched.size { program.add_group([[model.totals.size + at]]) }
+  program
+}
+
+fn Fractions.solve(
+  self,
+  model: Model,
+  program: Program,
+  floors: [F64],
+  cap: F64,
+  edit rng: Rng,
+  edit budget: Budget,
+) -> Outcome {
+  seats = @watched.map(_ => 1.0)
+  rooms =
+    model.everyone().map(person => if @is_allowed[person] { cap - floors[person] } else { 0.0 })
+  capacities = rooms + model.capacities[model.households.size..] + seats
+  var totals = model.totals + seats
+  for person, floor in floors {
+    for row in program.choices[program.groups[person].first].rows { totals[row] -= floor }
+  }
+
+  prices = program.choices.map(_ => rng.float())
+  var simplex = Simplex(program, capacities, totals, prices, prices.map(_ => true))
+
+  // Some 20 of the matrix's entries make a person's part of a step.
+  steps = 1 + @watched.size * totals.size / (20 * model.people.size)
+  budget.in_units(steps, (edit pivots) => simplex.solve(program, edit pivots))
+}
+
+fn Fractions.squeeze(self, model: Model, program: Program, obstacle: Obstacle) -> Squeeze {
+  prices = model.everyone().map(person => {
+    if not @is_allowed[person] { return 0.0 }
+    -sum_rows(obstacle.weights, program.choices[program.groups[person].first])
+  })
+
+  Squeeze { weights: obstacle.weights[..model.totals.size], prices, shortfall: obstacle.shortfall }
+}
