@@ -489,3 +489,24 @@ test "quotas that conflict are reported as such, whatever the cap" {
 
   panic("only Ann is young and from a farm")
 }
+
+// Each chance may be off by a few numbers, but never above the cap.
+fn expect_chances(lottery: Lottery, expected: [Int]) {
+  chances = lottery.chances.values()
+  expect chances.size == expected.size
+  for at, chance in chances {
+    expect (chance - expected[at]).abs() <= 3 and chance <= lottery.cap
+  }
+}
+
+test "a cap takes from the highest chance, and the lowest are raised within it" {
+  lottery = build_lottery(hamlet(), each(1, 2, 3), cap: 6000)
+  audit(lottery)
+  expect_chances(lottery, [6000, 4000, 4000, 1500, 1500, 1500, 1500])
+  expect lottery.cap == 6000
+}
+
+test "the least cap that can be met is met exactly" {
+  lottery = build_lottery(hamlet(), each(1, 2, 3), cap: 5000)
+  expect lottery.chances.values() == [5000, 5000, 5000, 1250, 1250, 1250, 1250]
+}

@@ -10,6 +10,7 @@ import ./search/budget { Budget }
 import ./search/cover { cover_everyone }
 import ./search/finder { find_with_restarts }
 import ./search/ideal { ideal_chances }
+import ./search/lower { lower_to_cap }
 import ./search/mix { Mix }
 import ./search/model { Finding, Model, Terms }
 
@@ -56,14 +57,19 @@ pub fn build(pool: Pool, seed: Int, numbers: Numbers, cap: Int, steps: Size) -> 
     :undecided => fail :search_ran_out
   }
 
-  cover = cover_everyone(model, first, edit rng, edit budget)
+  // Meeting a cap matters more than finding everyone a panel, so some steps are saved for it.
+  saved = if cap < numbers { budget.left / 4 } else { 0 }
+  cover = budget.at_most(budget.left - saved, (edit part) => {
+    cover_everyone(model, first, edit rng, edit part)
+  })
+
+  var start = Mix(model.people.size, cover.panels, numbers)
+  if not lower_to_cap(model, edit start, cap, edit rng, edit budget) { fail :search_ran_out }
   ideal = budget.at_most(budget.left / 3, (edit part) => {
     ideal_chances(model, cover.standings, F64(cap) / F64(numbers), edit rng, edit part)
   })
 
-  start = Mix(model.people.size, cover.panels, numbers)
-  mix = balance(model, start, ideal.shares, edit rng, edit budget)
-  if not mix.is_within(cap) { fail :search_ran_out }
+  mix = balance(model, start, ideal.shares, cap, edit rng, edit budget)
 
   ids = shuffled.volunteers.keys()
   proposals = mix.entries.map(entry => {

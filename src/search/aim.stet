@@ -3,11 +3,24 @@
 // Added to a chance before dividing by it. It's small so that a first number outweighs any other.
 const nudge = 1e-3
 
+// Each number above a soft cap counts as this many more.
+const excess_weight = 10
+
 // A person's need is their target over their chance. A number for them is worth that need to the
 // power of `sharpness`, so the higher that is, the more the neediest count against the rest.
-pub data Aim { targets: [F64], sharpness: i32 }
+pub data Aim {
+  targets: [F64],
+  sharpness: i32,
+  // No move may lift anyone above this.
+  cap: Int = Int.max_value(),
+  // A move may lift someone above this, but their need falls fast there.
+  soft_cap: Int = Int.max_value(),
+}
 
-pub fn Aim.need(self, person: Size, chance: Int) -> F64 { @targets[person] / (F64(chance) + nudge) }
+pub fn Aim.need(self, person: Size, chance: Int) -> F64 {
+  felt = if chance > @soft_cap { chance + excess_weight * (chance - @soft_cap) } else { chance }
+  @targets[person] / (F64(felt) + nudge)
+}
 
 pub fn Aim.needs(self, chances: [Int]) -> List<F64> {
   List.filled_by(chances.size, person => @need(person, chances[person]))
@@ -20,10 +33,11 @@ pub fn Aim.worth(self, need: F64, other_need: F64) -> F64 { (need / other_need).
 pub fn Aim.best_move(self, chances: [Int], from: [Size], to: [Size], most: Int) -> Int {
   gainers = without(to, from)
   losers = without(from, to)
-  if not @next_number_pays(chances, gainers, losers, 0) { return 0 }
+  var low = 1, high = most
+  for person in gainers { high = min(high, @cap - chances[person]) }
+  if high < 1 or not @next_number_pays(chances, gainers, losers, 0) { return 0 }
 
   // Each number pays less than the one before.
-  var low = 1, high = most
   while low < high {
     middle = (low + high) / 2
     if @next_number_pays(chances, gainers, losers, middle) {

@@ -11,3 +11,10 @@ test "a sharp aim won't make the lowest pay for two others" {
   expect Aim { targets: [1.0; 4], sharpness: 1 }.best_move(chances, [0, 3], [1, 2], 10) > 0
   expect Aim { targets: [1.0; 4], sharpness: 64 }.best_move(chances, [0, 3], [1, 2], 10) == 0
 }
+
+test "a move stops at a firm cap, and soon after a soft one" {
+  aim = Aim { targets: [1.0, 3.0], sharpness: 1 }
+  expect Aim { ..aim, cap: 60 }.best_move([100, 0], [0], [1], 100) == 60
+  expect Aim { ..aim, cap: 60 }.best_move([40, 60], [0], [1], 40) == 0
+  expect Aim { ..aim, soft_cap: 60 }.best_move([100, 0], [0], [1], 100) == 65
+}

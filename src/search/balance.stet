@@ -4,6 +4,7 @@ import ./aim { Aim }
 import ./alike { even_out }
 import ./budget { Budget }
 import ./finder { find_panel, usual_steps }
+import ./lower { lower_to_cap }
 import ./mix { Mix }
 import ./model { Model, Terms }
 import ./trade { steps_to_save, trade_up }
@@ -24,14 +25,21 @@ const sharpest: i32 = 1 << 20
 const sharpnesses: List<i32> = [sharpest, 4, 16, 64, 256, 1024, 4096, sharpest]
 
 // Moves numbers between two panels at a time, and then trades them among many with the steps that
-// are left.
-pub fn balance(model: Model, start: Mix, ideal: [F64], edit rng: Rng, edit budget: Budget) -> Mix {
+// are left. The start has to be within the cap, and the result is too.
+pub fn balance(
+  model: Model,
+  start: Mix,
+  ideal: [F64],
+  cap: Int,
+  edit rng: Rng,
+  edit budget: Budget,
+) -> Mix {
   var mix = budget.at_most(budget.left - steps_to_save(model, start, budget), (edit part) => {
-    move_in_stages(model, start, ideal, edit rng, edit part)
+    move_in_stages(model, start, ideal, cap, edit rng, edit part)
   })
 
   var traded = copy mix
-  trade_up(model, edit traded, ideal, edit rng, edit budget)
+  trade_up(model, edit traded, ideal, cap, edit rng, edit budget)
 
   // Trades upset the higher chances and mend them last, so ones that were cut off may not pay.
   if not budget.is_spent() or traded.improves_on(mix) { mix = traded }
@@ -45,23 +53,55 @@ fn move_in_stages(
   model: Model,
   start: Mix,
   ideal: [F64],
+  cap: Int,
+  edit rng: Rng,
+  edit budget: Budget,
+) -> Mix {
+  var mix = head_for_ideal(model, start, ideal, cap, edit rng, edit budget)
+  even_out(model, edit mix)
+  var fairest = if mix.improves_on(start) { copy mix } else { copy start }
+  equals = ideal.map(share => if share > 0.0 { 1.0 } else { 0.0 })
+  for sharpness in sharpnesses {
+    pursue(model, edit mix, Aim { targets: equals, sharpness, cap }, edit rng, edit budget)
+    if mix.improves_on(fairest) { fairest = copy mix }
+  }
+
+  fairest
+}
+
+// Moves stall at a firm cap, since nothing shows where someone who's at it is needed most. So this
+// lets chances go a little over, and then brings them back. Only if that fails is the cap kept
+// firm.
+fn head_for_ideal(
+  model: Model,
+  start: Mix,
+  ideal: [F64],
+  cap: Int,
   edit rng: Rng,
   edit budget: Budget,
 ) -> Mix {
   var mix = copy start
   budget.at_most(budget.left - budget.left / 4, (edit part) => {
-    pursue(model, edit mix, Aim { targets: ideal, sharpness: 1 }, edit rng, edit part)
+    pursue(
+      model,
+      edit mix,
+      Aim { targets: ideal, sharpness: 1, soft_cap: cap },
+      edit rng,
+      edit part,
+    )
   })
 
-  even_out(model, edit mix)
-  var fairest = if mix.improves_on(start) { copy mix } else { copy start }
-  equals = ideal.map(share => if share > 0.0 { 1.0 } else { 0.0 })
-  for sharpness in sharpnesses {
-    pursue(model, edit mix, Aim { targets: equals, sharpness }, edit rng, edit budget)
-    if mix.improves_on(fairest) { fairest = copy mix }
-  }
+  is_lowered = budget.at_most(budget.left / 2, (edit part) => {
+    lower_to_cap(model, edit mix, cap, edit rng, edit part)
+  })
 
-  fairest
+  if is_lowered { return mix }
+  mix = start
+  budget.at_most(budget.left / 2, (edit part) => {
+    pursue(model, edit mix, Aim { targets: ideal, sharpness: 1, cap }, edit rng, edit part)
+  })
+
+  mix
 }
 
 // Makes moves that serve the aim, until the budget is spent or many rounds in a row have found
@@ -84,8 +124,12 @@ fn pursue(model: Model, edit mix: Mix, aim: Aim, edit rng: Rng, edit budget: Bud
     }
 
     prices = prices_to_improve(mix, aim, focus, from, edit rng)
+    excluded = model.everyone().filter(person => {
+      mix.chances[person] >= aim.cap and not mix.entries[from].members.has(person)
+    })
+
     finding = budget.at_most(usual_steps(model), (edit part) => {
-      find_panel(model, Terms {}, prices, edit rng, edit part)
+      find_panel(model, Terms { excluded }, prices, edit rng, edit part)
     })
 
     if finding is :found(members) and try_move(edit mix, aim, from, members) { idle_rounds = 0 }

@@ -13,7 +13,7 @@ fn fair_start(model: Model, edit rng: Rng) -> (List<F64>, Mix)? {
   cover = cover_everyone(model, first, edit rng, edit budget)
   ideal = ideal_chances(model, cover.standings, 1.0, edit rng, edit budget).shares
   start = Mix(model.people.size, cover.panels, 10_000)
-  mix = balance(model, start, ideal, edit rng, edit budget)
+  mix = balance(model, start, ideal, 10_000, edit rng, edit budget)
   (ideal, mix)
 }
 
@@ -27,7 +27,9 @@ test "wherever the budget ends, no chance falls far unless a lower one has reall
     (ideal, start) = fair_start(model, edit rng) else continue
     var budget = Budget(rng.between(50_000, 300_000))
     before = start.chances.filter(chance => chance > 0).sorted()
-    after = balance(model, start, ideal, edit rng, edit budget).chances.filter(c => c > 0).sorted()
+    after = balance(model, start, ideal, 10_000, edit rng, edit budget).chances
+      .filter(c => c > 0)
+      .sorted()
     expect after.size == before.size and after[0] >= before[0]
     if after[0] > before[0] { continue }
     for rank, chance in after {

@@ -18,8 +18,15 @@ const finest_division = 100_000
 const panel_effort = 5
 
 // Raises everyone's chance together, and leaves behind each who can't be raised even alone.
-pub fn trade_up(model: Model, edit mix: Mix, ideal: [F64], edit rng: Rng, edit budget: Budget) {
-  if budget.left < fewest_steps(model, mix) { return }
+pub fn trade_up(
+  model: Model,
+  edit mix: Mix,
+  ideal: [F64],
+  cap: Int,
+  edit rng: Rng,
+  edit budget: Budget,
+) {
+  if cap < mix.numbers() or budget.left < fewest_steps(model, mix) { return }
 
   var known = mix.entries.map(entry => entry.members)
   var rising = model.everyone().filter(person => ideal[person] > 0.0)

@@ -4,7 +4,14 @@ import ../samples { crowded_pool, every_panel, small_pool }
 
 fn traded(pool: Pool, start: Mix, steps: Int) -> Mix {
   var mix = copy start, rng = random.new(1), budget = Budget(steps)
-  trade_up(Model(pool, pool.quotas), edit mix, start.chances.map(_ => 1.0), edit rng, edit budget)
+  trade_up(
+    Model(pool, pool.quotas),
+    edit mix,
+    start.chances.map(_ => 1.0),
+    start.numbers(),
+    edit rng,
+    edit budget,
+  )
   mix
 }
 

@@ -1,0 +1,155 @@
+// Brings the highest chances down to the cap, by moving numbers between two panels at a time.
+//
+// It only counts each kind's seats, since those can be evened out afterward. Every number that a
+// kind has is a strain, which grows steeply with the chance that it makes, and a move has to ease
+// the total.
+import random { Rng }
+import ./alike { even_out }
+import ./budget { Budget }
+import ./finder { find_panel, usual_steps }
+import ./mix { Entry, Mix }
+import ./model { Model, Terms }
+
+// Moving numbers between listed panels costs far less than finding a new one.
+const reweighings_per_round = 30
+
+// The strain of a number falls by this power of e, from the highest chance down to the cap.
+const steepness = 3.0
+
+// The solver can't tell apart prices that are much closer than this.
+const least_price = 1e-7
+
+// Nobody loses their last number until this many rounds in a row have found no other move.
+const sparing_rounds = 20
+
+type Load {
+  // For each kind, at its first person's position, how many people it has and their numbers in all.
+  sizes: List<Int>,
+  totals: List<Int>,
+  // The highest chance that evening out would leave.
+  highest: Int,
+  cap: Int,
+  // How many numbers each listed panel may give up.
+  spare: List<Int>,
+}
+
+// Returns whether the mix is now within the cap.
+pub fn lower_to_cap(
+  model: Model,
+  edit mix: Mix,
+  cap: Int,
+  edit rng: Rng,
+  edit budget: Budget,
+) -> Bool {
+  var idle_rounds = 0, reweighings = 0, is_sparing = true
+  while not mix.is_within(cap) {
+    if idle_rounds == sparing_rounds { is_sparing = false }
+    load = Load(model, mix, cap, is_sparing)
+    if load.highest <= cap { break }
+    if idle_rounds >= 50 + mix.entries.size or budget.is_spent() { return false }
+
+    // A step of the solver takes as long as adding up some 20 strains for each person.
+    budget.charge(1 + mix.entries.size * model.panel_size / (20 * model.people.size))
+    (worst, best) = load.extremes(model, mix)
+    reweighings += 1
+    if reweighings <= reweighings_per_round
+        and try_move(model, edit mix, load, worst, mix.entries[best].members) {
+      continue
+    }
+
+    // The worst panel has most to gain, but once it has failed, the others get a turn.
+    from = if idle_rounds == 0 { worst } else { rng.below(mix.entries.size) }
+    prices = load.prices_to_relieve(model, mix.entries[from].members, edit rng)
+    finding = budget.at_most(usual_steps(model), (edit part) => {
+      find_panel(model, Terms {}, prices, edit rng, edit part)
+    })
+
+    has_moved = finding is :found(members) and try_move(model, edit mix, load, from, members)
+    idle_rounds = if has_moved or reweighings > 1 { 0 } else { idle_rounds + 1 }
+    reweighings = 0
+  }
+
+  if not mix.is_within(cap) { even_out(model, edit mix) }
+  true
+}
+
+fn Load.new(model: Model, mix: Mix, cap: Int, is_sparing: Bool) -> Load {
+  var sizes = model.people.map(_ => 0), totals = model.people.map(_ => 0), highest = 0
+  for at, person in model.people {
+    sizes[person.kind] += 1
+    totals[person.kind] += mix.chances[at]
+  }
+
+  for kind, size in sizes {
+    if size > 0 { highest = max(highest, totals[kind].ceil_div(size)) }
+  }
+
+  spare = mix.entries.map(entry => entry.weight - Int(is_sparing and is_only_seat(entry, mix)))
+  Load { sizes, totals, highest, cap, spare }
+}
+
+fn is_only_seat(entry: Entry, mix: Mix) -> Bool {
+  entry.members.any(person => mix.chances[person] == entry.weight)
+}
+
+// The strain of the last number that a kind would have, with this many more than now.
+fn Load.strain(self, kind: Size, more: Int) -> F64 {
+  chance = (@totals[kind] + more).ceil_div(@sizes[kind])
+  (steepness * F64(chance - @highest) / F64(@highest - @cap)).exp()
+}
+
+// The listed panel with the most strain that has a number to spare, and the one with the least.
+fn Load.extremes(self, model: Model, mix: Mix) -> (Size, Size) {
+  strains = model.people.map(person => @strain(person.kind, 0))
+  totals = mix.entries.map(entry => entry.members.sum(person => strains[person]))
+  places = List.filled_by(totals.size, at => at)
+  worst = places.max_by(at => (@spare[at] > 0, totals[at])) else panic("a mix has a panel")
+  (worst, totals.find_min_by(total => total) else panic("a mix has a panel"))
+}
+
+// Prices for the best panel to give the numbers of one with these members to.
+fn Load.prices_to_relieve(self, model: Model, members: [Size], edit rng: Rng) -> List<F64> {
+  var prices = model.people.map(person => -@strain(person.kind, 1))
+
+  // A member who's far below the cap keeps their seat, if that makes no difference.
+  for person in members {
+    prices[person] = least_price - @strain(model.people[person].kind, 0)
+  }
+
+  for edit price in prices {
+    price += rng.float() * (price.abs() / 1000.0 + least_price / 100.0)
+  }
+
+  prices
+}
+
+fn try_move(model: Model, edit mix: Mix, load: Load, from: Size, to: [Size]) -> Bool {
+  var changes = Map<Size, Int>()
+  for person in to { changes.get_or_insert(model.people[person].kind, 0) += 1 }
+  for person in mix.entries[from].members {
+    changes.get_or_insert(model.people[person].kind, 0) -= 1
+  }
+
+  // Each number eases less than the one before. A move takes no notice of the low chances, so it
+  // goes no further than the cap calls for.
+  var low = 0, high = min(load.spare[from], load.highest - load.cap)
+  while low < high {
+    middle = (low + high) / 2
+    if load.next_number_eases(changes, middle) { low = middle + 1 } else { high = middle }
+  }
+
+  if low > 0 { mix.shift(from, to, low) }
+  low > 0
+}
+
+// `changes` has the seats that each kind gains or loses by a number that's moved.
+fn Load.next_number_eases(self, changes: Map<Size, Int>, moved: Int) -> Bool {
+  var added = 0.0, eased = 0.0
+  for kind, seats in changes {
+    for seat in 1..seats + 1 { added += @strain(kind, moved * seats + seat) }
+    for seat in 0..-seats { eased += @strain(kind, moved * seats - seat) }
+  }
+
+  // A tie that's rounded up mustn't count, or a number could go back and forth.
+  eased > added * (1.0 + 1e-13)
+}
