@@ -1,5 +1,5 @@
 import random
-import ./src/fairest { fairest_shares }
+import ./src/fairest { fairest_shares, least_cap }
 import ./src/samples {
   crowded_pool, every_panel, halves, hamlet, quota, resident, skills_pool, small_pool, town,
   village, village_quotas, villagers,
@@ -509,4 +509,25 @@ test "a cap takes from the highest chance, and the lowest are raised within it" 
 test "the least cap that can be met is met exactly" {
   lottery = build_lottery(hamlet(), each(1, 2, 3), cap: 5000)
   expect lottery.chances.values() == [5000, 5000, 5000, 1250, 1250, 1250, 1250]
+}
+
+// The cap is a whole percent, a third of the way up from the least that can be met.
+fn expect_fairest_within_caps(pool: Pool, seed: Int) {
+  panels = every_panel(pool)
+  if panels.is_empty() { return }
+  least = (100.0 * least_cap(panels) - 1e-6).ceil().to_int_clamped(1, 100)
+  for percent in [least + (100 - least) / 3] {
+    if percent == 100 { continue }
+    lottery = build_lottery(pool, seed, cap: 100 * percent)
+    fairest = fairest_shares(panels, F64(percent) / 100.0).map(share => share * 10_000.0)
+    chances = lottery.chances.values().sorted().last_items(fairest.size)
+    expect F64(lottery.ceiling + 1) > fairest[0] and chances.all(chance => chance <= 100 * percent)
+    for rank, chance in chances { expect F64(chance) >= fairest[rank] - 3.0 }
+  }
+}
+
+test "within a cap, every chance is within three numbers of the fairest" {
+  set_time_limit(120s)
+  for seed in 0..300 { expect_fairest_within_caps(small_pool(seed), seed) }
+  for seed in 100..130 { expect_fairest_within_caps(crowded_pool(seed), seed) }
 }

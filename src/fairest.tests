@@ -4,13 +4,14 @@
 
 const epsilon = 1e-9
 
-// For everyone who's on some panel, their share of the numbers, from the lowest up.
-pub fn fairest_shares(panels: [List<Size>]) -> List<F64> {
+// For everyone who's on some panel, their share of the numbers, from the lowest up. Nobody has
+// more than the cap, which has to be a simple fraction that can be met.
+pub fn fairest_shares(panels: [List<Size>], cap: F64 = 1.0) -> List<F64> {
   people = Set.of(panels.flat_map(panel => panel)).keys()
   var shares = List<F64?>.filled(people.size, none)
   while shares.has(none) {
     // A row with a price is one that keeps the level from being higher.
-    (level, prices) = highest_level(panels, people, shares)
+    (level, prices) = highest_level(panels, people, shares, cap)
     for at in 0..people.size {
       if shares[at] is none and prices[at] > 1e-6 { shares[at] = level }
     }
@@ -19,19 +20,44 @@ pub fn fairest_shares(panels: [List<Size>]) -> List<F64> {
   shares.filter_map(share => share).sorted_by(share => share)
 }
 
+// The least share that some lottery keeps everyone to. If nobody may have more than one number, the
+// most numbers that there can be is the inverse of that.
+pub fn least_cap(panels: [List<Size>]) -> F64 {
+  people = Set.of(panels.flat_map(panel => panel)).keys()
+  rows = people.map(person => seats_of(person, panels))
+  1.0 / maximize(panels.map(_ => 1.0), rows, people.map(_ => 1.0)).0
+}
+
+fn seats_of(person: Size, panels: [List<Size>]) -> List<F64> {
+  panels.map(panel => if panel.has(person) { 1.0 } else { 0.0 })
+}
+
 // The most that everyone without a share can have, while the others keep theirs. The columns are
 // the panels' weights, the level, and the part of the shares that's kept. That part starts at 0,
 // and is worth so much that it ends at 1.
-fn highest_level(panels: [List<Size>], people: [Size], shares: [F64?]) -> (F64, List<F64>) {
+fn highest_level(
+  panels: [List<Size>],
+  people: [Size],
+  shares: [F64?],
+  cap: F64,
+) -> (F64, List<F64>) {
   var rows = List<List<F64>>()
   for at, person in people {
-    seats = panels.map(panel => if panel.has(person) { -1.0 } else { 0.0 })
+    seats = seats_of(person, panels).map(seat => -seat)
     rows.push(seats + if shares[at] is some(share) { [0.0, share] } else { [1.0, 0.0] })
   }
 
   nothing = panels.map(_ => 0.0)
   rows += [panels.map(_ => 1.0) + [0.0, 0.0], nothing + [0.0, 1.0]]
-  (best, prices) = maximize(nothing + [1.0, 1000.0], rows, people.map(_ => 0.0) + [1.0, 1.0])
+  var limits = people.map(_ => 0.0) + [1.0, 1.0]
+  if cap < 1.0 {
+    // Every number has to be used, although the cap would be easier to keep with fewer.
+    rows += people.map(person => seats_of(person, panels) + [0.0, 0.0])
+    rows.push(panels.map(_ => -1.0) + [0.0, 1.0])
+    limits += people.map(_ => cap) + [0.0]
+  }
+
+  (best, prices) = maximize(nothing + [1.0, 1000.0], rows, limits)
   (simplest_fraction(best - 1000.0), prices)
 }
 
@@ -79,4 +105,11 @@ test "the rival raises the lowest shares first, and then the others" {
   // 0, 1 and 2 share one seat, and 3 and 4 share the other.
   shares = fairest_shares([[0, 3], [1, 3], [2, 3], [2, 4], [1, 4]])
   expect shares.map(share => share.to_fixed(3)).join(" ") == "0.333 0.333 0.333 0.500 0.500"
+}
+
+test "the rival keeps to a cap, and knows the least that can be met" {
+  panels: List<List<Size>> = [[1, 2], [0, 3], [0, 4]]
+  expect least_cap(panels) == 0.5
+  shares = fairest_shares(panels, 0.6)
+  expect shares.map(share => share.to_fixed(3)).join(" ") == "0.300 0.300 0.400 0.400 0.600"
 }

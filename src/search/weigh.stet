@@ -1,0 +1,76 @@
+// Shares the numbers among known panels, as a linear program. Each row is some people, whose seats
+// have to come to between a floor and a cap.
+import random { Rng }
+import ./budget { Budget }
+import ./mix { Entry }
+import ./model { Model }
+import ./simplex { Choice, Group, Outcome, Program, Simplex }
+
+// For each row, the fewest and the most seats that it may get from this many numbers.
+pub data Wants { floors: List<Int>, caps: List<Int>, numbers: Int }
+
+// The seats that a row may have on average: from its floor, to this much more.
+pub data Band { floor: F64, width: F64 }
+
+// What's left to meet, once some numbers have given each row these seats.
+pub fn Wants.after(self, seats: [Int], numbers: Int) -> Wants {
+  Wants {
+    floors: List.filled_by(seats.size, row => max(@floors[row] - seats[row], 0)),
+    caps: List.filled_by(seats.size, row => @caps[row] - seats[row]),
+    numbers: @numbers - numbers,
+  }
+}
+
+// `sizes` has the people in each row. Returns none if a row's cap is in the way of its own floor.
+pub fn Wants.bands(self, sizes: [Int]) -> List<Band>? {
+  var bands = List<Band>()
+  for row, size in sizes {
+    is_capped = @caps[row] < size * @numbers
+    if is_capped and @caps[row] < @floors[row] { return none }
+    width = if is_capped { F64(@caps[row] - @floors[row]) / F64(@numbers) } else { F64(size) }
+    bands.push(Band { floor: F64(@floors[row]) / F64(@numbers), width })
+  }
+
+  bands
+}
+
+// A panel is given as the row of each member. The first group shares the numbers among the panels.
+// Then each row has a group that tops it up to the end of its band, which it can only do from
+// inside.
+pub fn weigh(
+  model: Model,
+  panels: [List<Size>],
+  bands: [Band],
+  edit rng: Rng,
+  edit budget: Budget,
+) -> Outcome {
+  var program = Program {
+    choices: panels.map(rows => Choice { group: 0, rows }),
+    groups: [Group { first: 0, end: panels.size }],
+  }
+
+  for row in 0..bands.size { program.add_group([[row]]) }
+
+  // Any solution will do, and with other prices the next may round better.
+  prices = program.choices.map(_ => rng.float())
+  capacities = [1.0] + bands.map(band => band.width)
+  totals = bands.map(band => band.floor + band.width)
+  var simplex = Simplex(program, capacities, totals, prices, prices.map(_ => true))
+
+  steps = pivot_steps(model, bands.size, panels.size)
+  budget.in_units(steps, (edit pivots) => simplex.solve(program, edit pivots))
+}
+
+// A pivot goes over the matrix and every panel, and some 20 of those entries make a person's part
+// of a step.
+pub fn pivot_steps(model: Model, rows: Size, panels: Size) -> Int {
+  1 + (rows * rows + panels * model.panel_size) / model.people.size / 20
+}
+
+// The whole numbers in the panels' weights, or if there are none, one for the heaviest panel.
+pub fn whole_parts(panels: [List<Size>], weights: [F64], numbers: Int) -> List<Entry>? {
+  var wholes = weights.map(weight => (weight + 1e-6).floor().to_int_clamped(0, numbers))
+  if wholes.sum() == 0 { wholes[try weights.find_max_by(weight => weight)] = 1 }
+  entries = List.filled_by(wholes.size, at => Entry { members: panels[at], weight: wholes[at] })
+  entries.filter(entry => entry.weight > 0)
+}
