@@ -2,7 +2,7 @@ import random
 import ./src/fairest { fairest_shares, least_cap }
 import ./src/samples {
   crowded_pool, every_panel, halves, hamlet, quota, resident, skills_pool, small_pool, town,
-  village, village_quotas, villagers,
+  trio_pool, village, village_quotas, villagers,
 }
 
 // This reads the rules from SPEC.md again, and calls nothing of the package's.
@@ -503,7 +503,7 @@ test "a cap takes from the highest chance, and the lowest are raised within it" 
   lottery = build_lottery(hamlet(), each(1, 2, 3), cap: 6000)
   audit(lottery)
   expect_chances(lottery, [6000, 4000, 4000, 1500, 1500, 1500, 1500])
-  expect lottery.cap == 6000
+  expect lottery.cap == 6000 and lottery.ceiling == 1500
 }
 
 test "the least cap that can be met is met exactly" {
@@ -530,4 +530,41 @@ test "within a cap, every chance is within three numbers of the fairest" {
   set_time_limit(120s)
   for seed in 0..300 { expect_fairest_within_caps(small_pool(seed), seed) }
   for seed in 100..130 { expect_fairest_within_caps(crowded_pool(seed), seed) }
+}
+
+test "too few numbers are named as the reason before the cap is" {
+  seed = each(0..10)
+  few = build_lottery(hamlet(), seed, numbers: 4, cap: 2)
+  expect few.chances.values()[..3] == [2, 2, 2]
+    and few.chances.values()[3..].sorted() == [0, 0, 1, 1]
+  expect few.left_out.values() == [Reason.too_few_numbers; 2]
+
+  enough = build_lottery(hamlet(), seed, numbers: 5, cap: 3)
+  expect enough.left_out.values() == [Reason.no_room_in_cap]
+  expect enough.chances.values()[3..].has(0)
+}
+
+test "someone whom the cap squeezes out is named before the draw, and may still be a replacement" {
+  lottery = build_lottery(trio_pool(), each(1, 2, 3), cap: 5000)
+  audit(lottery)
+  expect lottery.chances.values() == [5000].repeat(6) + [0] and lottery.ceiling == 0
+  expect lottery.left_out == Map.of_pairs([("Gus", Reason.no_room_in_cap)])
+  expect lottery.draw(0) fails :not_announced("Gus")
+
+  refill = replace_dropouts(lottery.pool, ["Ann", "Bea", "Cat"], ["Cat", "Di", "Ed", "Fred"], 1)
+  expect refill.replacements == ["Gus"]
+}
+
+test "a higher cap makes room for them" {
+  lottery = build_lottery(trio_pool(), each(1, 2, 3), cap: 6000)
+  expect_chances(lottery, [6000, 6000, 4000, 4000, 4000, 4000, 2000])
+  expect lottery.ceiling == 2000 and lottery.left_out.is_empty()
+}
+
+test "in a lopsided town with a cap, the lowest chance comes within 2% of the ceiling" {
+  set_time_limit(120s)
+  lottery = build_lottery(town(150, 20, [2, 3, 4, 3], each(0, 1), 1), 1, 2000, 30_000, cap: 560)
+  audit(lottery)
+  expect lottery.left_out.is_empty() and lottery.chances.values().has(560)
+  expect lottery.ceiling >= lowest_chance(lottery) >= lottery.ceiling * 98 / 100
 }

@@ -1,6 +1,6 @@
 // Runs the stages of the search, and publishes what they arrive at.
 import random { Rng }
-import ./evidence/argument { refutes }
+import ./evidence/argument { Bound, refutes }
 import ./evidence/eligibility { Eligibility }
 import ./evidence/rules { Case, Rules }
 import ./lottery { Lottery, Numbers, Proposal, publish }
@@ -9,7 +9,7 @@ import ./search/balance { balance }
 import ./search/budget { Budget }
 import ./search/cover { cover_everyone }
 import ./search/finder { find_with_restarts }
-import ./search/ideal { ideal_chances }
+import ./search/ideal { ideal_chances, uncapped_squeeze }
 import ./search/lower { lower_to_cap }
 import ./search/mix { Mix }
 import ./search/model { Finding, Model, Terms }
@@ -69,6 +69,16 @@ pub fn build(pool: Pool, seed: Int, numbers: Numbers, cap: Int, steps: Size) -> 
     ideal_chances(model, cover.standings, F64(cap) / F64(numbers), edit rng, edit part)
   })
 
+  var squeeze = ideal.squeeze, bounds = List<Bound>()
+  if cap < numbers {
+    if squeeze is some(capped) { bounds.push(capped.bound(model)) }
+
+    // This tells whether the numbers would be too few even without the cap.
+    squeeze = budget.at_most(budget.left / 3, (edit part) => {
+      uncapped_squeeze(model, cover.standings, edit rng, edit part)
+    })
+  }
+
   mix = balance(model, start, ideal.shares, cap, edit rng, edit budget)
 
   ids = shuffled.volunteers.keys()
@@ -79,7 +89,7 @@ pub fn build(pool: Pool, seed: Int, numbers: Numbers, cap: Int, steps: Size) -> 
 
   examples = cover.panels.map(members => members.map(person => ids[person]))
   eligibility = Eligibility(pool, examples, cover.exclusions)
-  publish(eligibility, numbers, cap, proposals, ideal.squeeze?.weights else [])
+  publish(eligibility, numbers, cap, proposals, squeeze?.weights else [], bounds)
 }
 
 fn any_panel(model: Model, edit rng: Rng, edit budget: Budget) -> Finding {

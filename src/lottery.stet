@@ -1,5 +1,6 @@
 // The published lottery and its draw. Nothing here trusts the search: it checks each panel that's
 // proposed, and counts the chances from the list itself.
+import ./evidence/argument { Bound }
 import ./evidence/ceiling { find_ceiling }
 import ./evidence/eligibility { Eligibility }
 import ./pool { Pool }
@@ -16,6 +17,7 @@ pub table Reason  | explanation: Str {
   search_ran_out  | "the search budget ran out before a panel with them was found or ruled out"
   too_few_numbers | "they fit a valid panel, but there are too few numbers to include everyone"
   no_number_found | "they fit a valid panel, but the search found no number to spare for it"
+  no_room_in_cap  | "they fit a valid panel, but the cap leaves no room for everyone"
 }
 
 pub type Lottery {
@@ -29,8 +31,9 @@ pub type Lottery {
   pub readonly chances: Map<Text, Int>,
   // The volunteers whom no number would seat.
   pub readonly left_out: Map<Text, Reason>,
-  // No lottery of as many numbers gives more than this to everyone who fits a panel. If the lowest
-  // chance is near it, a larger budget can do little for that one, but may even out higher ones.
+  // No lottery of as many numbers within the cap gives more than this to everyone who fits a panel.
+  // If the lowest chance is near it, a larger budget can do little for that one, but may even out
+  // higher ones.
   pub readonly ceiling: Int,
 }
   claim every panel in @panels { @pool.is_valid_panel(panel.members) }
@@ -39,8 +42,8 @@ pub type Lottery {
   claim every id, chance in @chances { chance == numbers_seating(@panels, @numbers, id) }
   claim every _, chance in @chances { chance <= @cap }
   claim every id: Text { @left_out.has(id) == (@chances.get(id) == 0) }
-  claim every id, reason in @left_out { is_true_of(@pool, @numbers, id, reason) }
-  claim @pool.is_ceiling(@numbers, @ceiling)
+  claim every id, reason in @left_out { is_true_of(@pool, @numbers, @cap, id, reason) }
+  claim @pool.is_ceiling(@numbers, @cap, @ceiling)
 
 // A panel that the search proposes, and how many numbers it should get.
 pub data Proposal { members: List<Text>, weight: Numbers }
@@ -52,6 +55,7 @@ pub fn publish(
   cap: Numbers,
   proposals: [Proposal],
   ceiling_weights: [F64],
+  bounds: [Bound],
 ) -> Lottery {
   claim identical(result.pool, eligibility.rules.pool) and result.numbers == numbers
   claim result.cap == cap
@@ -60,11 +64,17 @@ pub fn publish(
   panels = number_panels(pool, numbers, proposals)
   chances = count_chances(pool, panels)
   if chances.any((_, chance) => chance > cap) { panic("the search keeps to the cap") }
-  ceiling = find_ceiling(eligibility, numbers, ceiling_weights)
+  ceiling = find_ceiling(eligibility, numbers, cap, ceiling_weights, bounds)
+  uncapped = if cap == numbers {
+    ceiling
+  } else {
+    find_ceiling(eligibility, numbers, numbers, ceiling_weights, bounds)
+  }
+
   var left_out = Map<Text, Reason>()
   for id, chance in chances {
     if chance == 0 {
-      left_out[id] = reason_if_left_out(eligibility, numbers, ceiling, id)
+      left_out[id] = reason_if_left_out(eligibility, numbers, cap, ceiling, uncapped, id)
     }
   }
 
@@ -78,15 +88,19 @@ pub fn publish(
 fn reason_if_left_out(
   eligibility: Eligibility,
   numbers: Numbers,
+  cap: Numbers,
   ceiling: Int,
+  uncapped_ceiling: Int,
   id: Text,
 ) -> Reason {
-  proved require eligibility.rules.pool.is_ceiling(numbers, ceiling)
-  claim is_true_of(eligibility.rules.pool, numbers, id, result)
+  proved require eligibility.rules.pool.is_ceiling(numbers, cap, ceiling)
+  proved require eligibility.rules.pool.is_ceiling(numbers, numbers, uncapped_ceiling)
+  claim is_true_of(eligibility.rules.pool, numbers, cap, id, result)
 
   if eligibility.unfit.has(id) { return :fits_no_panel }
   if not eligibility.fit.has(id) { return :search_ran_out }
-  if ceiling == 0 { :too_few_numbers } else { :no_number_found }
+  if uncapped_ceiling == 0 { return :too_few_numbers }
+  if ceiling == 0 { :no_room_in_cap } else { :no_number_found }
 }
 
 fn number_panels(pool: Pool, numbers: Numbers, proposals: [Proposal]) -> List<Panel> {
@@ -190,11 +204,12 @@ pub fn Lottery.draw(self, number: Int, announced: [Text] = []) -> Panel fails Dr
 }
 
 // Whether a reason is right. The numbers are too few if every lottery of them leaves out someone
-// who fits a panel.
-pub spec fn is_true_of(pool: Pool, numbers: Int, id: Text, reason: Reason) -> Bool {
+// who fits a panel, and the cap leaves no room if every lottery within it does.
+pub spec fn is_true_of(pool: Pool, numbers: Int, cap: Int, id: Text, reason: Reason) -> Bool {
   match reason {
     :fits_no_panel => not pool.has_panel_with(id)
-    :too_few_numbers => pool.has_panel_with(id) and pool.is_ceiling(numbers, 0)
+    :too_few_numbers => pool.has_panel_with(id) and pool.is_ceiling(numbers, numbers, 0)
+    :no_room_in_cap => pool.has_panel_with(id) and pool.is_ceiling(numbers, cap, 0)
     :no_number_found => pool.has_panel_with(id)
     :search_ran_out => true
   }

@@ -252,13 +252,18 @@ pub spec fn Pool.is_lottery(self, numbers: Int, draws: [List<Text>]) -> Bool {
   draws.size == numbers and every members in draws { @is_valid_panel(members) }
 }
 
-// Whether every lottery leaves someone who fits a panel with no more numbers than the ceiling.
-pub spec fn Pool.is_ceiling(self, numbers: Int, ceiling: Int) -> Bool {
-  ceiling >= numbers or every draws: List<List<Text>> {
-    if @is_lottery(numbers, draws) {
+// Whether every lottery within the cap leaves someone who fits a panel with no more numbers than
+// the ceiling. A cap of all the numbers is none.
+pub spec fn Pool.is_ceiling(self, numbers: Int, cap: Int, ceiling: Int) -> Bool {
+  ceiling >= cap or every draws: List<List<Text>> {
+    if @is_lottery(numbers, draws) and keeps_to_cap(draws, cap) {
       any id: Text { @has_panel_with(id) and times_seated(draws, id) <= ceiling }
     }
   }
+}
+
+pub spec fn keeps_to_cap(draws: [List<Text>], cap: Int) -> Bool {
+  every id: Text { times_seated(draws, id) <= cap }
 }
 
 pub spec fn times_seated(draws: [List<Text>], id: Text) -> Int {

@@ -1,4 +1,5 @@
-// The search's reasons for saying that there's no panel, and a check of them that doesn't trust it.
+// The search's reasons for saying that there's no panel, or none above some price, and a check of
+// them that doesn't trust it.
 import ./rules { Case, Limit, Rules }
 import ./tariff { Tariff }
 
@@ -8,8 +9,13 @@ pub type Step =
   | split(Limit)
   // Closes it, with weights for a tariff that none of its panels could afford.
   | dead_end(List<F64>)
+  // Closes it, with weights for a tariff that limits the total price of its panels.
+  | bounded(List<F64>)
 
 pub type Argument = List<Step>
+
+// A price from -1 to 1 for each person, and an argument about how high a panel's total can be.
+pub data Bound { prices: Map<Text, F64>, argument: Argument }
 
 // Whether the argument shows that no panel of this case follows the rules.
 pub fn refutes(argument: [Step], rules: Rules, case: Case) -> Bool {
@@ -17,11 +23,24 @@ pub fn refutes(argument: [Step], rules: Rules, case: Case) -> Bool {
     every members: List<Text> { not rules.admits(case, members) }
   }
 
-  var open: List<Case> = [case]
-  for step in argument {
+  Bound { prices: Map(), argument }.tariff(rules, case) is some(tariff)
+    and tariff.affords_no_panel()
+}
+
+// The prices, with an allowance that affords every panel of this case. It's none if the argument
+// doesn't hold.
+pub fn Bound.tariff(self, rules: Rules, case: Case) -> Tariff? {
+  claim if result is some(tariff) {
+    every members: List<Text> {
+      if rules.admits(case, members) { tariff.affords(members) }
+    }
+  }
+
+  var open: List<Case> = [case], tariff = Tariff.of_prices(@prices)
+  for step in @argument {
     invariant every members: List<Text> {
       if rules.admits(case, members) {
-        any each in open { each.covers(members) }
+        tariff.affords(members) or any each in open { each.covers(members) }
       }
     }
 
@@ -32,11 +51,10 @@ pub fn refutes(argument: [Step], rules: Rules, case: Case) -> Bool {
         open.push(Case { ..latest, caps: latest.caps + [fewer] })
         open.push(Case { ..latest, floors: latest.floors + [limit] })
       }
-      :dead_end(weights) => if not Tariff(rules, latest, weights).affords_no_panel() {
-        return false
-      }
+      :dead_end(weights) => if not Tariff(rules, latest, weights).affords_no_panel() { return none }
+      :bounded(weights) => if not tariff.widen(rules, latest, weights) { return none }
     }
   }
 
-  open.is_empty()
+  if open.is_empty() { tariff } else { none }
 }

@@ -7,6 +7,9 @@ import ./rules { Case, Limit, Rules }
 // room in an i128 to multiply by any quota.
 const largest_rate = 1 << 50
 
+// A price of 1 is scaled to this, which leaves room for weights that are far larger.
+const price_unit = 1 << 48
+
 pub type Tariff { pub readonly costs: Map<Text, i128> = Map(), pub readonly allowance: i128 = 0 }
 
 // There's a weight for each of the rules' rows. A positive one leans on its floor, and a negative
@@ -16,8 +19,17 @@ pub fn Tariff.new(rules: Rules, case: Case, weights: [F64]) -> Tariff {
     if rules.admits(case, members) { result.affords(members) }
   }
 
+  Tariff.above(Tariff {}, rules, case, whole_rates(weights))
+}
+
+// Tries to make each person cost at least what they do in `prices`.
+fn Tariff.above(prices: Tariff, rules: Rules, case: Case, rates: [Int]) -> Tariff {
+  claim every members: List<Text> {
+    if rules.admits(case, members) { result.affords(members) }
+  }
+
   var tariff = Tariff {}
-  for row, rate in whole_rates(weights) {
+  for row, rate in rates {
     invariant every members: List<Text> {
       if rules.admits(case, members) { tariff.affords(members) }
     }
@@ -27,9 +39,9 @@ pub fn Tariff.new(rules: Rules, case: Case, weights: [F64]) -> Tariff {
   }
 
   // The other limits' multiples follow from those. A later limit is stricter, so it goes first.
-  tariff.lift_costs(case.caps)
-  tariff.lift_costs(rules.households)
-  tariff.lower_costs(case.floors)
+  tariff.lift_costs(case.caps, prices)
+  tariff.lift_costs(rules.households, prices)
+  tariff.lower_costs(case.floors, prices)
   tariff
 }
 
@@ -43,6 +55,47 @@ pub fn Tariff.of_cap(cap: Limit) -> Tariff {
   tariff
 }
 
+// The prices are from -1 to 1. The allowance starts too low for any panel, for `widen` to raise.
+pub fn Tariff.of_prices(prices: Map<Text, F64>) -> Tariff {
+  var tariff = Tariff { allowance: -1 }
+  for id, price in prices {
+    tariff.costs[id] = in_price_units(price)
+    tariff.allowance += min(in_price_units(price), 0)
+  }
+
+  tariff
+}
+
+// Raises the allowance until it affords every panel of a case, or returns false if the weights
+// don't show how far that is. They're on the same scale as the prices were.
+pub fn Tariff.widen(edit self, rules: Rules, case: Case, weights: [F64]) -> Bool {
+  claim every members: List<Text> {
+    if (old self).affords(members) or (result and rules.admits(case, members)) { @affords(members) }
+  }
+
+  dearer = Tariff.above(self, rules, case, weights.map(weight => in_price_units(weight)))
+  if not @costs_no_more_than(dearer) { return false }
+  prove every members: List<Text> { @bill(members) <= dearer.bill(members) } by {
+    sum_le(members, id => @cost(id), id => dearer.cost(id))
+  }
+
+  @allowance = max(@allowance, dearer.allowance)
+  true
+}
+
+fn Tariff.costs_no_more_than(self, other: Tariff) -> Bool {
+  claim if result {
+    every id: Text { @cost(id) <= other.cost(id) }
+  }
+
+  @costs.all((id, cost) => cost <= other.cost(id))
+    and other.costs.all((id, cost) => @cost(id) <= cost)
+}
+
+fn in_price_units(value: F64) -> Int {
+  (value * F64(price_unit)).round().to_int(-(1 << 62), 1 << 62) else 0
+}
+
 fn whole_rates(weights: [F64]) -> List<Int> {
   largest = weights.map(weight => weight.abs()).max() else return []
   weights.map(weight => {
@@ -50,8 +103,8 @@ fn whole_rates(weights: [F64]) -> List<Int> {
   })
 }
 
-// Uses each cap to bring its people's costs up to 0.
-fn Tariff.lift_costs(edit self, caps: [Limit]) {
+// Uses each cap to bring its people's costs up to their prices.
+fn Tariff.lift_costs(edit self, caps: [Limit], prices: Tariff) {
   claim every members: List<Text> {
     if (old self).affords(members) and every cap in caps { cap.taken(members) <= cap.seats } {
       @affords(members)
@@ -59,13 +112,13 @@ fn Tariff.lift_costs(edit self, caps: [Limit]) {
   }
 
   for cap in reverse caps {
-    lowest = @lowest_cost(cap)
+    lowest = @lowest_markup(cap, prices)
     if lowest < 0 { @charge(cap, -lowest) }
   }
 }
 
-// Uses each floor to take what its people are sure to cost off the allowance.
-fn Tariff.lower_costs(edit self, floors: [Limit]) {
+// Uses each floor to take what its people are sure to cost, above their prices, off the allowance.
+fn Tariff.lower_costs(edit self, floors: [Limit], prices: Tariff) {
   claim every members: List<Text> {
     if (old self).affords(members)
         and every floor in floors { floor.taken(members) >= floor.seats } {
@@ -74,12 +127,14 @@ fn Tariff.lower_costs(edit self, floors: [Limit]) {
   }
 
   for floor in reverse floors {
-    lowest = @lowest_cost(floor)
+    lowest = @lowest_markup(floor, prices)
     if lowest > 0 { @charge(floor, -lowest) }
   }
 }
 
-fn Tariff.lowest_cost(self, limit: Limit) -> i128 { limit.people.map(id => @cost(id)).min() else 0 }
+fn Tariff.lowest_markup(self, limit: Limit, prices: Tariff) -> i128 {
+  limit.people.map(id => @cost(id) - prices.cost(id)).min() else 0
+}
 
 pub fn Tariff.cost(self, id: Text) -> i128 { @costs.get(id) else 0 }
 
@@ -118,7 +173,7 @@ pub fn Tariff.affords_no_panel(self) -> Bool {
   @allowance < 0 and @has_no_negative_cost()
 }
 
-pub fn Tariff.has_no_negative_cost(self) -> Bool { @costs.all((_, cost) => cost >= 0) }
+fn Tariff.has_no_negative_cost(self) -> Bool { @costs.all((_, cost) => cost >= 0) }
 
 pub spec fn Tariff.bill(self, members: [Text]) -> Int { members.sum(id => @cost(id)) }
 

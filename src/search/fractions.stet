@@ -1,5 +1,6 @@
 // Fills a panel with fractions of people, each of whom has a share between a floor and the cap.
 import random { Rng }
+import ../evidence/argument { Bound }
 import ./budget { Budget }
 import ./cover { Standing }
 import ./model { Model }
@@ -9,6 +10,13 @@ import ./simplex { Obstacle, Outcome, Program, Simplex, sum_rows, tolerance }
 // person's price is how fast a lower floor for them would mend that, or if it's negative, a higher
 // cap.
 pub data Squeeze { weights: List<F64>, prices: List<F64>, shortfall: F64 }
+
+// The evidence in a squeeze that was found under a cap.
+pub fn Squeeze.bound(self, model: Model) -> Bound {
+  largest = @prices.map(price => price.abs()).max() else panic("a panel has members")
+  weights = @weights.map(weight => weight / largest)
+  model.bound(@prices.map(price => price / largest), [:bounded(weights)])
+}
 
 pub type Filling = filled | blocked(Squeeze) | unfinished
 

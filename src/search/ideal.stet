@@ -54,6 +54,26 @@ pub fn ideal_chances(
   ideal
 }
 
+// What would hold the lowest chance down if there were no cap.
+pub fn uncapped_squeeze(
+  model: Model,
+  standings: [Standing],
+  edit rng: Rng,
+  edit budget: Budget,
+) -> Squeeze? {
+  is_rising = standings.map(standing => standing == :placed)
+  var fractions = Fractions(standings)
+  next_level(
+    model,
+    edit fractions,
+    standings.map(_ => 0.0),
+    is_rising,
+    1.0,
+    edit rng,
+    edit budget,
+  ).squeeze
+}
+
 // Starts too high, and comes down to the level at which each obstacle in turn would vanish. The
 // shares of those who are rising are 0.
 fn next_level(

@@ -16,7 +16,13 @@ fn percents(ideal: Ideal) -> Text {
 
 fn village_ceiling(ideal: Ideal) -> Int {
   panels: List<List<Text>> = [["ann", "di"], ["bob", "cy"], ["ann", "ed"], ["ann", "flo"]]
-  find_ceiling(Eligibility(village(), panels, []), 1_000_000_000, ideal.squeeze?.weights else [])
+  find_ceiling(
+    Eligibility(village(), panels, []),
+    1_000_000_000,
+    1_000_000_000,
+    ideal.squeeze?.weights else [],
+    [],
+  )
 }
 
 test "each group shares its seats evenly" {

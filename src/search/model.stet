@@ -1,6 +1,6 @@
 // A pool as a linear program, in which a volunteer may have a fraction of a seat. In the search, a
 // person is a position in the pool's volunteers. Ties go to the first, so see `Pool.shuffled`.
-import ../evidence/argument { Argument }
+import ../evidence/argument { Argument, Bound }
 import ../pool { Pool, Quota }
 import ./simplex { Choice, Program }
 
@@ -108,6 +108,16 @@ pub fn Model.miss(self, row: Size, count: F64) -> F64 {
   is_size_row = row == @totals.size - 1
   room = if is_size_row { 0.0 } else { @capacities[@households.size + row] }
   (count - count.clamp(@totals[row] - room, @totals[row])).abs()
+}
+
+// The prices have to be the same for people of one kind.
+pub fn Model.bound(self, prices: [F64], take argument: Argument) -> Bound {
+  var by_id = Map<Text, F64>()
+  for kind, ids in @kin {
+    for id in ids { by_id[id] = prices[kind] }
+  }
+
+  Bound { prices: by_id, argument }
 }
 
 // Turns a price for each person into one for each choice.
