@@ -48,6 +48,9 @@ pub fn build_lottery(
     pool.is_conflict(quotas) and every members: List<Text> { not pool.is_valid_panel(members) }
   }
 
+  // A cap is only ruled out if every lottery would exceed it, and never when there's none.
+  claim if fails :cap_too_low(least) { least > most and pool.forces_chance(numbers, least) }
+
   build.build(pool, seed, numbers, cap else numbers, budget)
 }
 

@@ -568,3 +568,19 @@ test "in a lopsided town with a cap, the lowest chance comes within 2% of the ce
   expect lottery.left_out.is_empty() and lottery.chances.values().has(560)
   expect lottery.ceiling >= lowest_chance(lottery) >= lottery.ceiling * 98 / 100
 }
+
+test "a cap that can't be met fails with the least that could be" {
+  seed = each(0..10)
+  expect build_lottery(hamlet(), seed, cap: each(4999, 1)) fails :cap_too_low(5000)
+  expect build_lottery(hamlet(), seed, numbers: 9, cap: 4) fails :cap_too_low(5)
+  expect build_lottery(hamlet(), seed, 1_000_000_000, cap: 499_999_999) fails :cap_too_low(
+    500_000_000
+  )
+  expect build_lottery(hamlet("mill"), seed, cap: 9999) fails :cap_too_low(10_000)
+}
+
+test "the errors about a cap give their figures" {
+  expect "{BuildError.bad_cap(0, 9)}" == "a cap has to be from 1 to 9, and can't be 0"
+  expect "{BuildError.cap_too_low(5)}"
+    == "the cap can't be met, as every lottery gives someone at least 5 numbers"
+}

@@ -1,14 +1,16 @@
 // Runs the stages of the search, and publishes what they arrive at.
 import random { Rng }
 import ./evidence/argument { Bound, refutes }
+import ./evidence/ceiling { forced_chance }
 import ./evidence/eligibility { Eligibility }
 import ./evidence/rules { Case, Rules }
 import ./lottery { Lottery, Numbers, Proposal, publish }
 import ./pool { Pool, Quota }
 import ./search/balance { balance }
 import ./search/budget { Budget }
-import ./search/cover { cover_everyone }
+import ./search/cover { Cover, cover_everyone }
 import ./search/finder { find_with_restarts }
+import ./search/fractions { highest_squeeze }
 import ./search/ideal { ideal_chances, uncapped_squeeze }
 import ./search/lower { lower_to_cap }
 import ./search/mix { Mix }
@@ -19,6 +21,8 @@ pub type BuildError =
   | impossible(List<Quota>)
   | search_ran_out
   | bad_cap(cap: Int, numbers: Int)
+  // Every lottery gives someone at least this many numbers, which is more than the cap.
+  | cap_too_low(Int)
 
 BuildError is Shown {
   fn text(self) -> Text {
@@ -33,6 +37,8 @@ BuildError is Shown {
           + "ruled out"
       }
       :bad_cap(cap, numbers) => "a cap has to be from 1 to {numbers}, and can't be {cap}"
+      :cap_too_low(least) =>
+        "the cap can't be met, as every lottery gives someone at least {least} numbers"
     }
   }
 }
@@ -43,6 +49,7 @@ pub fn build(pool: Pool, seed: Int, numbers: Numbers, cap: Int, steps: Size) -> 
   claim if succeeds { identical(result.pool, pool) and result.numbers == numbers }
   claim if succeeds { result.cap == cap }
   claim if fails :impossible(quotas) { pool.is_conflict(quotas) }
+  claim if fails :cap_too_low(least) { least > cap and pool.forces_chance(numbers, least) }
 
   if not (1 <= cap <= numbers) { fail :bad_cap(cap, numbers) }
   var rng = random.new(seed), budget = Budget(steps)
@@ -63,8 +70,11 @@ pub fn build(pool: Pool, seed: Int, numbers: Numbers, cap: Int, steps: Size) -> 
     cover_everyone(model, first, edit rng, edit part)
   })
 
-  var start = Mix(model.people.size, cover.panels, numbers)
-  if not lower_to_cap(model, edit start, cap, edit rng, edit budget) { fail :search_ran_out }
+  ids = shuffled.volunteers.keys()
+  examples = cover.panels.map(members => members.map(person => ids[person]))
+  eligibility = Eligibility(pool, examples, cover.exclusions)
+
+  start = meet_cap(model, cover, eligibility, numbers, cap, edit rng, edit budget)
   ideal = budget.at_most(budget.left / 3, (edit part) => {
     ideal_chances(model, cover.standings, F64(cap) / F64(numbers), edit rng, edit part)
   })
@@ -81,15 +91,42 @@ pub fn build(pool: Pool, seed: Int, numbers: Numbers, cap: Int, steps: Size) -> 
 
   mix = balance(model, start, ideal.shares, cap, edit rng, edit budget)
 
-  ids = shuffled.volunteers.keys()
   proposals = mix.entries.map(entry => {
     members = pool.in_order(entry.members.map(person => ids[person]))
     Proposal { members, weight: entry.weight }
   })
 
-  examples = cover.panels.map(members => members.map(person => ids[person]))
-  eligibility = Eligibility(pool, examples, cover.exclusions)
   publish(eligibility, numbers, cap, proposals, squeeze?.weights else [], bounds)
+}
+
+// A first mix that's within the cap.
+fn meet_cap(
+  model: Model,
+  cover: Cover,
+  eligibility: Eligibility,
+  numbers: Numbers,
+  cap: Numbers,
+  edit rng: Rng,
+  edit budget: Budget,
+) -> Mix fails BuildError {
+  claim never fails :impossible(_)
+  claim never fails :bad_cap(_, _)
+  claim if fails :cap_too_low(least) {
+    least > cap and eligibility.rules.pool.forces_chance(numbers, least)
+  }
+
+  var mix = Mix(model.people.size, cover.panels, numbers)
+  if mix.is_within(cap) { return mix }
+
+  squeeze = budget.at_most(budget.left / 2, (edit part) => {
+    highest_squeeze(model, cover.standings, edit rng, edit part)
+  })
+
+  var bounds = List<Bound>()
+  if squeeze is some(found) { bounds.push(found.bound(model)) }
+  if forced_chance(eligibility, numbers, cap, bounds) is some(least) { fail :cap_too_low(least) }
+  if not lower_to_cap(model, edit mix, cap, edit rng, edit budget) { fail :search_ran_out }
+  mix
 }
 
 fn any_panel(model: Model, edit rng: Rng, edit budget: Budget) -> Finding {

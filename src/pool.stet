@@ -262,6 +262,15 @@ pub spec fn Pool.is_ceiling(self, numbers: Int, cap: Int, ceiling: Int) -> Bool 
   }
 }
 
+// Whether every lottery gives someone at least this many numbers.
+pub spec fn Pool.forces_chance(self, numbers: Int, chance: Int) -> Bool {
+  every draws: List<List<Text>> {
+    if @is_lottery(numbers, draws) {
+      any id: Text { times_seated(draws, id) >= chance }
+    }
+  }
+}
+
 pub spec fn keeps_to_cap(draws: [List<Text>], cap: Int) -> Bool {
   every id: Text { times_seated(draws, id) <= cap }
 }

@@ -1,6 +1,7 @@
-// A limit on the lowest chance in any lottery. If a tariff affords every panel, then a lottery's
-// panels have only so much allowance between them, and each number that seats someone uses some up.
-// Someone whose cost is negative gives some back, but only as often as the cap allows.
+// Limits on the lowest and the highest chance in any lottery. If a tariff affords every panel, then
+// a lottery's panels have only so much allowance between them, and each number that seats someone
+// uses some up. Someone whose cost is negative gives some back, but only as often as the cap
+// allows.
 import ../pool { keeps_to_cap, times_seated }
 import ./argument { Bound }
 import ./eligibility { Eligibility }
@@ -34,6 +35,24 @@ pub fn find_ceiling(
   }
 
   ceiling
+}
+
+// A chance above the cap that every lottery gives someone. It's the highest that the bounds show.
+pub fn forced_chance(eligibility: Eligibility, numbers: Size, cap: Size, bounds: [Bound]) -> Int? {
+  claim if result is some(chance) {
+    chance > cap and eligibility.rules.pool.forces_chance(numbers, chance)
+  }
+
+  case = without_unfit(eligibility)
+  var highest: Int = cap
+  for bound in bounds {
+    invariant highest == cap or eligibility.rules.pool.forces_chance(numbers, highest)
+
+    tariff = bound.tariff(eligibility.rules, case) else continue
+    if forced_by(tariff, eligibility, numbers) is some(chance) { highest = max(highest, chance) }
+  }
+
+  if highest > cap { highest } else { none }
 }
 
 fn without_unfit(eligibility: Eligibility) -> Case {
@@ -71,6 +90,32 @@ fn ceiling_by(tariff: Tariff, eligibility: Eligibility, numbers: Size, cap: Size
   }
 
   Int(ceiling)
+}
+
+// If the allowance is negative, those whose costs are negative have to make it up on every panel.
+fn forced_by(tariff: Tariff, eligibility: Eligibility, numbers: Size) -> Int? {
+  proved require every members: List<Text> {
+    if eligibility.rules.pool.is_valid_panel(members) { tariff.affords(members) }
+  }
+
+  claim if result is some(chance) { eligibility.rules.pool.forces_chance(numbers, chance) }
+
+  pool = eligibility.rules.pool
+  ids = pool.volunteers.keys()
+  rebates = total_rebate(tariff, ids)
+  if rebates <= 0 or tariff.allowance >= 0 { return none }
+
+  chance = -(tariff.allowance * numbers).floor_div(rebates)
+  prove every draws: List<List<Text>> {
+    if pool.is_lottery(numbers, draws) {
+      any id in ids { times_seated(draws, id) >= chance }
+    }
+  } by {
+    seats_use_allowance(tariff, ids, draws)
+    someone_has_at_least(tariff, ids, draws, chance)
+  }
+
+  Int(chance)
 }
 
 // The positive costs of those who fit a panel.
@@ -119,6 +164,11 @@ proof fn someone_has_at_most(
   require spent(tariff, ids, draws) + cap * ids.sum(id => rebate(tariff, id))
     < (most + 1) * ids.sum(id => charge(tariff, fit, id))
   claim any id in ids { fit.has(id) and times_seated(draws, id) <= most }
+}
+
+proof fn someone_has_at_least(tariff: Tariff, ids: [Text], draws: [List<Text>], least: Int) {
+  require spent(tariff, ids, draws) + (least - 1) * ids.sum(id => rebate(tariff, id)) < 0
+  claim any id in ids { times_seated(draws, id) >= least }
 }
 
 proof fn seats_use_allowance(tariff: Tariff, ids: [Text], draws: [List<Text>]) {

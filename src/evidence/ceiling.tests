@@ -35,3 +35,20 @@ test "no weights, however spoiled, bring a ceiling below what can be reached" (w
   bound = ann_and_the_four(weights.first_items(5))
   expect find_ceiling(everyone_placed(hamlet()), 100, 60, [], [bound]) >= 15
 }
+
+// Every panel has Ann or Bob, who are the young.
+fn ann_or_bob(weights: List<F64>) -> Bound {
+  prices: Map<Text, F64> = Map.of_pairs([("Ann", -1.0), ("Bob", -1.0)])
+  Bound { prices, argument: [:bounded(weights)] }
+}
+
+test "if two people share a seat, one of them has half of the numbers" {
+  bounds = [ann_or_bob([1.0]), ann_or_bob([0.5])]
+  expect forced_chance(everyone_placed(hamlet()), 9, each(1, 4), bounds) == 5
+  expect forced_chance(everyone_placed(hamlet()), 9, 5, bounds) is none
+}
+
+test "no weights, however spoiled, rule out a cap that can be met" (weights: List<F64>) {
+  bound = ann_or_bob(weights.first_items(5))
+  expect forced_chance(everyone_placed(hamlet()), 100, 50, [bound]) is none
+}

@@ -1,4 +1,5 @@
 // Fills a panel with fractions of people, each of whom has a share between a floor and the cap.
+import math
 import random { Rng }
 import ../evidence/argument { Bound }
 import ./budget { Budget }
@@ -63,6 +64,27 @@ pub fn Fractions.fill(
     }
     :unfinished => :unfinished
   }
+}
+
+// What holds the highest chance up, if the budget lets any be found. This starts with a cap that's
+// too low, and comes up to the one at which each obstacle in turn would vanish.
+pub fn highest_squeeze(
+  model: Model,
+  standings: [Standing],
+  edit rng: Rng,
+  edit budget: Budget,
+) -> Squeeze? {
+  floors = standings.map(_ => 0.0)
+  var fractions = Fractions(standings), cap = 0.0, last: Squeeze? = none
+  while cap < 1.0
+      and fractions.fill(model, floors, cap, edit rng, edit budget) is :blocked(squeeze) {
+    rate = -math.sum_of(squeeze.prices, price => min(price, 0.0))
+    if rate <= 0.0 { break }
+    cap += squeeze.shortfall / rate
+    last = squeeze
+  }
+
+  last
 }
 
 // The model's program can't hold a cap, as a household's group may give its whole seat to one
