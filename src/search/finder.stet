@@ -26,7 +26,7 @@ pub fn find_panel(
 ) -> Finding {
   var decisions = List<Decision>(), argument = Argument(), has_tried_repair = false
   loop {
-    near_miss = match dive(model, terms, prices, edit decisions, edit argument, edit budget) {
+    near_miss = match dive(model, terms, prices, none, edit decisions, edit argument, edit budget) {
       :whole(members) => return :found(members)
       :unfinished => return :undecided
       :dead_end(near_miss) => near_miss
@@ -43,10 +43,16 @@ pub fn find_panel(
       if repaired is some(members) { return :found(members) }
     }
 
-    while decisions.last() is some(:pass_over(_)) { _ = decisions.pop() }
-    some(:seat(person)) = decisions.pop() else return :impossible(argument)
-    decisions.push(:pass_over(person))
+    if not go_back(edit decisions) { return :impossible(argument) }
   }
+}
+
+// Passes over the last person who was seated, or returns false if there's none.
+fn go_back(edit decisions: List<Decision>) -> Bool {
+  while decisions.last() is some(:pass_over(_)) { _ = decisions.pop() }
+  some(:seat(person)) = decisions.pop() else return false
+  decisions.push(:pass_over(person))
+  true
 }
 
 // An unlucky early decision can waste any number of steps, so this starts over now and then, with
@@ -95,6 +101,25 @@ pub fn find_panel_above(
     else find_panel_above(model, without_next, prices, least, edit budget)
 }
 
+// The same, for prices that differ only by noise among people of one kind. If there's no such
+// panel, it returns the argument for a bound on their total.
+pub fn find_or_bound(
+  model: Model,
+  terms: Terms,
+  prices: [F64],
+  least: F64,
+  edit budget: Budget,
+) -> Finding {
+  var decisions = List<Decision>(), argument = Argument()
+  loop {
+    match dive(model, terms, prices, least, edit decisions, edit argument, edit budget) {
+      :whole(members) => return :found(members)
+      :unfinished => return :undecided
+      :dead_end(_) => if not go_back(edit decisions) { return :impossible(argument) }
+    }
+  }
+}
+
 // Of those who have just a part of a seat, the one with the largest.
 fn nearest_to_seated(model: Model, shares: [F64]) -> Size? {
   in_part = model.everyone().filter(person => nearly_whole < shares[person] < 1.0 - nearly_whole)
@@ -111,11 +136,13 @@ pub fn usual_steps(model: Model) -> Int { 10 * model.totals.size * (model.totals
 // A dead end has the solution just before it, unless the dive began at it.
 type Dive = whole(List<Size>) | dead_end(NearMiss?) | unfinished
 
-// Keeps the decisions so far, and seats more people until the panel is whole or impossible.
+// Keeps the decisions so far, and seats more people until the panel is whole or impossible, or
+// until its total price can't be above `least`.
 fn dive(
   model: Model,
   terms: Terms,
   prices: [F64],
+  least: F64?,
   edit decisions: List<Decision>,
   edit argument: Argument,
   edit budget: Budget,
@@ -130,6 +157,11 @@ fn dive(
         return :dead_end(last)
       }
       :unfinished => return :unfinished
+    }
+
+    if least is some(total) and math.dot(shares, prices) <= total {
+      argument.push(:bounded(model.row_weights(prices, simplex.worth)))
+      return :dead_end(last)
     }
 
     next = nearest_to_seated(model, shares) else return :whole(seated_in(model, shares))

@@ -2,7 +2,7 @@ import random
 import ../evidence/argument { refutes }
 import ../evidence/rules { Case, Rules }
 import ../pool { Pool }
-import ../samples { every_panel, skills_pool, small_pool, village }
+import ../samples { crowded_pool, every_panel, skills_pool, small_pool, village }
 
 fn search(pool: Pool, terms: Terms, steps: Int = 100_000) -> Finding {
   var rng = random.new(1), budget = Budget(steps)
@@ -57,4 +57,25 @@ test "it finds a panel exactly when trying every set of volunteers does" (seed: 
       :undecided => panic("a small pool needs few steps")
     }
   }
+}
+
+test "it finds a panel above a total if there's one, and otherwise shows the highest" (seed: u32) {
+  pool = each(small_pool(seed), crowded_pool(seed))
+  model = Model(pool, pool.quotas)
+  var rng = random.new(seed), budget = Budget(100_000)
+  lots = model.people.map(_ => F64(rng.between(-4, 4)) / 4.0)
+  prices = model.people.map(person => lots[person.kind])
+  noisy = prices.map(price => price + 1e-11 * rng.float())
+  panels = every_panel(pool)
+  best = panels.map(members => members.sum(person => prices[person])).max() else return
+
+  expect find_or_bound(model, Terms {}, noisy, best - 0.1, edit budget) is :found(members)
+    and panels.has(members)
+    and members.sum(person => prices[person]) == best
+
+  :impossible(argument) = find_or_bound(model, Terms {}, noisy, best + 1e-7, edit budget)
+    else panic("no panel is above the best")
+  tariff = model.bound(prices, argument).tariff(Rules(pool, pool.quotas), Case {})
+    else panic("the argument holds")
+  expect (F64(Int(tariff.allowance)) / F64(1 << 48) - best).abs() < 1e-6
 }

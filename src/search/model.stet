@@ -2,7 +2,7 @@
 // person is a position in the pool's volunteers. Ties go to the first, so see `Pool.shuffled`.
 import ../evidence/argument { Argument, Bound }
 import ../pool { Pool, Quota }
-import ./simplex { Choice, Program }
+import ./simplex { Choice, Program, sum_rows }
 
 pub data Person {
   choice: Size,
@@ -133,6 +133,15 @@ pub fn Model.advantages(self, worth: [F64]) -> List<F64> {
     nobody = @program.groups[@choice_of(person).group].end - 1
     worth[@people[person].choice] - worth[nobody]
   })
+}
+
+// The weight that a solution puts on each row, from what it has added to the choices' prices.
+pub fn Model.row_weights(self, prices: [F64], worth: [F64]) -> List<F64> {
+  var weights = @program.groups[@households.size..].map(group => worth[group.first]) + [0.0]
+  anyone = 0
+  weights[@totals.size - 1] =
+    worth[@people[anyone].choice] - prices[anyone] - sum_rows(weights, @choice_of(anyone))
+  weights
 }
 
 // The choices that seating a person rules out: their housemates, and seating nobody from there.
