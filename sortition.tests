@@ -400,9 +400,9 @@ test "a larger budget doesn't undo the fair chances that a small one reaches" {
   }
 }
 
-test "the lowest chance is raised where whole people can't reach the ideal" {
-  // Two seats have to bring the skills a, b and c once each. Every panel has just one of the twelve
-  // volunteers with two skills or none, though halves of four of them would also add up.
+// Two seats have to bring the skills a, b and c once each. Every panel has just one of the twelve
+// volunteers with two skills or none, though halves of four of them would also add up.
+fn pairs_pool() -> Pool {
   scarce = ["abc", "a", "b", "c"]
   plentiful = ["", "ab", "bc", "ac"].flat_map(skills => ["{skills}1", "{skills}2", "{skills}3"])
   volunteers = (scarce.map(id => "{id}") + plentiful).map(id => {
@@ -411,7 +411,11 @@ test "the lowest chance is raised where whole people can't reach the ideal" {
 
   quotas =
     ["a", "b", "c"].flat_map(skill => [quota(skill, "true", 1, 1), quota(skill, "false", 1, 1)])
-  lottery = build_lottery(Pool(volunteers, quotas, 2), 1, numbers: 600)
+  Pool(volunteers, quotas, 2)
+}
+
+test "the lowest chance is raised where whole people can't reach the ideal" {
+  lottery = build_lottery(pairs_pool(), 1, numbers: 600)
   expect lottery.chances.values() == [150].repeat(4) + [50].repeat(12)
   expect lottery.ceiling > 60
 }
@@ -511,12 +515,12 @@ test "the least cap that can be met is met exactly" {
   expect lottery.chances.values() == [5000, 5000, 5000, 1250, 1250, 1250, 1250]
 }
 
-// The cap is a whole percent, a third of the way up from the least that can be met.
+// The caps are whole percents: the least that can be met, and one a third of the way up from there.
 fn expect_fairest_within_caps(pool: Pool, seed: Int) {
   panels = every_panel(pool)
   if panels.is_empty() { return }
   least = (100.0 * least_cap(panels) - 1e-6).ceil().to_int_clamped(1, 100)
-  for percent in [least + (100 - least) / 3] {
+  for percent in [least, least + (100 - least) / 3] {
     if percent == 100 { continue }
     lottery = build_lottery(pool, seed, cap: 100 * percent)
     fairest = fairest_shares(panels, F64(percent) / 100.0).map(share => share * 10_000.0)
@@ -583,4 +587,28 @@ test "the errors about a cap give their figures" {
   expect "{BuildError.bad_cap(0, 9)}" == "a cap has to be from 1 to 9, and can't be 0"
   expect "{BuildError.cap_too_low(5)}"
     == "the cap can't be met, as every lottery gives someone at least 5 numbers"
+}
+
+test "the figure is that of whole people, where fractions of them could keep to less" {
+  expect build_lottery(pairs_pool(), each(0..5), cap: each(1, 2499)) fails :cap_too_low(2500)
+  expect build_lottery(pairs_pool(), 1, cap: 2500).chances.values()[..4] == [2500; 4]
+}
+
+// Whole numbers can call for a cap that's a little above the rival's, which may split one.
+fn expect_least_cap(pool: Pool, seed: Int) {
+  panels = every_panel(pool)
+  if panels.is_empty() { return }
+  least = (10_000.0 * least_cap(panels) - 1e-6).ceil().to_int_clamped(1, 10_000)
+  for cap in [1, least - 1] {
+    expect build_lottery(pool, seed, cap: cap) fails :cap_too_low(least)
+  }
+
+  cap = min(least + 1, 10_000)
+  expect build_lottery(pool, seed, budget: 30_000, cap: cap).cap == cap
+}
+
+test "in a small pool, the figure is the least cap there could be, and one more is met" {
+  set_time_limit(120s)
+  for seed in 0..300 { expect_least_cap(small_pool(seed), seed) }
+  for seed in 100..130 { expect_least_cap(crowded_pool(seed), seed) }
 }

@@ -12,6 +12,7 @@ import ./search/cover { Cover, cover_everyone }
 import ./search/finder { find_with_restarts }
 import ./search/fractions { highest_squeeze }
 import ./search/ideal { ideal_chances, uncapped_squeeze }
+import ./search/kinds { Kinds }
 import ./search/lower { lower_to_cap }
 import ./search/mix { Mix }
 import ./search/model { Finding, Model, Terms }
@@ -122,11 +123,31 @@ fn meet_cap(
     highest_squeeze(model, cover.standings, edit rng, edit part)
   })
 
-  var bounds = List<Bound>()
-  if squeeze is some(found) { bounds.push(found.bound(model)) }
-  if forced_chance(eligibility, numbers, cap, bounds) is some(least) { fail :cap_too_low(least) }
-  if not lower_to_cap(model, edit mix, cap, edit rng, edit budget) { fail :search_ran_out }
-  mix
+  var least: Int? = none, kinds = Kinds(model, cover)
+  if squeeze is some(found) {
+    least = forced_chance(eligibility, numbers, cap, found.bound(model))
+  }
+
+  if least is none {
+    saved = if kinds.are_few(model, budget) { budget.left / 2 } else { 0 }
+    is_met = budget.at_most(budget.left - saved, (edit part) => {
+      lower_to_cap(model, edit mix, cap, edit rng, edit part)
+    })
+
+    if is_met { return mix }
+  }
+
+  // Whole panels may need a higher cap than fractions of people do, so each figure is tried as one.
+  while kinds.obstacle(model, numbers, 0, least else cap, edit rng, edit budget) is some(bound) {
+    invariant if least is some(figure) {
+      figure > cap and eligibility.rules.pool.forces_chance(numbers, figure)
+    }
+
+    least = forced_chance(eligibility, numbers, least else cap, bound) else break
+  }
+
+  if least is some(figure) { fail :cap_too_low(figure) }
+  kinds.mix_within(model, numbers, cap, edit rng, edit budget) else fail :search_ran_out
 }
 
 fn any_panel(model: Model, edit rng: Rng, edit budget: Budget) -> Finding {

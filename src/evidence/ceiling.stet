@@ -37,24 +37,6 @@ pub fn find_ceiling(
   ceiling
 }
 
-// A chance above the cap that every lottery gives someone. It's the highest that the bounds show.
-pub fn forced_chance(eligibility: Eligibility, numbers: Size, cap: Size, bounds: [Bound]) -> Int? {
-  claim if result is some(chance) {
-    chance > cap and eligibility.rules.pool.forces_chance(numbers, chance)
-  }
-
-  case = without_unfit(eligibility)
-  var highest: Int = cap
-  for bound in bounds {
-    invariant highest == cap or eligibility.rules.pool.forces_chance(numbers, highest)
-
-    tariff = bound.tariff(eligibility.rules, case) else continue
-    if forced_by(tariff, eligibility, numbers) is some(chance) { highest = max(highest, chance) }
-  }
-
-  if highest > cap { highest } else { none }
-}
-
 fn without_unfit(eligibility: Eligibility) -> Case {
   claim every members: List<Text> {
     if eligibility.rules.pool.is_valid_panel(members) { eligibility.rules.admits(result, members) }
@@ -92,20 +74,22 @@ fn ceiling_by(tariff: Tariff, eligibility: Eligibility, numbers: Size, cap: Size
   Int(ceiling)
 }
 
-// If the allowance is negative, those whose costs are negative have to make it up on every panel.
-fn forced_by(tariff: Tariff, eligibility: Eligibility, numbers: Size) -> Int? {
-  proved require every members: List<Text> {
-    if eligibility.rules.pool.is_valid_panel(members) { tariff.affords(members) }
+// A chance above the cap that every lottery gives someone, if the bound shows one. Where the
+// allowance is negative, those whose costs are negative have to make it up on every panel.
+pub fn forced_chance(eligibility: Eligibility, numbers: Size, cap: Size, bound: Bound) -> Int? {
+  claim if result is some(chance) {
+    chance > cap and eligibility.rules.pool.forces_chance(numbers, chance)
   }
 
-  claim if result is some(chance) { eligibility.rules.pool.forces_chance(numbers, chance) }
-
+  tariff = try bound.tariff(eligibility.rules, without_unfit(eligibility))
   pool = eligibility.rules.pool
   ids = pool.volunteers.keys()
   rebates = total_rebate(tariff, ids)
-  if rebates <= 0 or tariff.allowance >= 0 { return none }
+  if rebates <= 0 { return none }
 
   chance = -(tariff.allowance * numbers).floor_div(rebates)
+  if chance <= cap { return none }
+
   prove every draws: List<List<Text>> {
     if pool.is_lottery(numbers, draws) {
       any id in ids { times_seated(draws, id) >= chance }

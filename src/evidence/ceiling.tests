@@ -43,12 +43,12 @@ fn ann_or_bob(weights: List<F64>) -> Bound {
 }
 
 test "if two people share a seat, one of them has half of the numbers" {
-  bounds = [ann_or_bob([1.0]), ann_or_bob([0.5])]
-  expect forced_chance(everyone_placed(hamlet()), 9, each(1, 4), bounds) == 5
-  expect forced_chance(everyone_placed(hamlet()), 9, 5, bounds) is none
+  bound = ann_or_bob([1.0])
+  expect forced_chance(everyone_placed(hamlet()), 9, each(1, 4), bound) == 5
+  expect forced_chance(everyone_placed(hamlet()), 9, 5, bound) is none
 }
 
 test "no weights, however spoiled, rule out a cap that can be met" (weights: List<F64>) {
   bound = ann_or_bob(weights.first_items(5))
-  expect forced_chance(everyone_placed(hamlet()), 100, 50, [bound]) is none
+  expect forced_chance(everyone_placed(hamlet()), 100, 50, bound) is none
 }

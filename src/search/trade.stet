@@ -7,10 +7,7 @@ import ./finder { find_panel_above, usual_steps }
 import ./mix { Entry, Mix }
 import ./model { Model, Terms }
 import ./simplex { Obstacle, tolerance }
-import ./weigh { Wants, pivot_steps, weigh, whole_parts }
-
-// How many solutions in a row may be lost in rounding to whole numbers, before a raise ends.
-const rounding_tries = 20
+import ./weigh { Wants, pivot_steps, rounding_tries, weigh, whole_parts }
 
 // The solver can't tell apart shares that are much closer than one part in this many.
 const finest_division = 100_000

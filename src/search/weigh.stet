@@ -6,6 +6,9 @@ import ./mix { Entry }
 import ./model { Model }
 import ./simplex { Choice, Group, Outcome, Program, Simplex }
 
+// How many solutions in a row may be lost in rounding to whole numbers, before a search gives up.
+pub const rounding_tries = 20
+
 // For each row, the fewest and the most seats that it may get from this many numbers.
 pub data Wants { floors: List<Int>, caps: List<Int>, numbers: Int }
 
