@@ -525,12 +525,13 @@ fn expect_fairest_within_caps(pool: Pool, seed: Int) {
     lottery = build_lottery(pool, seed, cap: 100 * percent)
     fairest = fairest_shares(panels, F64(percent) / 100.0).map(share => share * 10_000.0)
     chances = lottery.chances.values().sorted().last_items(fairest.size)
-    expect F64(lottery.ceiling + 1) > fairest[0] and chances.all(chance => chance <= 100 * percent)
+    expect lottery.ceiling == (fairest[0] + 1e-6).floor().to_int_clamped()
+    expect chances.all(chance => chance <= 100 * percent)
     for rank, chance in chances { expect F64(chance) >= fairest[rank] - 3.0 }
   }
 }
 
-test "within a cap, every chance is within three numbers of the fairest" {
+test "within a cap, every chance is within three numbers of the fairest, and the ceiling exact" {
   set_time_limit(120s)
   for seed in 0..300 { expect_fairest_within_caps(small_pool(seed), seed) }
   for seed in 100..130 { expect_fairest_within_caps(crowded_pool(seed), seed) }
@@ -611,4 +612,16 @@ test "in a small pool, the figure is the least cap there could be, and one more 
   set_time_limit(120s)
   for seed in 0..300 { expect_least_cap(small_pool(seed), seed) }
   for seed in 100..130 { expect_least_cap(crowded_pool(seed), seed) }
+}
+
+test "the cap is named as the reason even where fractions of people would leave room" {
+  (seed, cap) = each((9921, 5000), (10049, 7500), (13066, 5000), (14216, 5000))
+  lottery = build_lottery(small_pool(seed), seed, cap: cap)
+  expect lottery.ceiling == 0 and lottery.left_out.values().has(:no_room_in_cap)
+  expect lottery.left_out.all((_, reason) => reason is :no_room_in_cap | :fits_no_panel)
+}
+
+test "the cap isn't named where only whole panels show that the numbers are too few anyway" {
+  lottery = build_lottery(pairs_pool(), 1, numbers: 11, cap: 3)
+  expect lottery.left_out.values() == [Reason.too_few_numbers]
 }

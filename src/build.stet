@@ -1,7 +1,7 @@
 // Runs the stages of the search, and publishes what they arrive at.
 import random { Rng }
 import ./evidence/argument { Bound, refutes }
-import ./evidence/ceiling { forced_chance }
+import ./evidence/ceiling { find_ceiling, forced_chance }
 import ./evidence/eligibility { Eligibility }
 import ./evidence/rules { Case, Rules }
 import ./lottery { Lottery, Numbers, Proposal, publish }
@@ -83,6 +83,9 @@ pub fn build(pool: Pool, seed: Int, numbers: Numbers, cap: Int, steps: Size) -> 
   var squeeze = ideal.squeeze, bounds = List<Bound>()
   if cap < numbers {
     if squeeze is some(capped) { bounds.push(capped.bound(model)) }
+    budget.at_most(budget.left / 10, (edit part) => {
+      tighten_ceiling(model, cover, eligibility, numbers, cap, edit bounds, edit rng, edit part)
+    })
 
     // This tells whether the numbers would be too few even without the cap.
     squeeze = budget.at_most(budget.left / 3, (edit part) => {
@@ -148,6 +151,30 @@ fn meet_cap(
 
   if least is some(figure) { fail :cap_too_low(figure) }
   kinds.mix_within(model, numbers, cap, edit rng, edit budget) else fail :search_ran_out
+}
+
+// Near the least cap, fractions of people can promise far more than whole panels give, even to
+// someone who's squeezed out. So each ceiling is tried as a floor, which may give a lower one.
+fn tighten_ceiling(
+  model: Model,
+  cover: Cover,
+  eligibility: Eligibility,
+  numbers: Numbers,
+  cap: Numbers,
+  edit bounds: List<Bound>,
+  edit rng: Rng,
+  edit budget: Budget,
+) {
+  var kinds = Kinds(model, cover), ceiling = find_ceiling(eligibility, numbers, cap, [], bounds)
+  while ceiling > 0 {
+    bounds.push(kinds.obstacle(model, numbers, ceiling, cap, edit rng, edit budget) else return)
+    lower = find_ceiling(eligibility, numbers, cap, [], bounds.last_items(1))
+    if lower >= ceiling { return }
+    ceiling = lower
+  }
+
+  // The cap isn't to blame if the numbers are too few anyway.
+  bounds.push(kinds.obstacle(model, numbers, 1, numbers, edit rng, edit budget) else return)
 }
 
 fn any_panel(model: Model, edit rng: Rng, edit budget: Budget) -> Finding {
