@@ -13,13 +13,23 @@ import ./model { Model, Terms }
 // Moving numbers between listed panels costs far less than finding a new one.
 const reweighings_per_round = 30
 
-// The strain of a number falls by this power of e, from the highest chance down to the cap.
+// The strain of a number falls by this power of e, from the highest chance down to the cap. Whole
+// numbers jam where that's too steep, so the fall is spread over at least one part in so many of
+// the cap.
 const steepness = 3.0
+const gentlest_part = 100
 
-// The solver can't tell apart prices that are much closer than this.
+// A gentle strain can leave a kind above the cap, so there it grows in each round that gets
+// nowhere.
+const urgency_growth = 1.005
+const urgency_decay = 0.999
+
+// The solver can't weigh prices that are much further apart than these.
+const top_urgency = 1e6
 const least_price = 1e-7
 
-// Nobody loses their last number until this many rounds in a row have found no other move.
+// A round is idle if it ends with no fewer numbers above the cap than an earlier one did. Nobody
+// loses their last number until this many in a row have been.
 const sparing_rounds = 20
 
 type Load {
@@ -29,6 +39,8 @@ type Load {
   // The highest chance that evening out would leave.
   highest: Int,
   cap: Int,
+  // For each kind, what its strain is multiplied by.
+  urgencies: List<F64>,
   // How many numbers each listed panel may give up.
   spare: List<Int>,
 }
@@ -41,12 +53,13 @@ pub fn lower_to_cap(
   edit rng: Rng,
   edit budget: Budget,
 ) -> Bool {
-  var idle_rounds = 0, reweighings = 0, is_sparing = true
+  var urgencies = model.people.map(_ => 1.0), least_excess = Int.max_value()
+  var idle_rounds = 0, reweighings = 0, is_sparing = true, has_moved = true
   while not mix.is_within(cap) {
     if idle_rounds == sparing_rounds { is_sparing = false }
-    load = Load(model, mix, cap, is_sparing)
+    load = Load(model, mix, cap, urgencies, is_sparing)
     if load.highest <= cap { break }
-    if idle_rounds >= 50 + mix.entries.size or budget.is_spent() { return false }
+    if idle_rounds >= 500 + mix.entries.size or budget.is_spent() { return false }
 
     // A step of the solver takes as long as adding up some 20 strains for each person.
     budget.charge(1 + mix.entries.size * model.panel_size / (20 * model.people.size))
@@ -58,14 +71,17 @@ pub fn lower_to_cap(
     }
 
     // The worst panel has most to gain, but once it has failed, the others get a turn.
-    from = if idle_rounds == 0 { worst } else { rng.below(mix.entries.size) }
+    from = if has_moved { worst } else { rng.below(mix.entries.size) }
     prices = load.prices_to_relieve(model, mix.entries[from].members, edit rng)
     finding = budget.at_most(usual_steps(model), (edit part) => {
       find_panel(model, Terms {}, prices, edit rng, edit part)
     })
 
     has_moved = finding is :found(members) and try_move(model, edit mix, load, from, members)
-    idle_rounds = if has_moved or reweighings > 1 { 0 } else { idle_rounds + 1 }
+    excess = model.everyone().sum(kind => load.excess(kind))
+    idle_rounds = if excess < least_excess { 0 } else { idle_rounds + 1 }
+    least_excess = min(excess, least_excess)
+    if idle_rounds > 0 or not has_moved { urgencies = load.next_urgencies() }
     reweighings = 0
   }
 
@@ -73,7 +89,7 @@ pub fn lower_to_cap(
   true
 }
 
-fn Load.new(model: Model, mix: Mix, cap: Int, is_sparing: Bool) -> Load {
+fn Load.new(model: Model, mix: Mix, cap: Int, urgencies: [F64], is_sparing: Bool) -> Load {
   var sizes = model.people.map(_ => 0), totals = model.people.map(_ => 0), highest = 0
   for at, person in model.people {
     sizes[person.kind] += 1
@@ -85,7 +101,7 @@ fn Load.new(model: Model, mix: Mix, cap: Int, is_sparing: Bool) -> Load {
   }
 
   spare = mix.entries.map(entry => entry.weight - Int(is_sparing and is_only_seat(entry, mix)))
-  Load { sizes, totals, highest, cap, spare }
+  Load { sizes, totals, highest, cap, urgencies, spare }
 }
 
 fn is_only_seat(entry: Entry, mix: Mix) -> Bool {
@@ -95,7 +111,21 @@ fn is_only_seat(entry: Entry, mix: Mix) -> Bool {
 // The strain of the last number that a kind would have, with this many more than now.
 fn Load.strain(self, kind: Size, more: Int) -> F64 {
   chance = (@totals[kind] + more).ceil_div(@sizes[kind])
-  (steepness * F64(chance - @highest) / F64(@highest - @cap)).exp()
+  fall = max(@highest - @cap, @cap / gentlest_part)
+  @urgencies[kind] * (steepness * F64(chance - @highest) / F64(fall)).exp()
+}
+
+// How many numbers a kind has to lose.
+fn Load.excess(self, kind: Size) -> Int { max(@totals[kind] - @sizes[kind] * @cap, 0) }
+
+fn Load.next_urgencies(self) -> List<F64> {
+  List.filled_by(@urgencies.size, kind => {
+    if @excess(kind) > 0 {
+      min(@urgencies[kind] * urgency_growth, top_urgency)
+    } else {
+      1.0 + (@urgencies[kind] - 1.0) * urgency_decay
+    }
+  })
 }
 
 // The listed panel with the most strain that has a number to spare, and the one with the least.

@@ -1,6 +1,8 @@
 import random
 import ../pool { Pool }
-import ../samples { every_panel, hamlet, small_pool, trio_pool }
+import ./cover { cover_everyone }
+import ./finder { find_with_restarts }
+import ../samples { every_panel, hamlet, small_pool, town, trio_pool }
 
 fn lowered(pool: Pool, numbers: Int, cap: Int, steps: Int = 10_000) -> (Mix, Bool) {
   var mix = Mix(pool.volunteers.size, every_panel(pool), numbers)
@@ -31,4 +33,23 @@ test "on any budget, it keeps the numbers and tells whether the cap is met" (see
   (mix, is_met) = lowered(pool, numbers, cap, steps)
   expect mix.numbers() == numbers and is_met == mix.is_within(cap)
   expect mix.entries.all(entry => entry.weight > 0 and panels.has(entry.members))
+}
+
+// The least cap here is 1667. With a steep strain alone, moves jam some 3 numbers short of this
+// one.
+test "a cap just above the least is met in a pool of many kinds" {
+  set_time_limit(120s)
+  pool = town(255, 27, [5, 4, 2, 4, 2], 1, 116)
+  model = Model(pool, pool.quotas)
+  var rng = random.new(each(1, 2, 3)), budget = Budget(50_000)
+  :found(first) = find_with_restarts(
+    model,
+    Terms {},
+    model.people.map(_ => 0.0),
+    edit rng,
+    edit budget,
+  ) else panic("the town has a panel")
+  var mix =
+    Mix(model.people.size, cover_everyone(model, first, edit rng, edit budget).panels, 10_000)
+  expect lower_to_cap(model, edit mix, 1683, edit rng, edit budget) and mix.is_within(1683)
 }
