@@ -182,8 +182,8 @@ test "where two seats go by lot, an early place or an early id is no advantage" 
 }
 
 // Everything that a volunteer can gain or lose by, with the members of each panel sorted.
-fn outcomes(pool: Pool, seed: Int, numbers: Numbers, budget: Size) -> Text {
-  lottery = build_lottery(pool, seed, numbers, budget) catch e { return "{e}" }
+fn outcomes(pool: Pool, seed: Int, numbers: Numbers, budget: Size, cap: Int? = none) -> Text {
+  lottery = build_lottery(pool, seed, numbers, budget, cap) catch e { return "{e}" }
   listed = lottery.panels.map(panel => (panel.last_number, panel.members.sorted()))
   reasons = lottery.left_out.map((id, reason) => "{id} {reason}").sorted()
   members = lottery.panels[0].members.sorted()
@@ -624,4 +624,69 @@ test "the cap is named as the reason even where fractions of people would leave 
 test "the cap isn't named where only whole panels show that the numbers are too few anyway" {
   lottery = build_lottery(pairs_pool(), 1, numbers: 11, cap: 3)
   expect lottery.left_out.values() == [Reason.too_few_numbers]
+}
+
+// Whether some lottery keeps to the cap, and gives the floor to everyone who's on a panel. It tries
+// every way to give out the numbers that are left among these panels.
+fn can_reach(
+  panels: [List<Size>],
+  left: Int,
+  floor: Int,
+  cap: Int,
+  chances: Map<Size, Int>,
+) -> Bool {
+  if chances.any((_, chance) => chance > cap or chance + left < floor) { return false }
+  if left == 0 { return true }
+  for at, members in panels {
+    var after = copy chances
+    for person in members { after.increment(person) }
+    if can_reach(panels[at..], left - 1, floor, cap, after) { return true }
+  }
+
+  false
+}
+
+fn expect_only_true_verdicts(pool: Pool, seed: Int, numbers: Numbers, cap: Int, budget: Size) {
+  panels = every_panel(pool)
+  nothing = Map.of(panels.flat_map(panel => panel), person => (person, 0))
+  lottery = build_lottery(pool, seed, numbers, budget, cap) catch e {
+    match e {
+      :cap_too_low(least) =>
+        expect least > cap and not can_reach(panels, numbers, 0, least - 1, nothing)
+      :impossible(_) => expect panels.is_empty()
+      else => expect e == :search_ran_out and budget < default_budget
+    }
+
+    return
+  }
+
+  audit(lottery)
+  expect lottery.cap == cap and not can_reach(panels, numbers, lottery.ceiling + 1, cap, nothing)
+  reasons = lottery.left_out.values()
+  if reasons.has(:no_room_in_cap) { expect not can_reach(panels, numbers, 1, cap, nothing) }
+  if reasons.has(:too_few_numbers) { expect not can_reach(panels, numbers, 1, numbers, nothing) }
+}
+
+test "with any cap and budget, trying every lottery bears out what's published" {
+  set_time_limit(120s)
+  for seed in 0..150 {
+    pool = small_pool(seed)
+    if every_panel(pool).size > 15 { continue }
+    for numbers in 2..6 {
+      for cap in 1..numbers {
+        for budget in [5, 20, 80, default_budget] {
+          expect_only_true_verdicts(pool, seed, numbers, cap, budget)
+        }
+      }
+    }
+  }
+}
+
+test "under a cap, the order of signing up changes nothing" (seed: u32, cap: u8, budget: u8) {
+  pool = crowded_pool(seed)
+  var rng = random.new(seed), volunteers = pool.volunteers.values()
+  rng.shuffle(edit volunteers)
+  reordered = Pool(volunteers, pool.quotas, pool.panel_size)
+  expect outcomes(reordered, seed, 300, 20 * Int(budget), 299 - Int(cap))
+    == outcomes(pool, seed, 300, 20 * Int(budget), 299 - Int(cap))
 }

@@ -27,12 +27,21 @@ fn lopsided_pool(count: Int, size: Int, shape: [Int]) -> Pool {
 }
 
 // The limit is many times what the slowest of these takes.
-fn check_quick(count: Int, size: Int, shape: [Int], numbers: Numbers, budget: Size) {
+fn check_quick(
+  count: Int,
+  size: Int,
+  shape: [Int],
+  numbers: Numbers,
+  budget: Size,
+  cap: Int? = none,
+) {
   pool = lopsided_pool(count, size, shape)
   _ = tasks.isolated(limits: tasks.Limits { cpu: :total(20s) }, () => {
-    sortition.build_lottery(pool, 1, numbers, budget).panels.size
+    sortition.build_lottery(pool, 1, numbers, budget, cap).panels.size
   }) catch tasks.StopReport(report) {
-    panic("{size} of {count} by {shape}, with {numbers} numbers and {budget} steps: {report}")
+    panic(
+      "{size} of {count} by {shape}, with {numbers} numbers, a cap of {cap else numbers} and {budget} steps: {report}"
+    )
   }
 }
 
@@ -42,5 +51,7 @@ fn main() {
     for numbers in [100, 10_000, 1_000_000_000] {
       for budget in [100, 1000] { check_quick(10_000, 200, shape, numbers, budget) }
     }
+
+    check_quick(10_000, 200, shape, 10_000, 1000, cap: 2500)
   }
 }
