@@ -275,6 +275,11 @@ pub spec fn keeps_to_cap(draws: [List<Text>], cap: Int) -> Bool {
   every id: Text { times_seated(draws, id) <= cap }
 }
 
+// So what's claimed within a cap of all the numbers holds for every lottery.
+pub proof fn all_numbers_are_no_cap(pool: Pool, numbers: Int, draws: [List<Text>]) {
+  claim if pool.is_lottery(numbers, draws) { keeps_to_cap(draws, numbers) }
+}
+
 pub spec fn times_seated(draws: [List<Text>], id: Text) -> Int {
   draws.count(members => members.has(id))
 }
