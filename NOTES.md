@@ -33,6 +33,9 @@ None.
 - A blank household is refused. Someone who lives with no other volunteer can have `none`.
 - A trait in a category that has no quotas is ignored.
 - A cap that's out of range is refused before any search, so even where the quotas conflict.
+- With a cap, finding everyone a panel may take only three quarters of the budget, so that some is
+  left to meet the cap.
+- A cap below all the numbers may change the list that a seed gives, even if nobody reaches it.
 - A lottery has at most a billion numbers. No panel is listed twice or without a number, and its
   members are in the pool's order.
 - The quotas that `:impossible` lists can't be met together, and are narrowed down as far as the
@@ -45,8 +48,8 @@ None.
 - A published chance and a cap cover the draw alone, and not the chance of being a replacement.
 - A replacement bends a quota only when the caller chooses that, by calling `closest_replacements`.
 - A seed gives the same list only with the same version of the package.
-- Evening out the chances of volunteers with the same traits, and the final checks, aren't counted
-  against the budget.
+- Evening out the chances of volunteers with the same traits, and the checks of what the search
+  finds, aren't counted against the budget.
 - A dropout's housemate may replace them. So may someone who had no chance in the draw, unless a
   quota whose maximum is 0 bars them.
 - A refill's `members` has those who stayed first, and then the replacements. The panel that's

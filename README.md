@@ -58,11 +58,12 @@ demo/main.stet is a longer example.
 | Call | What it does |
 |-|-|
 | `Pool(volunteers, quotas, panel_size)` | Checks the input. In a category that has quotas, every volunteer needs a value and every such value needs a quota, so that a misspelling can't slip through. To leave a value free, give it 0 to the panel's size. |
-| `build_lottery(pool, seed, numbers: 10_000, budget: 300_000)` | Returns a Lottery. It fails with `:impossible` and the quotas that conflict, or with `:search_ran_out` if it couldn't tell. |
+| `build_lottery(pool, seed, numbers: 10_000, budget: 300_000, cap: none)` | Returns a Lottery. It fails with `:bad_cap` unless a cap is from 1 to `numbers`, with `:impossible` and the quotas that conflict, with `:cap_too_low` and a figure that some chance has to reach, or with `:search_ran_out` if it couldn't tell. |
 | `lottery.panels` | The list. Each panel has its members' ids and a range of the numbers 0 to `numbers - 1`. |
 | `lottery.chances` | For each id, how many of the numbers would seat them. |
-| `lottery.left_out` | Everyone with no chance, and why: `:fits_no_panel`, `:search_ran_out`, `:too_few_numbers` if no lottery of as many could include everyone, or `:no_number_found` if the search can't tell. Either of the last two calls for more numbers. |
-| `lottery.ceiling` | No lottery of as many numbers could give more than this to everyone who fits a panel. It can't always be reached. |
+| `lottery.cap` | The most numbers that one volunteer may have. It's `numbers` if you gave no cap. |
+| `lottery.left_out` | Everyone with no chance, and why: `:fits_no_panel`, `:search_ran_out`, `:too_few_numbers` if no lottery of as many could include everyone even with no cap, `:no_room_in_cap` if none within the cap could, or `:no_number_found` if the search can't tell. The last three call for more numbers or a higher cap. |
+| `lottery.ceiling` | No lottery of as many numbers within the cap could give more than this to everyone who fits a panel. It can't always be reached. |
 | `lottery.draw(number, announced)` | Returns that number's panel. It fails unless `announced` has everyone in `left_out`. |
 | `replace_dropouts(pool, members, withdrawn, seed, budget: 300_000)` | Fills the empty seats by lot so that the panel is valid again, or fails. `withdrawn` is **everyone** who has dropped out or declined so far. |
 | `closest_replacements(…)` | The same, but if it finds no valid refill, it returns the closest that it finds, and lists the quotas that are `missed`. With many tight quotas, most members have no exact replacement. It never brings in someone who counts toward a quota whose maximum is 0, and fails with `:impossible` if the others can't fill the seats. To allow such a replacement, raise that maximum to 1. A member who stays keeps their seat even so, and that quota is `missed`. |
@@ -71,6 +72,37 @@ demo/main.stet is a longer example.
 The package has no randomness of its own. The same arguments give the same list, so others can
 rebuild it from the seed, with the same version of the package. The chances are only real if the
 drawn number is uniform, and unknown until the list is published.
+
+## Choosing a cap
+
+With no cap, a volunteer who's in several scarce groups at once often ends up on every panel, which
+could reward misreporting one's traits. A cap is the most numbers that anyone may have. It comes
+before evening out, no quota or household rule bends for it, and the lowest chances pay for it. It
+covers the draw alone, and not replacements.
+
+First ask for a cap of 1, which fails with a figure that no cap can be below. Then try a few caps
+above that, and see what each costs:
+
+```stet
+fn least_cap(pool: Pool) -> Int {
+  _ = sortition.build_lottery(pool, 2027, cap: 1) catch :cap_too_low(least) { return least }
+  1
+}
+
+fn compare_caps(pool: Pool) {
+  least = least_cap(pool)
+  for quarters in 1..=4 {
+    lottery = sortition.build_lottery(pool, 2027, cap: least + (10_000 - least) * quarters / 4)
+    lowest = lottery.chances.values().filter(chance => chance > 0).min() else panic("no panel")
+    Console.print("cap {lottery.cap}: lowest {lowest}, and {lottery.left_out.size} left out")
+  }
+}
+```
+
+The cost climbs steeply near the figure. In the town of 200 below, it's 3750, and the lowest chance
+is 786 with no cap, 716 at 6875, 543 at 5000, and 108 at 3750. A cap that low can also squeeze
+someone out altogether. The lottery is still returned, and they're in `left_out`. Choose the cap
+before the number is drawn, and publish it with the list.
 
 ## Households
 
@@ -87,13 +119,15 @@ and their people can be seated together. Tidy those before you make the pool.
 
 ## The search and its budget
 
-The search first puts everyone that it can on some panel. It then works out the fairest chances that
-fractions of people would allow, and moves numbers among old and new panels to get close to them.
-In a small pool, it ends by trading numbers among many panels at once, which evens out the higher
-chances too. The budget counts steps, each about one pass over the volunteers. If someone is left
-out with `:search_ran_out`, or the lowest chance is well below the ceiling, try a larger one. The
-ceiling says nothing of the higher chances. In a pool of 25 to 80, ten times the budget takes
-seconds, and often evens those out further.
+The search first puts everyone that it can on some panel, and brings the highest chances down to any
+cap. It then works out the fairest chances that fractions of people would allow, and moves numbers
+among old and new panels to get close to them. In a small pool, it ends by trading numbers among
+many panels at once, which evens out the higher chances too.
+
+The budget counts steps, each about one pass over the volunteers. If someone is left out with
+`:search_ran_out`, or the lowest chance is well below the ceiling, try a larger one. The ceiling
+says nothing of the higher chances. In a pool of 25 to 80, ten times the budget takes seconds, and
+often evens those out further.
 
 These are for made-up lopsided pools, with seed 1 and the default budget and numbers, on one core.
 Each is `town` in src/samples.tests with seed 1. Its categories have 2, 4, 3, 5, 3, 2 and 6 values,
@@ -108,12 +142,23 @@ and then 8 and 9 for 42 quotas, or 8, 12 and 12 for 57.
 | 1,000 | 150 | 57, exact | 9 s | 0 for 731 people, as the budget ran out | |
 | 1,000 | 150 | 57, exact, with ten times the budget | 80 s | 0 for 259 people | |
 
+These are the first three with a cap. The first two caps are halfway between the least possible and
+all the numbers. The times are from a slower machine, so each has the time with no cap beside it.
+
+| Volunteers | Figure for a cap of 1 | Cap | Time | With no cap | Lowest chance | Ceiling |
+|-:|-:|-:|-:|-:|-:|-:|
+| 200 | 3750 | 6875 | 3 s | 3 s | 716 | 723 |
+| 2,000 | 1277 | 5638 | 24 s | 22 s | 333 | 334 |
+| 10,000 | 441 | 1000 | 135 s | 136 s | 108 | 109 |
+
 ## Limits
 
 - The lowest chances come first only as far as the budget goes. In about 1 in 20 made-up pools of 28
   to 250, a higher chance is over a point in 100 below what fractions of people would allow.
-- There's no cap on the highest chance yet. A volunteer who's in several scarce groups at once often
-  ends up on every panel, even in a large pool, which could reward misreporting one's traits.
+- In a pool of over 100, the figure from `:cap_too_low` may only be what fractions of people could
+  keep to. A cap at the figure or just above can end in `:search_ran_out`, or leave the lowest
+  chance well below the ceiling. In 16 made-up pools of 100 to 300, the figure itself was met in 13,
+  and a cap 1% above it in all. In the town of 2,000, 1277 isn't met, and 1300 is.
 - Differences that can't be seen still tell households apart. An "É" that's stored as one character
   and one that's stored as two, or an address with and without a zero-width space, make two
   households, and both people can be seated.
@@ -128,9 +173,17 @@ Proved, for every lottery that's returned:
 - `left_out` is exactly the volunteers with no chance. `draw` succeeds exactly when its number is in
   range and all of them are in `announced`.
 - Someone who's left out with `:fits_no_panel` is on no valid panel, and someone with
-  `:too_few_numbers` or `:no_number_found` is on at least one. With `:too_few_numbers`, every
-  lottery of as many numbers leaves out someone who fits a panel, though not always the same person.
-- No lottery of as many numbers gives more than the ceiling to everyone who fits a panel.
+  `:too_few_numbers`, `:no_room_in_cap` or `:no_number_found` is on at least one. With
+  `:too_few_numbers`, every lottery of as many numbers leaves out someone who fits a panel, though
+  not always the same person. With `:no_room_in_cap`, every one within the cap does.
+- No lottery of as many numbers within the cap gives more than the ceiling to everyone who fits a
+  panel.
+- The cap that's shown is the one that was given, or all the numbers if none was.
+
+Proved, for a cap that's refused:
+- `:bad_cap` is given exactly when the cap isn't from 1 to the count of numbers.
+- The figure in `:cap_too_low` is above the cap, and every lottery of as many numbers gives someone
+  at least that many.
 
 Proved, for every `:impossible`:
 - From `build_lottery`, the listed quotas are the pool's, and no panel meets them together.
@@ -141,15 +194,16 @@ Proved, for every `:impossible`:
 The search works in floating point, and isn't proved. It hands over its reasons for those verdicts
 and the ceiling, and the code in src/evidence checks them in whole numbers on every call. What's
 proved is that a reason which passes is right, in a pool of any size. One that didn't pass would
-leave the answer as `:search_ran_out` or `:no_number_found`, or the ceiling higher. So the proofs
-stop short of saying that a verdict is ever reached, that the ceiling is close, or that a search
-never panics.
+leave the answer as `:search_ran_out` or `:no_number_found`, the ceiling higher, or the figure
+lower. So the proofs stop short of saying that a verdict is ever reached, that the ceiling or the
+figure is close, or that a search never panics.
 
 Checked on every call, which would panic sooner than return a wrong answer. It's proved that these
 checks can't be skipped and that they say what's written here:
 - Each listed panel has the exact size, meets every quota, and has only volunteers, nobody twice and
   at most one person from a household.
 - The listed panels use up exactly the lottery's numbers.
+- Nobody's chance is above the cap.
 - A refill keeps everyone who stayed, has nobody who withdrew, and follows those same rules, apart
   from the quotas in `missed`. From `replace_dropouts`, it meets every quota.
 - No replacement counts toward a quota whose maximum is 0.
@@ -163,6 +217,12 @@ Only tested, mostly against every possible panel of small pools:
   each within a few numbers in 10,000 of the best possible. In larger pools the lowest is tested
   against the ceiling. The search doesn't promise the very best: in a pool of 25 or more, a higher
   chance can be ten points in 100 lower than it had to be.
+- Within a cap, the chances in pools of up to 24 are as close to the best. There the ceiling and the
+  figure in `:cap_too_low` are the best that a lottery could do if it could split a number, and a
+  cap of one more than the figure is met. Someone who's squeezed out is told that it's the cap,
+  unless the numbers are known to be too few anyway.
+- In the towns of 200 and 2,000, a halfway cap leaves the lowest chance within 2% of the ceiling.
+- A cap of all the numbers gives the same list as none.
 - In pools of 45 to 70, more search doesn't cost a high chance much just to gain a number or two
   for another, unless that's the lowest.
 - Volunteers with the same traits, who live with no other volunteer, have the same chance to within
