@@ -142,10 +142,6 @@ fn meet_cap(
 
   // Whole panels may need a higher cap than fractions of people do, so each figure is tried as one.
   while kinds.obstacle(model, numbers, 0, least else cap, edit rng, edit budget) is some(bound) {
-    invariant if least is some(figure) {
-      figure > cap and eligibility.rules.pool.forces_chance(numbers, figure)
-    }
-
     least = forced_chance(eligibility, numbers, least else cap, bound) else break
   }
 

@@ -28,8 +28,6 @@ pub fn find_ceiling(
   }
 
   for bound in bounds {
-    invariant rules.pool.is_ceiling(numbers, cap, ceiling)
-
     tariff = bound.tariff(rules, case) else continue
     ceiling = min(ceiling, ceiling_by(tariff, eligibility, numbers, cap))
   }

@@ -75,6 +75,8 @@ pub fn Tariff.widen(edit self, rules: Rules, case: Case, weights: [F64]) -> Bool
 
   dearer = Tariff.above(self, rules, case, weights.map(weight => in_price_units(weight)))
   if not @costs_no_more_than(dearer) { return false }
+
+  // Nobody costs more here, so the dearer tariff's allowance is enough for this one too.
   prove every members: List<Text> { @bill(members) <= dearer.bill(members) } by {
     sum_le(members, id => @cost(id), id => dearer.cost(id))
   }
