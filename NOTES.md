@@ -1,7 +1,10 @@
 # Notes
 
 ## Open questions
-None.
+- Should waiving a category also lift its maximums of 0? The ticket on waivers sets aside "minimums
+  and maximums alike", but doesn't name rule 10, so rule 10 stands: someone whom such a quota bars
+  is still passed over, and the refill is impossible if only they could fill the seat. To let them
+  in, raise that maximum to 1.
 
 ## Rules that must always hold
 1. Whichever number comes up, the panel has exactly the size we asked for, meets every quota, and
@@ -20,10 +23,12 @@ None.
    cap could beat the ceiling that we publish.
 9. No accepted pool has two households that differ only in capitals or white space, and no other
    pool is refused for that.
-10. No replacement ever counts toward a quota whose maximum is 0.
+10. No replacement ever counts toward a quota whose maximum is 0, even in a waived category.
 11. Nobody's chance is ever above the lottery's cap, however small the budget.
 12. We're only told that a cap can't be met when that's true, and no lottery beats the figure that
     we're given.
+13. An exact refill never misses a quota in a category that we didn't waive.
+14. We're told of every quota that the new panel misses, waived or not.
 
 ## Other rules
 - Ids, categories and values are compared exactly, so "Al" and "al" differ.
@@ -46,7 +51,14 @@ None.
   25. A number in 10,000 for the lowest chance never is.
 - A lottery is returned even if the search left most people out, as they're all named.
 - A published chance and a cap cover the draw alone, and not the chance of being a replacement.
-- A replacement bends a quota only when the caller chooses that, by calling `closest_replacements`.
+- A replacement bends a quota only when the caller chooses that, by waiving its category or by
+  calling `closest_replacements`.
+- A waiver isn't remembered. If a refill missed a waived quota, the next exact one has to mend that
+  or waive it again.
+- A member who stays and counts toward a maximum of 0 doesn't stop an exact refill, if that category
+  is waived. The quota is listed as missed.
+- A waived name that has no quotas is reported after an unknown or repeated volunteer, and before
+  any search, so even where the refill is impossible.
 - A seed gives the same list only with the same version of the package.
 - Evening out the chances of volunteers with the same traits, and the checks of what the search
   finds, aren't counted against the budget.
