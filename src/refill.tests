@@ -1,4 +1,8 @@
-import ./samples { every_panel, quota, resident, small_pool, village, village_quotas, villagers }
+import codec
+import sha256
+import ./samples {
+  every_panel, quota, resident, small_pool, town, village, village_quotas, villagers,
+}
 
 fn refill(pool: Pool, members: [Text], withdrawn: [Text], seed: Int = 1) -> Refill {
   fill_seats(pool, members, withdrawn, :exact, seed, 10_000)
@@ -219,4 +223,27 @@ test "whoever was on the panel, the closest refill is the closest that brings in
   }
 
   expect barred_stayers > 20 and made_impossible > 20 and made_further > 0
+}
+
+// The refills of small pools, many of which bar someone, and of towns with several seats to fill.
+fn sample_refills() -> Text {
+  var refills = ""
+  for seed in 0..200 {
+    pool = if seed < 180 { small_pool(seed) } else { town(120, 20, [2, 3, 4, 3], seed % 2, seed) }
+    members = closest(pool, [], [], seed).members catch _ { continue }
+    dropouts = members.first_items(1 + seed % 5)
+    for fit in Fit.all {
+      for steps in [5, 20, 10_000] {
+        refills.add("{fill_seats(pool, members, dropouts, fit, seed, steps)}\n" catch e { "{e}\n" })
+      }
+    }
+  }
+
+  refills
+}
+
+// A change to the search will change this, as it does the list in test/repeatable.stet.
+test "a seed gives the refill that it always has" {
+  expect codec.hex(sha256.sha256(sample_refills()))
+    == "d882ea6fae830091993b9ea57a93e30d34e25a8439bb993165f035fa8ee3603a"
 }
