@@ -56,33 +56,48 @@ pub fn build_lottery(
 
 // Chooses replacements by lot, so that the panel is valid again and everyone who stayed keeps their
 // seat. `withdrawn` is everyone who has dropped out or declined so far, whether or not they're
-// among `members`.
+// among `members`. The quotas of the `waived` categories are set aside for this call, and listed if
+// they're missed, but a maximum of 0 still keeps people from being brought in.
 pub fn replace_dropouts(
   pool: Pool,
   members: [Text],
   withdrawn: [Text],
   seed: Int,
   budget: Size = default_budget,
+  waived: [Text] = [],
 ) -> Refill fails RefillError uses nothing {
   claim if succeeds { refill.is_honest_refill(pool, members, withdrawn, result) }
-  claim if succeeds { pool.is_valid_panel(result.members) }
-  claim if fails :impossible { refill.has_no_refill(pool, pool.quotas, members, withdrawn) }
+  claim if succeeds {
+    every quota in pool.quotas {
+      waived.has(quota.category) or pool.meets(quota, result.members)
+    }
+  }
 
-  refill.fill_seats(pool, members, withdrawn, :exact, seed, budget)
+  claim if fails :impossible {
+    refill.has_no_unbarred_refill(pool, refill.unwaived(pool, waived), members, withdrawn)
+  }
+
+  claim if succeeds and waived.is_empty() { pool.is_valid_panel(result.members) }
+  claim if fails :impossible and waived.is_empty() {
+    refill.has_no_refill(pool, pool.quotas, members, withdrawn)
+  }
+
+  refill.fill_seats(pool, members, withdrawn, :exact, seed, budget, waived)
 }
 
 // Like `replace_dropouts`, but if it finds no valid refill, it returns the closest that it finds,
-// counted in seats over or under the quotas. The panel's size and the rule on households still
-// hold, and nobody is brought in who counts toward a quota whose maximum is 0.
+// counted in seats over or under the quotas that aren't waived. The panel's size and the rule on
+// households still hold, and nobody is brought in who counts toward a quota whose maximum is 0.
 pub fn closest_replacements(
   pool: Pool,
   members: [Text],
   withdrawn: [Text],
   seed: Int,
   budget: Size = default_budget,
+  waived: [Text] = [],
 ) -> Refill fails RefillError uses nothing {
   claim if succeeds { refill.is_honest_refill(pool, members, withdrawn, result) }
-  claim if fails :impossible { refill.has_no_closest_refill(pool, members, withdrawn) }
+  claim if fails :impossible { refill.has_no_unbarred_refill(pool, [], members, withdrawn) }
 
-  refill.fill_seats(pool, members, withdrawn, :closest, seed, budget)
+  refill.fill_seats(pool, members, withdrawn, :closest, seed, budget, waived)
 }

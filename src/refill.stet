@@ -12,7 +12,7 @@ pub data Refill {
   replacements: List<Text>,
   // The whole panel: those who stayed, and then the replacements.
   members: List<Text>,
-  // The quotas that it doesn't meet.
+  // The quotas that it doesn't meet, waived or not, in the pool's order.
   missed: List<Quota>,
 }
 
@@ -29,8 +29,8 @@ RefillError is Shown {
   }
 }
 
-// Whether a refill has to meet the quotas, or may come as close as it can if it finds no way to.
-// Neither brings in someone whom a quota bars.
+// Whether a refill has to meet the quotas that aren't waived, or may come as close as it can if it
+// finds no way to. Neither brings in someone whom a quota bars, even a waived one.
 pub type Fit = exact | closest
 
 pub fn fill_seats(
@@ -40,27 +40,39 @@ pub fn fill_seats(
   fit: Fit,
   seed: Int,
   steps: Size,
+  waived: [Text] = [],
 ) -> Refill fails RefillError {
   claim if succeeds { is_honest_refill(pool, members, withdrawn, result) }
-  claim if succeeds and fit == :exact { pool.is_valid_panel(result.members) }
-  claim if fails :impossible and fit == :exact {
+  claim if succeeds and fit == :exact { pool.is_panel_for(unwaived(pool, waived), result.members) }
+  claim if fails :impossible and fit == :exact and waived.is_empty() {
     has_no_refill(pool, pool.quotas, members, withdrawn)
   }
 
-  claim if fails :impossible and fit == :closest { has_no_closest_refill(pool, members, withdrawn) }
+  claim if fails :impossible and fit == :exact {
+    has_no_unbarred_refill(pool, unwaived(pool, waived), members, withdrawn)
+  }
+
+  claim if fails :impossible and fit == :closest {
+    has_no_unbarred_refill(pool, [], members, withdrawn)
+  }
 
   check_ids(pool, members, withdrawn)
   stayers = members.filter(id => not withdrawn.has(id))
   if not pool.are_apart(stayers) { fail :impossible }
-  replacements = find_replacements(pool, stayers, withdrawn, fit, seed, steps)
+  in_force = pool.quotas.filter(quota => not waived.has(quota.category))
+  replacements = find_replacements(pool, in_force, stayers, withdrawn, fit, seed, steps)
   panel = stayers + replacements
   if not pool.can_seat(panel) or replacements.any(id => withdrawn.has(id) or members.has(id)) {
     panic("the search fills the panel with volunteers who are free to serve")
   }
 
   if replacements.any(id => pool.bars(id)) { panic("the search leaves out whom a quota bars") }
-  if fit == :exact and not pool.allows(panel) { panic("an exact refill meets the quotas") }
-  Refill { replacements, members: panel, missed: pool.missed_quotas(panel) }
+  missed = pool.missed_quotas(panel)
+  if fit == :exact and missed.any(quota => not waived.has(quota.category)) {
+    panic("an exact refill meets the quotas that aren't waived")
+  }
+
+  Refill { replacements, members: panel, missed }
 }
 
 fn check_ids(pool: Pool, members: [Text], withdrawn: [Text]) fails RefillError {
@@ -81,8 +93,10 @@ fn check_ids(pool: Pool, members: [Text], withdrawn: [Text]) fails RefillError {
   }
 }
 
+// The search never sees the pool's other quotas, so they can't sway the lot.
 fn find_replacements(
   pool: Pool,
+  in_force: [Quota],
   stayers: [Text],
   withdrawn: [Text],
   fit: Fit,
@@ -91,23 +105,31 @@ fn find_replacements(
 ) -> List<Text> fails RefillError {
   claim if fails :impossible {
     every panel: List<Text> {
-      not (pool.is_panel_for(binding_quotas(pool, fit), panel)
-        and keeps_to(stayers, kept_out(pool, stayers, withdrawn, fit), panel))
+      not (pool.is_panel_for(binding_quotas(in_force, fit), panel)
+        and keeps_to(
+          stayers,
+          kept_out(pool, binding_quotas(in_force, fit), stayers, withdrawn),
+          panel,
+        ))
     }
   }
 
   var rng = random.new(seed), budget = Budget(steps)
   shuffled = pool.shuffled(edit rng)
   ids = shuffled.volunteers.keys()
-  model = Model(shuffled, pool.quotas)
-  terms = Terms { required: positions_of(stayers, ids), excluded: positions_of(withdrawn, ids) }
+  model = Model(shuffled, in_force)
+  terms = Terms {
+    required: positions_of(stayers, ids),
+    excluded: positions_of(kept_out(pool, in_force, stayers, withdrawn), ids),
+  }
 
   // With equal prices, the search's own noise is the lot.
   var finding = budget.at_most(if fit == :exact { steps } else { steps / 2 }, (edit part) => {
     find_with_restarts(model, terms, ids.map(_ => 0.0), edit rng, edit part)
   })
 
-  unavailable = kept_out(pool, stayers, withdrawn, fit)
+  binding = binding_quotas(in_force, fit)
+  unavailable = kept_out(pool, binding, stayers, withdrawn)
   if fit == :closest and finding is not :found(_) {
     excluded = positions_of(unavailable, ids)
     finding = closest_panel(model, Terms { ..terms, excluded }, edit rng, edit budget)
@@ -118,7 +140,7 @@ fn find_replacements(
       pool.in_order(panel.filter(person => not terms.required.has(person)).map(at => ids[at]))
     }
     :impossible(argument) => {
-      rules = Rules(pool, binding_quotas(pool, fit))
+      rules = Rules(pool, binding)
       if refutes(argument, rules, refills_of(stayers, unavailable)) { fail :impossible }
       fail :search_ran_out
     }
@@ -136,18 +158,15 @@ fn positions_of(chosen: [Text], ids: [Text]) -> List<Size> {
   positions
 }
 
-// Who can't be on the panel. While the quotas bind, they keep out whom they bar by themselves.
-fn kept_out(pool: Pool, stayers: [Text], withdrawn: [Text], fit: Fit) -> List<Text> {
-  match fit {
-    :exact => withdrawn
-    :closest =>
-      withdrawn + pool.volunteers.keys().filter(id => pool.bars(id) and not stayers.has(id))
-  }
+// Who can't be on the panel. While all the quotas bind, they keep out whom they bar by themselves.
+fn kept_out(pool: Pool, binding: [Quota], stayers: [Text], withdrawn: [Text]) -> List<Text> {
+  if binding == pool.quotas { return withdrawn }
+  withdrawn + pool.volunteers.keys().filter(id => pool.bars(id) and not stayers.has(id))
 }
 
-fn binding_quotas(pool: Pool, fit: Fit) -> List<Quota> {
+fn binding_quotas(in_force: [Quota], fit: Fit) -> List<Quota> {
   match fit {
-    :exact => pool.quotas
+    :exact => in_force
     :closest => []
   }
 }
@@ -166,6 +185,10 @@ spec fn keeps_to(stayers: [Text], unavailable: [Text], panel: [Text]) -> Bool {
   (every id in stayers { panel.has(id) }) and every id in panel { not unavailable.has(id) }
 }
 
+pub spec fn unwaived(pool: Pool, waived: [Text]) -> [Quota] {
+  pool.quotas.filter(quota => not waived.has(quota.category))
+}
+
 // Whether every panel that meets these quotas unseats someone who stayed, or has someone who
 // withdrew.
 pub spec fn has_no_refill(pool: Pool, quotas: [Quota], before: [Text], withdrawn: [Text]) -> Bool {
@@ -177,11 +200,16 @@ pub spec fn has_no_refill(pool: Pool, quotas: [Quota], before: [Text], withdrawn
   }
 }
 
-// Whether every panel, whatever quotas it misses, unseats someone who stayed, has someone who
-// withdrew, or brings in someone whom a quota bars.
-pub spec fn has_no_closest_refill(pool: Pool, before: [Text], withdrawn: [Text]) -> Bool {
+// Whether every panel that meets these quotas unseats someone who stayed, has someone who withdrew,
+// or brings in someone whom any of the pool's quotas bars.
+pub spec fn has_no_unbarred_refill(
+  pool: Pool,
+  quotas: [Quota],
+  before: [Text],
+  withdrawn: [Text],
+) -> Bool {
   every after: List<Text> {
-    if pool.is_full_panel(after) {
+    if pool.is_panel_for(quotas, after) {
       (any id in before { not withdrawn.has(id) and not after.has(id) }) or any id in after {
         withdrawn.has(id) or (pool.is_barred(id) and not before.has(id))
       }

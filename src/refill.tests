@@ -158,6 +158,27 @@ test "a member who stays keeps their seat, though a quota would bar them" {
     == Refill { replacements: ["Di"], members: ["Cy", "Di"], missed }
 }
 
+test "a waiver doesn't bring in someone whom a quota bars" {
+  pool = pool_with_seats_away(0)
+  seed = each(0..50)
+  di = Refill { replacements: ["Di"], members: ["Bob", "Di"], missed: village_quotas()[..2] }
+  expect fill_seats(pool, ["Ann", "Bob"], ["Ann"], :exact, seed, 10_000, ["area"]) fails :impossible
+  expect fill_seats(pool, ["Ann", "Bob"], ["Ann"], :closest, seed, 10_000, ["area"]) == di
+
+  fit = each(Fit.all)
+  expect fill_seats(pool, ["Ann", "Bob"], ["Ann"], fit, seed, 10_000, ["age", "area"]) == di
+  expect fill_seats(pool, ["Ann", "Bob"], ["Ann", "Di"], fit, seed, 10_000, [
+    "age", "area",
+  ]) fails :impossible
+}
+
+test "a member whom a waived quota would bar doesn't stand in the way of an exact refill" {
+  pool = pool_with_seats_away(0)
+  expect refill(pool, ["Cy", "Bob"], ["Bob"]) fails :impossible
+  expect fill_seats(pool, ["Cy", "Bob"], ["Bob"], :exact, 1, 10_000, ["area"])
+    == Refill { replacements: ["Di"], members: ["Cy", "Di"], missed: [quota("area", "away", 0, 0)] }
+}
+
 fn seats_missed(pool: Pool, members: [Text]) -> Int {
   pool.quotas.sum(quota => {
     count = members.count(id => pool.volunteers[id].traits[quota.category] == quota.value)
