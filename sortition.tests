@@ -801,3 +801,42 @@ test "a waiver lasts for one request" {
   members = replace_ann(pool, ["area"]).members
   expect replace_dropouts(pool, members, ["Ann"], 1) fails :impossible
 }
+
+// Both kinds of request, for the parish's panel.
+fn ask(
+  is_exact: Bool,
+  pool: Pool,
+  withdrawn: [Text],
+  waived: [Text],
+  members: [Text] = ["Ann", "Bob"],
+) -> Refill {
+  if is_exact {
+    replace_dropouts(pool, members, withdrawn, 1, waived: waived)
+  } else {
+    closest_replacements(pool, members, withdrawn, 1, waived: waived)
+  }
+}
+
+test "the first waived name that isn't exactly a category with quotas is refused" {
+  is_exact = each(true, false)
+  expect ask(is_exact, parish(), ["Ann"], ["area", "Age", "income"]) fails :unknown_category("Age")
+  for name in ["", "age ", "young"] {
+    expect ask(is_exact, parish(), [], [name]) fails :unknown_category(name)
+  }
+
+  var earners = parish().volunteers.values()
+  for edit earner in earners { earner.traits["income"] = "low" }
+  pool = Pool(earners, parish().quotas, 2)
+  expect ask(is_exact, pool, ["Ann"], ["income"]) fails :unknown_category("income")
+  expect "{RefillError.unknown_category("age ")}"
+    == `"age " can't be waived, as no category of that name has quotas`
+}
+
+test "a slip in a waived name is reported after one in the ids, and before a refill is ruled out" {
+  is_exact = each(true, false)
+  expect ask(is_exact, parish(), ["Ann", "Zed"], ["income"]) fails :unknown_volunteer("Zed")
+  expect ask(is_exact, parish(), [], ["income"], ["Bob", "Bob"]) fails :repeated_member("Bob")
+  expect ask(is_exact, parish("the mill"), [], ["income"], ["Bob", "Cat"]) fails :unknown_category(
+    "income"
+  )
+}

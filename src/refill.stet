@@ -7,6 +7,7 @@ import ./search/budget { Budget }
 import ./search/finder { find_with_restarts }
 import ./search/model { Model, Terms }
 import ./search/repair { closest_panel }
+import ./spelling { quoted }
 
 pub data Refill {
   replacements: List<Text>,
@@ -16,13 +17,20 @@ pub data Refill {
   missed: List<Quota>,
 }
 
-pub type RefillError = unknown_volunteer(Text) | repeated_member(Text) | impossible | search_ran_out
+pub type RefillError =
+  | unknown_volunteer(Text)
+  | repeated_member(Text)
+  | unknown_category(Text)
+  | impossible
+  | search_ran_out
 
 RefillError is Shown {
   fn text(self) -> Text {
     match self {
       :unknown_volunteer(id) => "{id} isn't one of the volunteers"
       :repeated_member(id) => "{id} is on the panel twice"
+      :unknown_category(name) =>
+        "{quoted(name)} can't be waived, as no category of that name has quotas"
       :impossible => "the volunteers who are left can't complete the panel within the rules"
       :search_ran_out => "the search budget ran out before replacements were found or ruled out"
     }
@@ -57,6 +65,11 @@ pub fn fill_seats(
   }
 
   check_ids(pool, members, withdrawn)
+  if waived.first_where(name => not pool.quotas.any(quota => quota.category == name))
+      is some(name) {
+    fail :unknown_category(name)
+  }
+
   stayers = members.filter(id => not withdrawn.has(id))
   if not pool.are_apart(stayers) { fail :impossible }
   in_force = pool.quotas.filter(quota => not waived.has(quota.category))
