@@ -179,11 +179,14 @@ test "a member whom a waived quota would bar doesn't stand in the way of an exac
     == Refill { replacements: ["Di"], members: ["Cy", "Di"], missed: [quota("area", "away", 0, 0)] }
 }
 
-fn seats_missed(pool: Pool, members: [Text]) -> Int {
-  pool.quotas.sum(quota => {
-    count = members.count(id => pool.volunteers[id].traits[quota.category] == quota.value)
-    max(quota.min - count, 0) + max(count - quota.max, 0)
-  })
+fn seats_missed(pool: Pool, members: [Text], waived: [Text] = []) -> Int {
+  counted = pool.quotas.filter(quota => not waived.has(quota.category))
+  counted.sum(quota => seats_outside(pool, quota, members))
+}
+
+fn seats_outside(pool: Pool, quota: Quota, members: [Text]) -> Int {
+  count = members.count(id => pool.volunteers[id].traits[quota.category] == quota.value)
+  max(quota.min - count, 0) + max(count - quota.max, 0)
 }
 
 test "no other refill of a small pool comes closer" {
@@ -244,6 +247,68 @@ test "whoever was on the panel, the closest refill is the closest that brings in
   }
 
   expect barred_stayers > 20 and made_impossible > 20 and made_further > 0
+}
+
+fn categories_of(pool: Pool) -> List<Text> {
+  Set.of(pool.quotas.map(quota => quota.category)).keys()
+}
+
+test "with any waiver, each kind of refill is as good as any that brings in nobody barred" {
+  set_time_limit(120s)
+  var exact_by_waiver = 0, still_missing = 0, impossible_by_bar = 0
+  for seed in 0..1500 {
+    pool = small_pool(seed)
+    ids = pool.volunteers.keys()
+    var rng = random.new(seed), shuffled = copy ids
+    rng.shuffle(edit shuffled)
+    members = shuffled.first_items(rng.between(0, pool.panel_size))
+    withdrawn = ids.filter(_ => rng.chance(0.2))
+    waived = categories_of(pool).filter(_ => rng.chance(0.5))
+    stayers = members.filter(id => not withdrawn.has(id))
+
+    refills = every_panel(Pool(pool.volunteers.values(), [], pool.panel_size))
+      .map(panel => panel.map(person => ids[person]).sorted())
+      .filter(panel => stayers.all(id => panel.has(id)) and not withdrawn.any(id => panel.has(id)))
+    rivals =
+      refills.filter(panel => panel.all(id => stayers.has(id) or not is_in_a_quota_of_0(pool, id)))
+    least = rivals.map(panel => seats_missed(pool, panel, waived)).min()
+
+    if least == 0 {
+      if rivals.all(panel => seats_missed(pool, panel) > 0) { exact_by_waiver += 1 }
+    } else if refills.any(panel => seats_missed(pool, panel, waived) == 0) {
+      impossible_by_bar += 1
+    } else if least is not none and not waived.is_empty() {
+      still_missing += 1
+    }
+
+    for fit in Fit.all {
+      if least is none or (fit == :exact and least != 0) {
+        expect fill_seats(pool, members, withdrawn, fit, seed, 10_000, waived) fails :impossible
+        continue
+      }
+
+      after = fill_seats(pool, members, withdrawn, fit, seed, 10_000, waived)
+      expect rivals.has(after.members.sorted())
+        and least == seats_missed(pool, after.members, waived)
+      expect after.missed
+        == pool.quotas.filter(quota => seats_outside(pool, quota, after.members) > 0)
+    }
+  }
+
+  expect exact_by_waiver > 50 and still_missing > 50 and impossible_by_bar > 20
+}
+
+test "a waiver gives the replacements of a pool that never had those quotas" (seed: u32) {
+  // None of this town's quotas bars anyone.
+  pool = town(60, 12, [2, 3, 4, 3], 0, seed)
+  var rng = random.new(seed)
+  waived = categories_of(pool).filter(_ => rng.chance(0.5))
+  kept = pool.quotas.filter(quota => not waived.has(quota.category))
+  without = Pool(pool.volunteers.values(), kept, pool.panel_size)
+  members = closest(pool, [], [], seed).members
+  dropouts = members.first_items(rng.between(1, 5))
+  expect fill_seats(pool, members, dropouts, :closest, seed, 10_000, waived).members
+    == closest(without, members, dropouts, seed).members
 }
 
 // The refills of small pools, many of which bar someone, and of towns with several seats to fill.

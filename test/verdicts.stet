@@ -99,6 +99,20 @@ fn check_barred_replacements() {
   panic("only rural volunteers are left for the last seat")
 }
 
+// Six farmers can't fit in no rural seats, so there's only a panel once the farmers are waived.
+fn check_waivers() {
+  pool = pool_with([farmers_at_least(6), rural_at_most(0)])
+  refill = sortition.replace_dropouts(pool, [], [], 1, waived: ["farmer"])
+  check(refill.missed == [farmers_at_least(6)], "just the farmers' quota is missed")
+
+  everything = pool.quotas.map(quota => quota.category)
+  members = sortition.replace_dropouts(pool, [], [], 1, waived: everything).members
+  check(members.all(id => pool.volunteers[id].traits["rural"] == "false"), "a waiver lifts no bar")
+
+  _ = sortition.replace_dropouts(pool, [], [], 1, waived: ["rural"]) catch :impossible { return }
+  panic("every farmer is barred, even with the rural quotas waived")
+}
+
 fn check_two_spellings() {
   late = Volunteer { id: "late", traits: Map(), household: "H5000 " }
   _ = Pool(volunteers() + [late], [], panel_size) catch e {
@@ -112,6 +126,7 @@ fn check_two_spellings() {
 fn main() {
   check_two_spellings()
   check_barred_replacements()
+  check_waivers()
   check_conflict()
   check_left_out_and_ceiling()
 }
