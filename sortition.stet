@@ -82,6 +82,11 @@ pub fn replace_dropouts(
     refill.has_no_refill(pool, pool.quotas, members, withdrawn)
   }
 
+  claim if fails :unknown_category(name) { refill.is_first_unknown(pool, waived, name) }
+  claim if succeeds {
+    every name in waived { pool.has_category(name) }
+  }
+
   refill.fill_seats(pool, members, withdrawn, :exact, seed, budget, waived)
 }
 
@@ -98,6 +103,10 @@ pub fn closest_replacements(
 ) -> Refill fails RefillError uses nothing {
   claim if succeeds { refill.is_honest_refill(pool, members, withdrawn, result) }
   claim if fails :impossible { refill.has_no_unbarred_refill(pool, [], members, withdrawn) }
+  claim if fails :unknown_category(name) { refill.is_first_unknown(pool, waived, name) }
+  claim if succeeds {
+    every name in waived { pool.has_category(name) }
+  }
 
   refill.fill_seats(pool, members, withdrawn, :closest, seed, budget, waived)
 }

@@ -231,6 +231,10 @@ pub spec fn Pool.counts_toward(self, id: Text, quota: Quota) -> Bool {
     and value == quota.value
 }
 
+pub spec fn Pool.has_category(self, name: Text) -> Bool {
+  any quota in @quotas { quota.category == name }
+}
+
 pub spec fn Pool.is_barred(self, id: Text) -> Bool {
   any quota in @quotas { quota.max == 0 and @counts_toward(id, quota) }
 }

@@ -64,6 +64,11 @@ pub fn fill_seats(
     has_no_unbarred_refill(pool, [], members, withdrawn)
   }
 
+  claim if fails :unknown_category(name) { is_first_unknown(pool, waived, name) }
+  claim if succeeds {
+    every name in waived { pool.has_category(name) }
+  }
+
   check_ids(pool, members, withdrawn)
   if waived.first_where(name => not pool.quotas.any(quota => quota.category == name))
       is some(name) {
@@ -90,6 +95,7 @@ pub fn fill_seats(
 
 fn check_ids(pool: Pool, members: [Text], withdrawn: [Text]) fails RefillError {
   claim never fails :impossible
+  claim never fails :unknown_category(_)
   claim if succeeds {
     every i in 0..members.size {
       every j in 0..i { members[i] != members[j] }
@@ -196,6 +202,10 @@ fn refills_of(stayers: [Text], unavailable: [Text]) -> Case {
 
 spec fn keeps_to(stayers: [Text], unavailable: [Text], panel: [Text]) -> Bool {
   (every id in stayers { panel.has(id) }) and every id in panel { not unavailable.has(id) }
+}
+
+pub spec fn is_first_unknown(pool: Pool, waived: [Text], name: Text) -> Bool {
+  waived.first_where(each => not pool.has_category(each)) == name
 }
 
 pub spec fn unwaived(pool: Pool, waived: [Text]) -> [Quota] {
