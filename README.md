@@ -65,7 +65,7 @@ demo/main.stet is a longer example.
 | `lottery.left_out` | Everyone with no chance, and why: `:fits_no_panel`, `:search_ran_out`, `:too_few_numbers` if no lottery of as many could include everyone even with no cap, `:no_room_in_cap` if none within the cap could, or `:no_number_found` if the search can't tell. The last three call for more numbers or a higher cap. |
 | `lottery.ceiling` | No lottery of as many numbers within the cap could give more than this to everyone who fits a panel. It can't always be reached. |
 | `lottery.draw(number, announced)` | Returns that number's panel. It fails unless `announced` has everyone in `left_out`. |
-| `replace_dropouts(pool, members, withdrawn, seed, budget: 300_000)` | Fills the empty seats by lot so that the panel is valid again, or fails. `withdrawn` is **everyone** who has dropped out or declined so far. |
+| `replace_dropouts(pool, members, withdrawn, seed, budget: 300_000, waived: [])` | Fills the empty seats by lot so that the panel is valid again, apart from the quotas of any `waived` categories, or fails. `withdrawn` is **everyone** who has dropped out or declined so far. |
 | `closest_replacements(…)` | The same, but if it finds no valid refill, it returns the closest that it finds, and lists the quotas that are `missed`. With many tight quotas, most members have no exact replacement. It never brings in someone who counts toward a quota whose maximum is 0, and fails with `:impossible` if the others can't fill the seats. To allow such a replacement, raise that maximum to 1. A member who stays keeps their seat even so, and that quota is `missed`. |
 | `pool.allows(members)`, `pool.missed_quotas(members)` | Check any panel. |
 
@@ -103,6 +103,34 @@ The cost climbs steeply near the figure. In the town of 200 below, it's 3750, an
 is 786 with no cap, 716 at 6875, 543 at 5000, and 108 at 3750. A cap that low can also squeeze
 someone out altogether. The lottery is still returned, and they're in `left_out`. Choose the cap
 before the number is drawn, and publish it with the list.
+
+## Waiving a category
+
+If a dropout has no exact replacement, the closest one may bend the quota that you care about most.
+To choose what gives, name the categories to waive, in either kind of request. This keeps to gender
+and age, and gives up area and schooling only if it has to:
+
+```stet
+fn refill(pool: Pool, members: [Text], withdrawn: [Text], seed: Int) -> sortition.Refill {
+  sortition.replace_dropouts(pool, members, withdrawn, seed) catch :impossible {
+    eased =
+      sortition.replace_dropouts(pool, members, withdrawn, seed, waived: ["area", "schooling"])
+    for quota in eased.missed { Console.print("This misses {quota.category}: {quota.value}") }
+    eased
+  }
+}
+```
+
+- A waived category's minimums and maximums play no part in the lot, so coming near them is no
+  advantage. `replace_dropouts` still meets every other quota or fails, and `closest_replacements`
+  counts only the seats over or under the others. You may waive every category.
+- `missed` has every quota that the new panel misses, waived or not, in the pool's order.
+- **A maximum of 0 still bars people,** even in a waived category. To let them be replacements,
+  raise that maximum to 1. The panel's size and the rule on households hold too.
+- A name has to be exactly that of a category with quotas, or the request fails with
+  `:unknown_category` and the first such name. An unknown or repeated volunteer is reported first.
+- A waiver lasts for one request. If the panel now misses a waived quota, waive it again for the
+  next dropout, or an exact refill will have to mend it.
 
 ## Households
 
@@ -187,9 +215,15 @@ Proved, for a cap that's refused:
 
 Proved, for every `:impossible`:
 - From `build_lottery`, the listed quotas are the pool's, and no panel meets them together.
-- From `replace_dropouts`, no valid panel keeps everyone who stayed and has nobody who withdrew.
-  From `closest_replacements`, none does even without the quotas, unless it brings in someone who
-  counts toward a quota whose maximum is 0.
+- From `replace_dropouts` with nothing waived, no valid panel keeps everyone who stayed and has
+  nobody who withdrew. With a waiver, none does even without the waived quotas, and from
+  `closest_replacements`, none does even without any quotas, unless in either case it brings in
+  someone who counts toward a quota whose maximum is 0.
+
+Proved, for a refill of either kind:
+- `missed` has every quota that the new panel misses, waived or not, and no other.
+- None is returned if a waived name isn't that of a category with quotas, and the name in
+  `:unknown_category` is the first such.
 
 The search works in floating point, and isn't proved. It hands over its reasons for those verdicts
 and the ceiling, and the code in src/evidence checks them in whole numbers on every call. What's
@@ -205,8 +239,9 @@ checks can't be skipped and that they say what's written here:
 - The listed panels use up exactly the lottery's numbers.
 - Nobody's chance is above the cap.
 - A refill keeps everyone who stayed, has nobody who withdrew, and follows those same rules, apart
-  from the quotas in `missed`. From `replace_dropouts`, it meets every quota.
-- No replacement counts toward a quota whose maximum is 0.
+  from the quotas in `missed`. From `replace_dropouts`, it meets every quota in the categories that
+  weren't waived.
+- No replacement counts toward a quota whose maximum is 0, waived or not.
 
 Only tested, mostly against every possible panel of small pools:
 - The search finds a lottery or a refill when there is one and the budget allows, and passes those
@@ -230,9 +265,11 @@ Only tested, mostly against every possible panel of small pools:
 - The order of signing up changes no chance, no panel and no refill. Among volunteers who are placed
   alike, an early id is no advantage either.
 - A small budget gives an answer in seconds, for 200 seats from 10,000 volunteers.
-- In small pools, the closest replacements miss by the fewest seats, among the volunteers whom no
-  quota bars. Everyone who suits a single empty seat is as likely to get it, and if nobody does, so
-  is everyone who comes closest.
+- In small pools, the closest replacements miss the quotas that aren't waived by the fewest seats,
+  among the volunteers whom no quota bars. Everyone who suits a single empty seat is as likely to
+  get it, and if nobody does, so is everyone who comes closest.
+- A waived quota doesn't sway the lot unless it bars someone, and the order of the waived names
+  changes nothing. `missed` is in the pool's order.
 - No panel is listed twice, and its members are in the pool's order. A refill has those who stayed
   first.
 - A pool is refused for a household's spelling exactly when two differ only in capitals or white
