@@ -62,7 +62,7 @@ demo/main.stet is a longer example.
 | `lottery.panels` | The list. Each panel has its members' ids and a range of the numbers 0 to `numbers - 1`. |
 | `lottery.chances` | For each id, how many of the numbers would seat them. |
 | `lottery.cap` | The most numbers that one volunteer may have. It's `numbers` if you gave no cap. |
-| `lottery.left_out` | Everyone with no chance, and why: `:fits_no_panel`, `:search_ran_out`, `:too_few_numbers` if no lottery of as many could include everyone even with no cap, `:no_room_in_cap` if none within the cap could, or `:no_number_found` if the search can't tell. The last three call for more numbers or a higher cap. |
+| `lottery.left_out` | Everyone with no chance, and why: `:fits_no_panel`, `:search_ran_out`, `:too_few_numbers` if no lottery of as many could include everyone even with no cap, `:no_room_in_cap` if none within the cap could, or `:no_number_found` if the search can't tell. The last three call for more numbers or a higher cap, and a larger budget may mend the last. |
 | `lottery.ceiling` | No lottery of as many numbers within the cap could give more than this to everyone who fits a panel. It can't always be reached. |
 | `lottery.draw(number, announced)` | Returns that number's panel. It fails unless `announced` has everyone in `left_out`. |
 | `replace_dropouts(pool, members, withdrawn, seed, budget: 300_000, waived: [])` | Fills the empty seats by lot so that the panel is valid again, apart from the quotas of any `waived` categories, or fails. `withdrawn` is **everyone** who has dropped out or declined so far. |
@@ -183,10 +183,11 @@ all the numbers. The times are from a slower machine, so each has the time with 
 
 - The lowest chances come first only as far as the budget goes. In about 1 in 20 made-up pools of 28
   to 250, a higher chance is over a point in 100 below what fractions of people would allow.
-- In a pool of over 100, the figure from `:cap_too_low` may only be what fractions of people could
-  keep to. A cap at the figure or just above can end in `:search_ran_out`, or leave the lowest
-  chance well below the ceiling. In 16 made-up pools of 100 to 300, the figure itself was met in 13,
-  and a cap 1% above it in all. In the town of 2,000, 1277 isn't met, and 1300 is.
+- In a pool of 25 or more, the figure from `:cap_too_low` may be below the least cap that can be
+  met. A cap at the figure or just above can end in `:search_ran_out`, leave people out, or leave
+  the lowest chance well below the ceiling. In one pool of 71, the figure is 7246, and a larger
+  budget raises it to 7330. In 16 made-up pools of 100 to 300, the figure itself was met in 13, and
+  a cap 1% above it in all. In the town of 2,000, 1277 isn't met, and 1300 is.
 - Differences that can't be seen still tell households apart. An "É" that's stored as one character
   and one that's stored as two, or an address with and without a zero-width space, make two
   households, and both people can be seated.
@@ -195,17 +196,22 @@ all the numbers. The times are from a slower machine, so each has the time with 
 
 ## How sure it is
 
+A valid panel has the exact size, meets every quota, and has only volunteers, nobody twice and at
+most one person from a household. In the proofs, a household is those who gave exactly the same
+text. Catching one that's typed in two ways is only tested.
+
 Proved, for every lottery that's returned:
 - Each published chance is exactly the count of the numbers that would seat that person.
 - `draw` returns the one listed panel that has its number, and never panics.
 - `left_out` is exactly the volunteers with no chance. `draw` succeeds exactly when its number is in
   range and all of them are in `announced`.
-- Someone who's left out with `:fits_no_panel` is on no valid panel, and someone with
-  `:too_few_numbers`, `:no_room_in_cap` or `:no_number_found` is on at least one. With
-  `:too_few_numbers`, every lottery of as many numbers leaves out someone who fits a panel, though
-  not always the same person. With `:no_room_in_cap`, every one within the cap does.
-- No lottery of as many numbers within the cap gives more than the ceiling to everyone who fits a
-  panel.
+- Someone who's left out with `:fits_no_panel` is on no valid panel. Someone with
+  `:too_few_numbers`, `:no_room_in_cap` or `:no_number_found` is on at least one.
+- With `:too_few_numbers`, every lottery of as many numbers leaves out someone who fits a panel.
+  With `:no_room_in_cap`, every one within the cap does. Another lottery may leave out other people,
+  or fewer.
+- Among those who fit a panel, the lowest chance can't be above the ceiling, in any lottery of as
+  many numbers within the cap.
 - The cap that's shown is the one that was given, or all the numbers if none was.
 
 Proved, for a cap that's refused:
@@ -215,32 +221,33 @@ Proved, for a cap that's refused:
 
 Proved, for every `:impossible`:
 - From `build_lottery`, the listed quotas are the pool's, and no panel meets them together.
-- From `replace_dropouts` with nothing waived, no valid panel keeps everyone who stayed and has
-  nobody who withdrew. With a waiver, none does even without the waived quotas, and from
-  `closest_replacements`, none does even without any quotas, unless in either case it brings in
-  someone who counts toward a quota whose maximum is 0.
+- From `replace_dropouts`, the seats can't be filled so as to meet the quotas that aren't waived.
+- From `closest_replacements`, the seats can't be filled at all.
+
+Filling the seats means keeping everyone who stayed, with one person to a household, and bringing in
+nobody who withdrew or who counts toward a quota whose maximum is 0.
 
 Proved, for a refill of either kind:
 - `missed` has every quota that the new panel misses, waived or not, and no other.
-- None is returned if a waived name isn't that of a category with quotas, and the name in
-  `:unknown_category` is the first such.
+- The request fails if a waived name isn't that of a category with quotas. `:unknown_category`
+  always gives the first such name.
 
 The search works in floating point, and isn't proved. It hands over its reasons for those verdicts
 and the ceiling, and the code in src/evidence checks them in whole numbers on every call. What's
 proved is that a reason which passes is right, in a pool of any size. One that didn't pass would
 leave the answer as `:search_ran_out` or `:no_number_found`, the ceiling higher, or the figure
-lower. So the proofs stop short of saying that a verdict is ever reached, that the ceiling or the
-figure is close, or that a search never panics.
+lower. So the proofs don't say that the chances are as even as they could be, that a verdict is ever
+reached, that the ceiling or the figure is close, or that a search never panics. Nor do they say
+that the budget was used up when you're told `:search_ran_out`.
 
 Checked on every call, which would panic sooner than return a wrong answer. It's proved that these
 checks can't be skipped and that they say what's written here:
-- Each listed panel has the exact size, meets every quota, and has only volunteers, nobody twice and
-  at most one person from a household.
+- Each listed panel is valid.
 - The listed panels use up exactly the lottery's numbers.
 - Nobody's chance is above the cap.
-- A refill keeps everyone who stayed, has nobody who withdrew, and follows those same rules, apart
-  from the quotas in `missed`. From `replace_dropouts`, it meets every quota in the categories that
-  weren't waived.
+- A refill keeps everyone who stayed, has nobody who withdrew, and is a valid panel apart from the
+  quotas in `missed`. From `replace_dropouts`, it meets every quota in the categories that weren't
+  waived.
 - No replacement counts toward a quota whose maximum is 0, waived or not.
 
 Only tested, mostly against every possible panel of small pools:
