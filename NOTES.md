@@ -1,11 +1,5 @@
 # Notes
 
-## Open questions
-- Should waiving a category also lift its maximums of 0? The ticket on waivers sets aside "minimums
-  and maximums alike", but doesn't name rule 10, so rule 10 stands: someone whom such a quota bars
-  is still passed over, and the refill is impossible if only they could fill the seat. To let them
-  in, raise that maximum to 1.
-
 ## Rules that must always hold
 1. Whichever number comes up, the panel has exactly the size we asked for, meets every quota, and
    has nobody twice and no two people from one household.
