@@ -584,6 +584,34 @@ test "a cap that can't be met fails with the least that could be" {
   expect build_lottery(hamlet("mill"), seed, cap: 9999) fails :cap_too_low(10_000)
 }
 
+// D is on every panel, although fractions of people would need only half of them.
+fn pool_of_6() -> Pool {
+  people = [
+    resident("A", "old", "town"),
+    resident("B", "old", "farm"),
+    resident("C", "young", "farm", "mill"),
+    resident("D", "young", "town"),
+    resident("E", "old", "town", "mill"),
+    resident("F", "young", "farm"),
+  ]
+
+  Pool(people, halves(4)[..2] + [quota("area", "town", 2, 3), quota("area", "farm", 0, 4)], 4)
+}
+
+test "a cap that's one number in millions too low isn't blamed on the budget" {
+  seed = each(1..=10)
+  expect build_lottery(pool_of_6(), seed, 10_000_000, cap: 9_999_999) fails :cap_too_low(10_000_000)
+  billion = 1_000_000_000
+  for cap in [billion - 1, billion - 2, billion - 100] {
+    expect build_lottery(pool_of_6(), seed, billion, cap: cap) fails :cap_too_low(billion)
+  }
+}
+
+test "a cap of all the numbers lets someone have them all" {
+  numbers = each(10_000_000, 1_000_000_000)
+  expect build_lottery(pool_of_6(), 1, numbers, cap: numbers).chances["D"] == numbers
+}
+
 test "the errors about a cap give their figures" {
   expect "{BuildError.bad_cap(0, 9)}" == "a cap has to be from 1 to 9, and can't be 0"
   expect "{BuildError.cap_too_low(5)}"
