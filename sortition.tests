@@ -642,6 +642,21 @@ test "in a small pool, the figure is the least cap there could be, and one more 
   for seed in 100..130 { expect_least_cap(crowded_pool(seed), seed) }
 }
 
+test "however many the numbers, a cap that's just too low in a small pool gets the exact figure" {
+  set_time_limit(120s)
+  for seed in 0..250 {
+    pool = if seed < 200 { small_pool(seed) } else { crowded_pool(seed) }
+    panels = every_panel(pool)
+    if panels.is_empty() { continue }
+    share = least_cap(panels)
+    var rng = random.new(seed)
+    for numbers in [10_000_000, rng.between(100_000, 1_000_000_000), 1_000_000_000] {
+      least = (F64(numbers) * share - 1e-4).ceil().to_int() else panic("a share is at most 1")
+      expect build_lottery(pool, seed, numbers, cap: least - 1) fails :cap_too_low(least)
+    }
+  }
+}
+
 test "the cap is named as the reason even where fractions of people would leave room" {
   (seed, cap) = each((9921, 5000), (10049, 7500), (13066, 5000), (14216, 5000))
   lottery = build_lottery(small_pool(seed), seed, cap: cap)
