@@ -124,7 +124,7 @@ fn Kinds.weigh(
   bands = wants.bands(@sizes) else return :unfinished
   loop {
     panels = @known.map(members => members.map(person => @rows[person]))
-    weights = match weigh(model, panels, bands, edit rng, edit budget) {
+    weights = match weigh(model, panels, bands, wants.numbers, edit rng, edit budget) {
       :solved(shares) =>
         return :solved(shares[..panels.size].map(share => share * F64(wants.numbers)))
       :blocked(obstacle) => obstacle.weights

@@ -7,10 +7,7 @@ import ./finder { find_panel_above, usual_steps }
 import ./mix { Entry, Mix }
 import ./model { Model, Terms }
 import ./simplex { Obstacle, tolerance }
-import ./weigh { Wants, pivot_steps, rounding_tries, weigh, whole_parts }
-
-// The solver can't tell apart shares that are much closer than one part in this many.
-const finest_division = 100_000
+import ./weigh { Wants, finest_division, pivot_steps, rounding_tries, weigh, whole_parts }
 
 // The search for a panel that gets past an obstacle may take as long as finding this many panels.
 const panel_effort = 5
@@ -136,7 +133,7 @@ fn weigh_above(
 ) -> List<F64>? {
   bands = try wants.bands(model.people.map(_ => 1))
   loop {
-    match weigh(model, known, bands, edit rng, edit budget) {
+    match weigh(model, known, bands, wants.numbers, edit rng, edit budget) {
       :solved(shares) => return shares[..known.size].map(share => share * F64(wants.numbers))
       :blocked(Obstacle { weights, .. }) => {
         // Where a cap is in the way, the weights that matter are negative, and may be all there is.

@@ -4,10 +4,13 @@ import random { Rng }
 import ./budget { Budget }
 import ./mix { Entry }
 import ./model { Model }
-import ./simplex { Choice, Group, Outcome, Program, Simplex }
+import ./simplex { Choice, Group, Obstacle, Outcome, Program, Simplex }
 
 // How many solutions in a row may be lost in rounding to whole numbers, before a search gives up.
 pub const rounding_tries = 20
+
+// The solver can't tell apart amounts that are much closer than one part in this many.
+pub const finest_division = 100_000
 
 // For each row, the fewest and the most seats that it may get from this many numbers.
 pub data Wants { floors: List<Int>, caps: List<Int>, numbers: Int }
@@ -44,6 +47,7 @@ pub fn weigh(
   model: Model,
   panels: [List<Size>],
   bands: [Band],
+  numbers: Int,
   edit rng: Rng,
   edit budget: Budget,
 ) -> Outcome {
@@ -56,12 +60,19 @@ pub fn weigh(
 
   // Any solution will do, and with other prices the next may round better.
   prices = program.choices.map(_ => rng.float())
-  capacities = [1.0] + bands.map(band => band.width)
-  totals = bands.map(band => band.floor + band.width)
+
+  // With many numbers, the shares are scaled up so that one number can't pass for a rounding error.
+  scale = F64(numbers.ceil_div(finest_division))
+  capacities = [scale] + bands.map(band => band.width * scale)
+  totals = bands.map(band => (band.floor + band.width) * scale)
   var simplex = Simplex(program, capacities, totals, prices, prices.map(_ => true))
 
   steps = pivot_steps(model, bands.size, panels.size)
-  budget.in_units(steps, (edit pivots) => simplex.solve(program, edit pivots))
+  match budget.in_units(steps, (edit pivots) => simplex.solve(program, edit pivots)) {
+    :solved(amounts) => :solved(amounts.map(amount => amount / scale))
+    :blocked(obstacle) => :blocked(Obstacle { ..obstacle, shortfall: obstacle.shortfall / scale })
+    :unfinished => :unfinished
+  }
 }
 
 // A pivot goes over the matrix and every panel, and some 20 of those entries make a person's part
