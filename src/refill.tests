@@ -333,3 +333,25 @@ test "a seed gives the refill that it always has" {
   expect codec.hex(sha256.sha256(sample_refills()))
     == "d882ea6fae830091993b9ea57a93e30d34e25a8439bb993165f035fa8ee3603a"
 }
+
+// These panels are just the first volunteers, so they owe nothing to the search for close refills.
+test "a seed gives the exact refill, and the closest for one seat, that it always has" {
+  var refills = ""
+  for seed in 0..200 {
+    pool = if seed < 150 { small_pool(seed) } else { town(120, 20, [2, 3, 4, 3], seed % 2, seed) }
+    apart = pool.volunteers.values().group_by(person => person.household else person.id)
+    members = apart.map((_, people) => people[0].id).first_items(pool.panel_size)
+    for steps in [5, 20, 10_000] {
+      dropouts = members[seed % 4 * members.size / 4..]
+      refills.add("{fill_seats(pool, members, dropouts, :exact, seed, steps)}\n" catch e {
+        "{e}\n"
+      })
+    }
+
+    if members.size < pool.panel_size { continue }
+    refills.add("{closest(pool, members, members[..1], seed)}\n" catch e { "{e}\n" })
+  }
+
+  expect codec.hex(sha256.sha256(refills))
+    == "515ab38719fea01d60dc5b5c152556ef64b4d331ba822afd5f27d1d55a58c1fc"
+}
