@@ -1,5 +1,6 @@
 import codec
 import sha256
+import ./pool { Volunteer }
 import ./samples {
   every_panel, quota, resident, small_pool, town, village, village_quotas, villagers,
 }
@@ -247,6 +248,46 @@ test "whoever was on the panel, the closest refill is the closest that brings in
   }
 
   expect barred_stayers > 20 and made_impossible > 20 and made_further > 0
+}
+
+const shape: List<Int> = [2, 4, 3, 5, 3, 2, 6]
+
+// A volunteer for each list of values. Each quota is what the first 30 have, and up to `room` more.
+fn pool_around_30(values: [List<Int>], room: Int = 0) -> Pool {
+  var volunteers = List.filled_by(values.size, at => Volunteer { id: "p{at + 1}", traits: Map() })
+  var quotas = List<Quota>()
+  for category, choices in shape {
+    for at, own in values { volunteers[at].traits["c{category}"] = "{own[category]}" }
+    for value in 0..choices {
+      seats = values[..30].count(own => own[category] == value)
+      quotas.push(quota("c{category}", "{value}", seats, seats + room))
+    }
+  }
+
+  Pool(volunteers, quotas, 30)
+}
+
+fn pool_of_100(multipliers: [Int]) -> Pool {
+  pool_around_30(List.filled_by(100, at => {
+    List.filled_by(
+      shape.size,
+      category => (at + 1).pow(3) * multipliers[category] % 101 % shape[category],
+    )
+  }))
+}
+
+// The panel is the first 30 volunteers, and the first of those withdraw.
+fn closest_miss(pool: Pool, dropouts: Size, seed: Int, steps: Size = 300_000) -> Int {
+  ids = pool.volunteers.keys()
+  seats_missed(pool, fill_seats(pool, ids[..30], ids[..dropouts], :closest, seed, steps).members)
+}
+
+test "the closest refill is found where no one swap leads to it" {
+  set_time_limit(120s)
+  (multipliers, dropouts) =
+    each(([12, 16, 29, 30, 34, 35, 38], 8), ([7, 21, 27, 34, 36, 38, 39], 10))
+  pool = pool_of_100(multipliers)
+  for seed in 1..=100 { expect closest_miss(pool, dropouts, seed) == 2 }
 }
 
 fn categories_of(pool: Pool) -> List<Text> {
