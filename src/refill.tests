@@ -252,28 +252,20 @@ test "whoever was on the panel, the closest refill is the closest that brings in
 
 const shape: List<Int> = [2, 4, 3, 5, 3, 2, 6]
 
-// A volunteer for each list of values. Each quota is what the first 30 have, and up to `room` more.
-fn pool_around_30(values: [List<Int>], room: Int = 0) -> Pool {
-  var volunteers = List.filled_by(values.size, at => Volunteer { id: "p{at + 1}", traits: Map() })
+// Each quota is what the first 30 volunteers have, and up to `room` more.
+fn pool_of_100(multipliers: [Int], room: Int = 0) -> Pool {
+  var volunteers = List.filled_by(100, at => Volunteer { id: "p{at + 1}", traits: Map() })
   var quotas = List<Quota>()
   for category, choices in shape {
-    for at, own in values { volunteers[at].traits["c{category}"] = "{own[category]}" }
+    values = List.filled_by(100, at => (at + 1).pow(3) * multipliers[category] % 101 % choices)
+    for at, value in values { volunteers[at].traits["c{category}"] = "{value}" }
     for value in 0..choices {
-      seats = values[..30].count(own => own[category] == value)
+      seats = values[..30].count(own => own == value)
       quotas.push(quota("c{category}", "{value}", seats, seats + room))
     }
   }
 
   Pool(volunteers, quotas, 30)
-}
-
-fn pool_of_100(multipliers: [Int]) -> Pool {
-  pool_around_30(List.filled_by(100, at => {
-    List.filled_by(
-      shape.size,
-      category => (at + 1).pow(3) * multipliers[category] % 101 % shape[category],
-    )
-  }))
 }
 
 // The panel is the first 30 volunteers, and the first of those withdraw.
@@ -288,6 +280,42 @@ test "the closest refill is found where no one swap leads to it" {
     each(([12, 16, 29, 30, 34, 35, 38], 8), ([7, 21, 27, 34, 36, 38, 39], 10))
   pool = pool_of_100(multipliers)
   for seed in 1..=100 { expect closest_miss(pool, dropouts, seed) == 2 }
+}
+
+fn drawn_pool_of_100(seed: Int) -> Pool {
+  var rng = random.new(seed)
+  pool_of_100(shape.map(_ => rng.between(1, 100)), room: Int(seed % 3 == 0))
+}
+
+test "a larger budget gives as close a refill or a closer one, until no seed or budget beats it" {
+  set_time_limit(120s)
+  var gains = 0
+  for seed in 0..76 {
+    pool = drawn_pool_of_100(seed)
+    dropouts = 2 + seed % 19
+    misses = [300_000, 5000, 1000, 300].map(steps => closest_miss(pool, dropouts, seed, steps))
+
+    // This only ends because the search can tell that there's none closer.
+    expect closest_miss(pool, dropouts, seed + 1, steps: 1 << 56) == misses[0]
+    expect misses.is_sorted()
+    if misses[0] < misses[1] { gains += 1 }
+  }
+
+  expect gains > 0
+}
+
+test "a minimum far beyond the panel's size doesn't hide how far the other quotas are missed" {
+  for seed in 0..20 {
+    pool = drawn_pool_of_100(seed)
+    [filling, beyond] = [30, Int.max_value()].map(seats => {
+      first = Quota { ..pool.quotas[0], min: seats, max: seats }
+      Pool(pool.volunteers.values(), [first] + pool.quotas[1..], 30)
+    }) else panic("there are two")
+
+    ids = pool.volunteers.keys()
+    members = fill_seats(beyond, ids[..30], ids[..6], :closest, seed, 300_000).members
+    expect seats_missed(filling, members) == closest_miss(filling, 6, seed)
+  }
 }
 
 fn categories_of(pool: Pool) -> List<Text> {
