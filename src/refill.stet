@@ -4,9 +4,9 @@ import ./evidence/argument { refutes }
 import ./evidence/rules { Case, Limit, Rules }
 import ./pool { Pool, Quota }
 import ./search/budget { Budget }
+import ./search/closest { closest_panel }
 import ./search/finder { find_with_restarts }
 import ./search/model { Model, Terms }
-import ./search/repair { closest_panel }
 import ./spelling { quoted }
 
 pub data Refill {
@@ -142,6 +142,8 @@ fn find_replacements(
     excluded: positions_of(kept_out(pool, in_force, stayers, withdrawn), ids),
   }
 
+  saved_rng = copy rng
+
   // With equal prices, the search's own noise is the lot.
   var finding = budget.at_most(if fit == :exact { steps } else { steps / 2 }, (edit part) => {
     find_with_restarts(model, terms, ids.map(_ => 0.0), edit rng, edit part)
@@ -150,6 +152,9 @@ fn find_replacements(
   binding = binding_quotas(in_force, fit)
   unavailable = kept_out(pool, binding, stayers, withdrawn)
   if fit == :closest and finding is not :found(_) {
+    // This search starts the same way wherever the budget cut that one off, so that a larger budget
+    // only takes it further.
+    if finding is :undecided { rng = copy saved_rng }
     excluded = positions_of(unavailable, ids)
     finding = closest_panel(model, Terms { ..terms, excluded }, edit rng, edit budget)
   }

@@ -400,7 +400,7 @@ fn sample_refills() -> Text {
 // A change to the search will change this, as it does the list in test/repeatable.stet.
 test "a seed gives the refill that it always has" {
   expect codec.hex(sha256.sha256(sample_refills()))
-    == "d882ea6fae830091993b9ea57a93e30d34e25a8439bb993165f035fa8ee3603a"
+    == "768f94eec5689192a3fa69abd89ad4078382d868cd40b300370ed9fcd33b7356"
 }
 
 // These panels are just the first volunteers, so they owe nothing to the search for close refills.

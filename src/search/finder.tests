@@ -79,3 +79,35 @@ test "it finds a panel above a total if there's one, and otherwise shows the hig
     else panic("the argument holds")
   expect (F64(Int(tariff.allowance)) / F64(1 << 48) - best).abs() < 1e-6
 }
+
+test "with leeway, it finds a panel exactly when some set of volunteers misses by no more" (
+  seed: u32,
+) {
+  // The quotas were set for a panel of another size.
+  fitting = small_pool(seed)
+  volunteers = fitting.volunteers.values()
+  size = max(fitting.panel_size + each(-1, 1, 2), 1)
+  pool = Pool(volunteers, fitting.quotas, size)
+  misses = Map.of(every_panel(Pool(volunteers, [], size)), members => {
+    missed = pool.quotas.sum(quota => {
+      count = members.count(at => volunteers[at].traits[quota.category] == quota.value)
+      max(quota.min - count, 0) + max(count - quota.max, 0)
+    })
+
+    (members, missed)
+  })
+
+  least = misses.values().min() else return
+  model = Model(pool, pool.quotas)
+  prices = model.people.map(_ => 0.0)
+  for leeway in 0..=least {
+    var rng = random.new(seed), budget = Budget(100_000)
+    eased = model.with_leeway(F64(leeway))
+    match find_with_restarts(eased, Terms {}, prices, edit rng, edit budget) {
+      :found(members) =>
+        expect misses[members] == leeway and model.seats_missed(members) == F64(leeway)
+      :impossible(_) => expect leeway < least
+      :undecided => panic("a small pool needs few steps")
+    }
+  }
+}

@@ -2,7 +2,7 @@
 // person is a position in the pool's volunteers. Ties go to the first, so see `Pool.shuffled`.
 import ../evidence/argument { Argument, Bound }
 import ../pool { Pool, Quota }
-import ./simplex { Choice, Program, sum_rows }
+import ./simplex { Choice, Group, Program, sum_rows }
 
 pub data Person {
   choice: Size,
@@ -28,6 +28,8 @@ pub type Model {
   // The ids of the people of each kind.
   pub readonly kin: Map<Size, Frozen<Set<Text>>>,
   pub readonly panel_size: Int,
+  // How many seats a panel may be over or under its quotas, in all.
+  pub readonly leeway: F64 = 0.0,
 }
 
 // The quotas may be just some of the pool's.
@@ -62,6 +64,33 @@ pub fn Model.new(pool: Pool, quotas: [Quota]) -> Model {
   totals.push(F64(pool.panel_size))
   kin = ids_by_kind(ids, people)
   Model { program, capacities, totals, people, households, kin, panel_size: pool.panel_size }
+}
+
+// Every panel misses the part of a minimum that's above its size, and that part could be so large
+// that a float loses the other misses beside it.
+pub fn Model.without_excess_minimums(self) -> Model {
+  Model { ..self, totals: @totals.map(total => min(total, F64(@panel_size))) }
+}
+
+// The leeway is one more group, which shares its seats among the ways to miss a quota. A choice
+// can't take from a row, so each starts from one seat in every quota, and the totals allow for
+// that.
+pub fn Model.with_leeway(self, leeway: F64) -> Model {
+  require @leeway == 0.0
+
+  rows: List<Size> = List.filled_by(@totals.size - 1, row => row)
+  group = @program.groups.size
+  var eased = Model { ..self, leeway }
+  eased.program.choices.push(Choice { group, rows })
+  for row in rows {
+    eased.program.choices.push(Choice { group, rows: rows + [row] })
+    eased.program.choices.push(Choice { group, rows: rows.filter(other => other != row) })
+    eased.totals[row] += leeway
+  }
+
+  eased.program.groups.push(Group { first: @program.choices.size, end: eased.program.choices.size })
+  eased.capacities.push(leeway)
+  eased
 }
 
 fn ids_by_kind(ids: [Text], people: [Person]) -> Map<Size, Frozen<Set<Text>>> {
@@ -107,7 +136,22 @@ pub fn Model.choice_of(self, person: Size) -> read Choice {
 pub fn Model.miss(self, row: Size, count: F64) -> F64 {
   is_size_row = row == @totals.size - 1
   room = if is_size_row { 0.0 } else { @capacities[@households.size + row] }
-  (count - count.clamp(@totals[row] - room, @totals[row])).abs()
+  most = if is_size_row { @totals[row] } else { @totals[row] - @leeway }
+  (count - count.clamp(most - room, most)).abs()
+}
+
+// How many seats a panel is over or under its quotas, in all.
+pub fn Model.seats_missed(self, members: [Size]) -> F64 {
+  var counts = @totals.map(_ => 0.0)
+  for person in members {
+    for row in @choice_of(person).rows { counts[row] += 1.0 }
+  }
+
+  List.filled_by(counts.size, row => @miss(row, counts[row])).sum()
+}
+
+pub fn Model.has_only_exact_quotas(self) -> Bool {
+  @capacities[@households.size..].all(room => room == 0.0)
 }
 
 // The prices have to be the same for people of one kind.

@@ -9,8 +9,8 @@ import ./simplex { sum_rows }
 // Someone who's swapped out sits out for up to this many swaps, so that the swap isn't just undone.
 const longest_rest = 5
 
-// How many random starts the search for the closest panel makes.
-const closest_tries = 100
+// How many random starts the quick look for a close panel makes.
+const close_tries = 100
 
 // For each person, their share of a seat in a solution that meets the terms, and what seating them
 // adds to a panel's price, once the quotas that they use up are counted.
@@ -38,7 +38,7 @@ pub fn repair(
 ) -> List<Size>? {
   appeals = scale_advantages(start.advantages)
   var draft = try Draft.rounded(model, terms, start.shares, appeals), swaps = 0
-  while draft.seats_missed(model) > 0.0 {
+  while draft.seats_missed(model) > model.leeway {
     if not budget.step() { return none }
     swaps += 1
     draft.update_urgencies(model)
@@ -55,11 +55,11 @@ pub fn repair(
   draft.members.sorted()
 }
 
-// For when no panel is valid. Looks for one that follows the other rules, and misses the quotas by
-// the fewest seats in all. With one seat to fill, it finds the best there is.
-pub fn closest_panel(model: Model, terms: Terms, edit rng: Rng, edit budget: Budget) -> Finding {
+// For when no panel is valid. Takes a quick look for one that follows the other rules, and misses
+// the quotas by few seats in all. With one seat to fill, it finds the best there is.
+pub fn close_panel(model: Model, terms: Terms, edit rng: Rng, edit budget: Budget) -> Finding {
   var drafts = List<Draft>()
-  while drafts.size < closest_tries and not budget.is_spent() {
+  while drafts.size < close_tries and not budget.is_spent() {
     lots = model.people.map(_ => rng.float())
 
     // These appeals are all less than one seat's harm, so they only break ties.

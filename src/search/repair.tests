@@ -24,3 +24,18 @@ test "a repaired panel is valid, and keeps to the terms" (seed: u32) {
     expect every_panel(pool).has(members) and members.has(3) and not members.has(0)
   }
 }
+
+test "with leeway, swaps come that close to quotas that can't be met" {
+  // The quotas of each of the four categories add up to one seat too few.
+  fitting = town(200, 20, [2, 4, 3, 5], 0, 1)
+  pool = Pool(fitting.volunteers.values(), fitting.quotas, 21)
+  model = Model(pool, pool.quotas)
+  var rng = random.new(1), budget = Budget(2000)
+  start = NearMiss {
+    shares: model.people.map(_ => 0.0),
+    advantages: model.people.map(_ => rng.normal()),
+  }
+
+  expect repair(model.with_leeway(4.0), Terms {}, start, edit rng, edit budget) is some(members)
+    and model.seats_missed(members) == 4.0
+}
