@@ -379,6 +379,48 @@ test "finished trades are kept, even where a middling chance ends a few numbers 
   expect_fairest_chances(crowded_pool(seed), seed)
 }
 
+fn pool_of_22() -> Pool {
+  lines = [
+    "B 330030", "C 301111", "D 210130", "E 120020", "F 210020", "G 000111", "H 110011", "J 021031",
+    "K 130031", "L 120000", "M 000011", "N 000101", "O 301120", "P 031010", "Q 230011", "R 131131",
+    "S 200001", "T 201130", "U 220101", "V 230111", "W 331100", "X 020100",
+  ]
+
+  ranges = [
+    "4-6 0-2 3-5 2-3", "4-5 1-3 3-4 2-4", "7-8 5-6", "3-5 8-10", "4-5 3-5 1-3 1-3", "4-6 7-9",
+  ]
+  var volunteers = lines.map(line => Volunteer { id: line[..1], traits: Map() })
+  var quotas = List<Quota>()
+  for at, category in ["a", "b", "c", "d", "e", "f"] {
+    for person, line in lines { volunteers[person].traits[category] = line[at + 2..at + 3] }
+    for value, range in ranges[at].words().list() {
+      ends = range.split('-').filter_map(end => end.to_int())
+      quotas.push(quota(category, "{value}", ends[0], ends[1]))
+    }
+  }
+
+  Pool(volunteers, quotas, 13)
+}
+
+test "in a pool of 22 with 18 quotas, every seed gives the fairest chances" {
+  set_time_limit(120s)
+  fairest = [
+    ("BDEFHKLMQS", 3846),
+    ("R", 4615),
+    ("T", 6154),
+    ("OW", 6923),
+    ("JPV", 7692),
+    ("GN", 8077),
+    ("UX", 8846),
+    ("C", 10_000),
+  ]
+
+  lottery = build_lottery(pool_of_22(), each(1..=100))
+  for (ids, chance) in fairest {
+    for id in ids.chars { expect (lottery.chances["{id}"] - chance).abs() <= 3 }
+  }
+}
+
 test "with a billion numbers, the higher chances are as fair" {
   set_time_limit(120s)
   (pool_seed, seed) = each((4616, 715668), (850, 850), (1066, 1066))
