@@ -1,8 +1,8 @@
 import random
 import ./src/fairest { fairest_shares, least_cap }
 import ./src/samples {
-  crowded_pool, every_panel, halves, hamlet, quota, resident, skills_pool, small_pool, town,
-  trio_pool, village, village_quotas, villagers,
+  crowded_pool, every_panel, halves, hamlet, quota, resident, skills_pool, small_pool, tangled_pool,
+  town, trio_pool, village, village_quotas, villagers,
 }
 
 // This reads the rules from SPEC.md again, and calls nothing of the package's.
@@ -577,6 +577,13 @@ test "within a cap, every chance is within three numbers of the fairest, and the
   set_time_limit(120s)
   for seed in 0..300 { expect_fairest_within_caps(small_pool(seed), seed) }
   for seed in 100..130 { expect_fairest_within_caps(crowded_pool(seed), seed) }
+}
+
+test "with many seats and quotas too, every chance is within three of the fairest, capped or not" {
+  set_time_limit(120s)
+  seed = each(400..450)
+  expect_fairest_chances(tangled_pool(seed), seed)
+  expect_fairest_within_caps(tangled_pool(seed), seed)
 }
 
 test "too few numbers are named as the reason before the cap is" {

@@ -79,7 +79,8 @@ pub fn small_pool(seed: Int) -> Pool {
   var rng = random.new(seed)
   count = rng.between(4, 11)
   size = rng.between(1, count / 2 + 1)
-  tight_pool(edit rng, count, size, housed: 0.3, homes: 3)
+  values = few_categories(edit rng)
+  tight_pool(edit rng, count, size, values, housed: 0.3, homes: 3)
 }
 
 // The same with up to 24 volunteers, and more of them living together.
@@ -87,13 +88,34 @@ pub fn crowded_pool(seed: Int) -> Pool {
   var rng = random.new(seed)
   count = rng.between(12, 24)
   size = rng.between(1, 5)
-  tight_pool(edit rng, count, size, housed: 0.5, homes: 4)
+  values = few_categories(edit rng)
+  tight_pool(edit rng, count, size, values, housed: 0.5, homes: 4)
 }
 
-// `housed` is the part of the volunteers who name one of the homes.
-fn tight_pool(edit rng: Rng, count: Int, size: Int, housed: F64, homes: Int) -> Pool {
+// The same with 20 to 24 volunteers, and many more seats and quotas.
+pub fn tangled_pool(seed: Int) -> Pool {
+  var rng = random.new(seed)
+  count = rng.between(20, 24)
+  size = rng.between(6, 16)
+  values = List.filled_by(rng.between(5, 7), _ => rng.between(2, 4))
+  tight_pool(edit rng, count, size, values, housed: 0.1, homes: 2)
+}
+
+fn few_categories(edit rng: Rng) -> List<Int> {
+  List.filled_by(rng.between(1, 5), _ => rng.between(2, 3))
+}
+
+// Each category has its count of `values`. `housed` is the part of the volunteers who name one of
+// the homes.
+fn tight_pool(
+  edit rng: Rng,
+  count: Int,
+  size: Int,
+  values: [Int],
+  housed: F64,
+  homes: Int,
+) -> Pool {
   var volunteers = List<Volunteer>(), quotas = List<Quota>()
-  values = List.filled_by(rng.between(1, 5), _ => rng.between(2, 3))
   for id in 0..count {
     var traits = Map<Text, Text>()
     for category, choices in values { traits["c{category}"] = "v{rng.below(choices)}" }
@@ -112,18 +134,29 @@ fn tight_pool(edit rng: Rng, count: Int, size: Int, housed: F64, homes: Int) -> 
   Pool(volunteers, quotas, size)
 }
 
-// Every valid panel, as positions in the pool, found by trying every set of volunteers.
+// Every valid panel, as positions in the pool, found by trying every set of volunteers that's
+// within the quotas' maximums.
 pub fn every_panel(pool: Pool) -> List<List<Size>> {
   ids = pool.volunteers.keys()
-  sets_of(pool.panel_size, ids.size).filter(members => pool.allows(members.map(at => ids[at])))
+  places = List.filled_by(pool.quotas.size, at => at)
+  quotas_of = pool.volunteers.map((_, person) => {
+    places.filter(at => person.traits[pool.quotas[at].category] == pool.quotas[at].value)
+  })
+
+  var rooms = pool.quotas.map(quota => quota.max)
+  sets = sets_of(pool.panel_size, quotas_of, edit rooms)
+  sets.filter(members => pool.allows(members.map(at => ids[at])))
 }
 
-// Every ascending list of this many numbers below `end`.
-fn sets_of(size: Int, end: Size) -> List<List<Size>> {
+// Every ascending list of this many people, who between them fit the room in each of their quotas.
+fn sets_of(size: Int, quotas_of: [List<Int>], edit rooms: [Int]) -> List<List<Size>> {
   if size == 0 { return [[]] }
   var sets = List<List<Size>>()
-  for last in 0..end {
-    for earlier in sets_of(size - 1, last) { sets.push(earlier + [last]) }
+  for last in size - 1..quotas_of.size {
+    if quotas_of[last].any(at => rooms[at] == 0) { continue }
+    for at in quotas_of[last] { rooms[at] -= 1 }
+    for earlier in sets_of(size - 1, quotas_of[..last], edit rooms) { sets.push(earlier + [last]) }
+    for at in quotas_of[last] { rooms[at] += 1 }
   }
 
   sets
