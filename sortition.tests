@@ -774,6 +774,50 @@ test "with any cap and budget, trying every lottery bears out what's published" 
   }
 }
 
+// Every panel has two of A to D, and one with I, J or K has three. So a cap of half the numbers
+// would leave those three nothing.
+fn pool_of_11() -> Pool {
+  groups = [
+    ("ABCD", "young", "town"),
+    ("EF", "young", "farm"),
+    ("GH", "old", "town"),
+    ("IJK", "old", "farm"),
+  ]
+  var people = List<Volunteer>()
+  for (ids, age, area) in groups {
+    for id in ids.chars {
+      people.push(resident("{id}", age, area, if id is 'D' | 'K' { "mill" } else { none }))
+    }
+  }
+
+  quotas = [
+    quota("age", "young", 3, 3),
+    quota("age", "old", 1, 1),
+    quota("area", "town", 3, 3),
+    quota("area", "farm", 1, 1),
+  ]
+
+  Pool(people, quotas, 4)
+}
+
+test "nobody is left out where the cap has just enough room for everyone" {
+  set_time_limit(120s)
+  lottery = build_lottery(pool_of_11(), each(1..=100), cap: 5001)
+  expect lottery.left_out.is_empty() and lowest_chance(lottery) == 1
+  expect lottery.chances.all((_, chance) => chance <= 5001)
+}
+
+test "where all the chances can be equal, they are" {
+  set_time_limit(120s)
+  young = ["A", "B"].map(id => resident(id, "young", "town"))
+  people = young + ["C", "D", "E"].map(id => resident(id, "old", "town"))
+  pool = Pool(people, [quota("age", "young", 1, 2), quota("age", "old", 1, 2)], 3)
+  numbers = each(5, 10, 100, 10_000)
+  for seed in 1..=100 {
+    expect build_lottery(pool, seed, numbers).chances.values() == [numbers * 3 / 5; 5]
+  }
+}
+
 test "under a cap, the order of signing up changes nothing" (seed: u32, cap: u8, budget: u8) {
   pool = crowded_pool(seed)
   var rng = random.new(seed), volunteers = pool.volunteers.values()
