@@ -300,7 +300,6 @@ fn rival_lowest_chance(panels: [List<Size>], numbers: Int) -> Int {
   chances.values().min() else panic("a panel has members")
 }
 
-// The search may end one number short, since mending that can take several moves at once.
 test "the lowest chance is as high as that of a rival that sees every panel" {
   set_time_limit(120s)
   for seed in 0..200 {
@@ -309,7 +308,7 @@ test "the lowest chance is as high as that of a rival that sees every panel" {
     if panels.is_empty() { continue }
     lottery = build_lottery(pool, seed, numbers: 300)
     rival = rival_lowest_chance(panels, 300)
-    expect lowest_chance(lottery) >= rival - 1 and lottery.ceiling >= rival
+    expect lowest_chance(lottery) >= rival and lottery.ceiling >= rival
   }
 }
 
@@ -815,6 +814,46 @@ test "where all the chances can be equal, they are" {
   numbers = each(5, 10, 100, 10_000)
   for seed in 1..=100 {
     expect build_lottery(pool, seed, numbers).chances.values() == [numbers * 3 / 5; 5]
+  }
+}
+
+// Unlike `lowest_chance`, this is 0 if someone who's on one of these panels is left out.
+fn lowest_on(panels: [List<Size>], lottery: Lottery) -> Int {
+  chances = lottery.chances.values()
+  panels.flat_map(panel => panel).map(person => chances[person]).min() else panic("there's a panel")
+}
+
+test "with few numbers, trying every lottery within the cap finds no higher lowest chance" {
+  set_time_limit(120s)
+  for seed in 0..400 {
+    pool = small_pool(seed)
+    panels = every_panel(pool)
+    if not (1 <= panels.size <= 15) { continue }
+    nothing = Map.of(panels.flat_map(panel => panel), person => (person, 0))
+    for numbers in 2..=6 {
+      for cap in 1..=numbers {
+        lottery = build_lottery(pool, seed, numbers, cap: cap) catch :cap_too_low(_) { continue }
+        expect not can_reach(panels, numbers, lowest_on(panels, lottery) + 1, cap, nothing)
+      }
+    }
+  }
+}
+
+// No lottery could do better than that. In some pools none does as well, but not in these.
+test "with many numbers, the lowest chance is the rival's rounded down, capped or not" {
+  set_time_limit(120s)
+  for seed in 0..300 {
+    pool = if seed < 240 { small_pool(seed) } else { crowded_pool(seed) }
+    panels = every_panel(pool)
+    if panels.is_empty() { continue }
+    least = (100.0 * least_cap(panels) - 1e-6).ceil().to_int_clamped(1, 100)
+    for percent in [least, 100] {
+      share = fairest_shares(panels, F64(percent) / 100.0)[0]
+      for numbers in [100, 10_000] {
+        lottery = build_lottery(pool, seed, numbers, cap: numbers / 100 * percent)
+        expect F64(lowest_on(panels, lottery)) == (share * F64(numbers) + 1e-6).floor()
+      }
+    }
   }
 }
 
