@@ -2,7 +2,7 @@
 // have to come to between a floor and a cap.
 import random { Rng }
 import ./budget { Budget }
-import ./mix { Entry }
+import ./mix { Entry, Mix }
 import ./model { Model }
 import ./simplex { Choice, Group, Obstacle, Outcome, Program, Simplex }
 
@@ -25,6 +25,12 @@ pub fn Wants.after(self, seats: [Int], numbers: Int) -> Wants {
     caps: List.filled_by(seats.size, row => @caps[row] - seats[row]),
     numbers: @numbers - numbers,
   }
+}
+
+// Where each row is one person, those whose chance is below their floor or above their cap.
+pub fn Wants.outside(self, mix: Mix) -> List<Size> {
+  everyone: List<Size> = List.filled_by(mix.chances.size, person => person)
+  everyone.filter(person => not (@floors[person] <= mix.chances[person] <= @caps[person]))
 }
 
 // `sizes` has the people in each row. Returns none if a row's cap is in the way of its own floor.
