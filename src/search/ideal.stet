@@ -4,7 +4,7 @@
 import random { Rng }
 import ./budget { Budget }
 import ./cover { Standing }
-import ./fractions { Fractions, Squeeze }
+import ./fractions { Filling, Fractions, Squeeze }
 import ./model { Model }
 import ./simplex { tolerance }
 
@@ -19,13 +19,14 @@ pub data Ideal {
   // What holds the lowest chance down, as far as the budget let that be found. There's none if it's
   // a household, or the cap itself.
   squeeze: Squeeze? = none,
+  // Whether the higher shares are only a guess, as the levels couldn't be finished.
+  is_guessed: Bool = false,
 }
 
 // A chance, and the people who stop everyone who's still rising from having more.
 data Level { share: F64, stuck: List<Size>, squeeze: Squeeze? = none, is_reached: Bool = false }
 
-// Raises everyone's chance together, and leaves people behind as they get stuck. The cap is a share
-// of the numbers, so 1 is no cap.
+// The cap is a share of the numbers, so 1 is no cap.
 pub fn ideal_chances(
   model: Model,
   standings: [Standing],
@@ -33,15 +34,29 @@ pub fn ideal_chances(
   edit rng: Rng,
   edit budget: Budget,
 ) -> Ideal {
-  var is_rising = standings.map(standing => standing == :placed)
   var fractions = Fractions(standings)
+  raise_levels(model, standings, cap, floors => {
+    fractions.fill(model, floors, cap, edit rng, edit budget)
+  })
+}
+
+// Raises everyone's chance together, and leaves people behind as they get stuck. `fill` says
+// whether everyone can have their floor within the cap.
+pub fn raise_levels(
+  model: Model,
+  standings: [Standing],
+  cap: F64,
+  fill: fn([F64]) -> Filling,
+) -> Ideal {
+  var is_rising = standings.map(standing => standing == :placed)
   var ideal = Ideal { shares: standings.map(_ => 0.0) }, is_lowest = true
   while is_rising.has(true) {
-    level = next_level(model, edit fractions, ideal.shares, is_rising, cap, edit rng, edit budget)
+    level = next_level(model, ideal.shares, is_rising, cap, fill)
     if is_lowest { ideal.squeeze = level.squeeze }
     is_lowest = false
     if not level.is_reached {
       share_the_rest(edit ideal.shares, is_rising, model.panel_size, cap)
+      ideal.is_guessed = true
       break
     }
 
@@ -63,34 +78,28 @@ pub fn uncapped_squeeze(
 ) -> Squeeze? {
   is_rising = standings.map(standing => standing == :placed)
   var fractions = Fractions(standings)
-  next_level(
-    model,
-    edit fractions,
-    standings.map(_ => 0.0),
-    is_rising,
-    1.0,
-    edit rng,
-    edit budget,
-  ).squeeze
+  level = next_level(model, standings.map(_ => 0.0), is_rising, 1.0, floors => {
+    fractions.fill(model, floors, 1.0, edit rng, edit budget)
+  })
+
+  level.squeeze
 }
 
 // Starts too high, and comes down to the level at which each obstacle in turn would vanish. The
 // shares of those who are rising are 0.
 fn next_level(
   model: Model,
-  edit fractions: Fractions,
   shares: [F64],
   is_rising: [Bool],
   cap: F64,
-  edit rng: Rng,
-  edit budget: Budget,
+  fill: fn([F64]) -> Filling,
 ) -> Level {
   rising = model.everyone().filter(person => is_rising[person])
   var level = fullest_household(model, shares, is_rising)
   if cap < level.share { level = Level { share: cap, stuck: rising } }
   loop {
     floors = List.filled_by(shares.size, at => if is_rising[at] { level.share } else { shares[at] })
-    squeeze = match fractions.fill(model, floors, cap, edit rng, edit budget) {
+    squeeze = match fill(floors) {
       :filled => return Level { ..level, is_reached: true }
       :blocked(squeeze) => squeeze
       :unfinished => return level
