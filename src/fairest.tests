@@ -25,7 +25,7 @@ pub fn fairest_shares(panels: [List<Size>], cap: F64 = 1.0) -> List<F64> {
 pub fn least_cap(panels: [List<Size>]) -> F64 {
   people = Set.of(panels.flat_map(panel => panel)).keys()
   rows = people.map(person => seats_of(person, panels))
-  1.0 / maximize(panels.map(_ => 1.0), rows, people.map(_ => 1.0)).0
+  1.0 / maximize(panels.map(_ => 1.0), rows, people.map(_ => 1.0)).0.sum()
 }
 
 fn seats_of(person: Size, panels: [List<Size>]) -> List<F64> {
@@ -57,8 +57,8 @@ fn highest_level(
     limits += people.map(_ => cap) + [0.0]
   }
 
-  (best, prices) = maximize(nothing + [1.0, 1000.0], rows, limits)
-  (simplest_fraction(best - 1000.0), prices)
+  (amounts, prices) = maximize(nothing + [1.0, 1000.0], rows, limits)
+  (simplest_fraction(amounts[panels.size]), prices)
 }
 
 // A level is a fraction, and any rounding error in it would be multiplied by the later levels.
@@ -71,9 +71,9 @@ fn simplest_fraction(near: F64) -> F64 {
   panic("a small pool's levels are simple fractions")
 }
 
-// The textbook simplex method, with Bland's rule. Each row's sum is at most its limit. Returns the
-// best value, and each row's price.
-fn maximize(values: [F64], rows: [List<F64>], limits: [F64]) -> (F64, List<F64>) {
+// The textbook simplex method, with Bland's rule. Each row's sum is at most its limit. Returns each
+// column's amount in the best solution, and each row's price.
+fn maximize(values: [F64], rows: [List<F64>], limits: [F64]) -> (List<F64>, List<F64>) {
   var tableau = List.filled_by(rows.size, i => {
     rows[i] + List.filled_by(rows.size, j => if i == j { 1.0 } else { 0.0 }) + [limits[i]]
   })
@@ -98,7 +98,9 @@ fn maximize(values: [F64], rows: [List<F64>], limits: [F64]) -> (F64, List<F64>)
     basis[leaving] = column
   }
 
-  (tableau[rows.size][last], copy tableau[rows.size][values.size..last])
+  var amounts = List.filled(last, 0.0)
+  for row, column in basis { amounts[column] = tableau[row][last] }
+  (copy amounts[..values.size], copy tableau[rows.size][values.size..last])
 }
 
 test "the rival raises the lowest shares first, and then the others" {
