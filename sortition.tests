@@ -427,7 +427,7 @@ test "with a billion numbers, the higher chances are as fair" {
   chances =
     build_lottery(pool, seed, 1_000_000_000).chances.values().filter(chance => chance > 0).sorted()
   for rank, share in fairest_shares(every_panel(pool)) {
-    expect F64(chances[rank]) / 1e9 >= share - 3e-4
+    expect F64(chances[rank]) >= share * 1e9 - 3.0
   }
 }
 

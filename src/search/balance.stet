@@ -7,6 +7,7 @@ import ./finder { find_panel, usual_steps }
 import ./lower { lower_to_cap }
 import ./mix { Mix }
 import ./model { Model, Terms }
+import ./settle { settle, steps_to_settle }
 import ./trade { steps_to_save, trade_up }
 
 // Moving numbers between listed panels costs far less than finding a new one.
@@ -24,8 +25,9 @@ const sharpest: i32 = 1 << 20
 // one move improves, so then the search starts gently, and sharpens by degrees.
 const sharpnesses: List<i32> = [sharpest, 4, 16, 64, 256, 1024, 4096, sharpest]
 
-// Moves numbers between two panels at a time, and then trades them among many with the steps that
-// are left. The start has to be within the cap, and the result is too.
+// Moves numbers between two panels at a time, and then with the steps that are left, settles a
+// small pool's chances or trades a larger one's. The start has to be within the cap, and the result
+// is too.
 pub fn balance(
   model: Model,
   start: Mix,
@@ -34,17 +36,30 @@ pub fn balance(
   edit rng: Rng,
   edit budget: Budget,
 ) -> Mix {
-  var mix = budget.at_most(budget.left - steps_to_save(model, start, budget), (edit part) => {
+  saved = max(steps_to_settle(model, budget), steps_to_save(model, start, budget))
+  var mix = budget.at_most(budget.left - saved, (edit part) => {
     move_in_stages(model, start, ideal, cap, edit rng, edit part)
   })
 
+  mix = settle(model, mix, cap, edit rng, edit budget)
+    else after_trades(model, mix, ideal, cap, edit rng, edit budget)
+  even_out(model, edit mix)
+  mix
+}
+
+fn after_trades(
+  model: Model,
+  mix: Mix,
+  ideal: [F64],
+  cap: Int,
+  edit rng: Rng,
+  edit budget: Budget,
+) -> Mix {
   var traded = copy mix
   trade_up(model, edit traded, ideal, cap, edit rng, edit budget)
 
   // Trades upset the higher chances and mend them last, so ones that were cut off may not pay.
-  if not budget.is_spent() or traded.improves_on(mix) { mix = traded }
-  even_out(model, edit mix)
-  mix
+  if not budget.is_spent() or traded.improves_on(mix) { traded } else { mix }
 }
 
 // Heads for the ideal shares, which whole people can't always reach, and then lifts the lowest
