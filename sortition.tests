@@ -378,6 +378,28 @@ test "finished trades are kept, even where a middling chance ends a few numbers 
   expect_fairest_chances(crowded_pool(seed), seed)
 }
 
+// The same panels in a pool of 25, which is too large to settle. A quota bars those who are added.
+fn padded(pool: Pool) -> Pool {
+  var people = pool.volunteers.values()
+  for edit person in people { person.traits["added"] = "no" }
+  while people.size < 25 {
+    var added = Volunteer { id: "added{people.size}", traits: people[0].traits }
+    added.traits["added"] = "yes"
+    people.push(added)
+  }
+
+  bar = [quota("added", "no", 0, pool.panel_size), quota("added", "yes", 0, 0)]
+  Pool(people, pool.quotas + bar, pool.panel_size)
+}
+
+test "trades still even those chances out in a pool that's too large to settle" {
+  set_time_limit(120s)
+  for seed in 0..20 { expect_fairest_chances(padded(knotted_pool()), seed) }
+  for seed in [4616, 6158, 2146, 1987, 12790, 13222] {
+    expect_fairest_chances(padded(crowded_pool(seed)), seed)
+  }
+}
+
 fn pool_of_22() -> Pool {
   lines = [
     "B 330030", "C 301111", "D 210130", "E 120020", "F 210020", "G 000111", "H 110011", "J 021031",
@@ -855,6 +877,31 @@ test "with many numbers, the lowest chance is the rival's rounded down, capped o
       }
     }
   }
+}
+
+// The panels are ACE, ADF, BCF and BDE. Equal chances take a quarter of the numbers for each.
+fn quarters_pool() -> Pool {
+  var volunteers = ["A", "B", "C", "D", "E", "F"].map(id => Volunteer { id, traits: Map() })
+  var quotas = List<Quota>()
+  for club in ["AB", "CD", "EF", "BDF", "BCE", "ADE", "ACF"] {
+    for edit person in volunteers { person.traits[club] = "{club.contains(person.id)}" }
+    quotas += [quota(club, "true", 0, club.size - 1), quota(club, "false", 0, 3)]
+  }
+
+  Pool(volunteers, quotas, 3)
+}
+
+test "where whole numbers can't reach the ceiling, the search ends with the best that they allow" {
+  numbers = each(2, 10, 10_002)
+  lottery = build_lottery(quarters_pool(), each(1..=3), numbers, budget: 1 << 56)
+  expect lottery.ceiling == numbers / 2 and lottery.chances.values().min() == numbers / 2 - 1
+}
+
+// README.md gives this as a limit. The evidence has no argument about whole numbers.
+test "a cap that only split numbers could meet is left undecided" {
+  expect build_lottery(quarters_pool(), 1, 10, cap: 4) fails :cap_too_low(5)
+  expect build_lottery(quarters_pool(), 1, 10, cap: 5) fails :search_ran_out
+  expect build_lottery(quarters_pool(), 1, 10, cap: 6).chances.values().min() == 4
 }
 
 test "under a cap, the order of signing up changes nothing" (seed: u32, cap: u8, budget: u8) {
