@@ -1,5 +1,10 @@
 # Notes
 
+## Open questions
+- Should a cap that only split numbers could meet be refused as too low? Such a cap is rare, and is
+  the very figure that `:cap_too_low` gives. Today it ends in `:search_ran_out` on any budget,
+  because rule 12 is kept by a checked argument, and there's none yet about whole numbers.
+
 ## Rules that must always hold
 1. Whichever number comes up, the panel has exactly the size we asked for, meets every quota, and
    has nobody twice and no two people from one household.
@@ -41,8 +46,12 @@
   budget allows. If it lists none, there are fewer households than seats.
 - Who misses out when the budget or the numbers run short goes by lot, and so do ties among
   replacements. The order of signing up changes nothing but the order in which people are listed.
-- Gains of up to 2 numbers in 10,000 each may be passed up, if they would cost a higher chance over
-  25. A number in 10,000 for the lowest chance never is.
+- In a pool of up to 24, a number that's found for the lowest chance is never passed up, but the
+  search makes a fixed count of tries and could miss one. An odd number for any other chance may be
+  passed up, to keep everyone within 3 of their fair chance.
+- In a larger pool, or on a small budget, gains of up to 2 numbers in 10,000 each may be passed up,
+  if they would cost a higher chance over 25. A number in 10,000 that's found for the lowest chance
+  never is, but the search often can't find the very last.
 - A lottery is returned even if the search left most people out, as they're all named.
 - A published chance and a cap cover the draw alone, and not the chance of being a replacement.
 - A replacement bends a quota only when the caller chooses that, by waiving its category or by

@@ -149,13 +149,19 @@ and their people can be seated together. Tidy those before you make the pool.
 
 The search first puts everyone that it can on some panel, and brings the highest chances down to any
 cap. It then works out the fairest chances that fractions of people would allow, and moves numbers
-among old and new panels to get close to them. In a small pool, it ends by trading numbers among
-many panels at once, which evens out the higher chances too.
+among old and new panels to get close to them. In a pool of up to 24, it ends by listing every
+valid panel, working out the fairest chances that those allow, and rounding them to whole numbers,
+with the lowest first. In a somewhat larger one, it ends by trading numbers among many panels at
+once, which evens out the higher chances too.
 
 The budget counts steps, each about one pass over the volunteers. If someone is left out with
 `:search_ran_out`, or the lowest chance is well below the ceiling, try a larger one. The ceiling
 says nothing of the higher chances. In a pool of 25 to 80, ten times the budget takes seconds, and
 often evens those out further.
+
+With several empty seats, `closest_replacements` keeps looking for a closer refill until it can tell
+that there's none, or the budget is spent. That takes milliseconds in a pool of 100, and can take
+seconds or more in one of thousands.
 
 These are for made-up lopsided pools, with seed 1 and the default budget and numbers, on one core.
 Each is `town` in src/samples.tests with seed 1. Its categories have 2, 4, 3, 5, 3, 2 and 6 values,
@@ -183,6 +189,13 @@ all the numbers. The times are from a slower machine, so each has the time with 
 
 - The lowest chances come first only as far as the budget goes. In about 1 in 20 made-up pools of 28
   to 250, a higher chance is over a point in 100 below what fractions of people would allow.
+- In a pool of up to 24, the search for whole numbers doesn't try every lottery. It makes a fixed
+  count of tries, so where very few lotteries have the best lowest chance, it could end a number or
+  so short on any budget. No such pool is known, and none showed in over 60,000 lotteries of 13,000
+  made-up pools. A lowest chance that equals the ceiling is sure to be the best, but the best can be
+  below the ceiling. With a budget well below the default, any chance can be far from the best.
+- Rarely, the figure from `:cap_too_low` could only be met by splitting a number. In a pool of any
+  size, that cap then ends in `:search_ran_out` on any budget, so try one more.
 - In a pool of 25 or more, the figure from `:cap_too_low` may be below the least cap that can be
   met. A cap at the figure or just above can end in `:search_ran_out`, leave people out, or leave
   the lowest chance well below the ceiling. In one pool of 71, the figure is 7246, and a larger
@@ -191,6 +204,9 @@ all the numbers. The times are from a slower machine, so each has the time with 
 - Differences that can't be seen still tell households apart. An "É" that's stored as one character
   and one that's stored as two, or an address with and without a zero-width space, make two
   households, and both people can be seated.
+- In a large pool with several empty seats, a closer refill can still be missed, and the answer
+  doesn't say so. A larger budget searches further. For 20 seats of 150, with 1,000 volunteers and
+  57 exact quotas, half of the seeds missed by 2 seats where the others met every quota.
 - The lot for several empty seats isn't even. It favors those who can be paired in many ways: in one
   pool of 22, two volunteers who only fit together had 3 in 100, and the others 10.
 
@@ -252,17 +268,20 @@ checks can't be skipped and that they say what's written here:
 
 Only tested, mostly against every possible panel of small pools:
 - The search finds a lottery or a refill when there is one and the budget allows, and passes those
-  checks. When there's none, or someone fits no panel, it says so. On a full budget, `:impossible`
-  lists no quota that it could do without. In a pool of 10,000, it finds a planted conflict, planted
-  exclusions, the exact ceiling, and that a quota bars everyone who's left for a seat.
-- In pools of up to 24, with the default budget, the lowest chance, the next lowest and so on are
-  each within a few numbers in 10,000 of the best possible. In larger pools the lowest is tested
-  against the ceiling. The search doesn't promise the very best: in a pool of 25 or more, a higher
-  chance can be ten points in 100 lower than it had to be.
-- Within a cap, the chances in pools of up to 24 are as close to the best. There the ceiling and the
-  figure in `:cap_too_low` are the best that a lottery could do if it could split a number, and a
-  cap of one more than the figure is met. Someone who's squeezed out is told that it's the cap,
-  unless the numbers are known to be too few anyway.
+  checks. When there's none, or someone fits no panel, it says so. In a small pool on a full budget,
+  `:impossible` lists no quota that it could do without. In a pool of 10,000, it finds a planted
+  conflict, planted exclusions, the exact ceiling, and that a quota bars everyone who's left for a
+  seat.
+- In pools of up to 24, with the default budget and with or without a cap, the lowest chance is the
+  best that whole numbers allow, apart from the limit above. Each chance is within 3 numbers of the
+  fairest that a lottery could give if it could split a number. It may be further only if the lowest
+  chance, or someone's only number, can't be had otherwise.
+- In larger pools the lowest is tested against the ceiling. The search doesn't promise the very
+  best: in a pool of 25 or more, a higher chance can be ten points in 100 lower than it had to be.
+- Within a cap, in pools of up to 24, the ceiling and the figure in `:cap_too_low` are the best that
+  a lottery could do if it could split a number, and a cap of one more than the figure is met. A cap
+  of one less gets that figure, with up to a billion numbers. Someone who's squeezed out is told
+  that it's the cap, unless the numbers are known to be too few anyway.
 - In the towns of 200 and 2,000, a halfway cap leaves the lowest chance within 2% of the ceiling.
 - A cap of all the numbers gives the same list as none.
 - In pools of 45 to 70, more search doesn't cost a high chance much just to gain a number or two
@@ -275,6 +294,8 @@ Only tested, mostly against every possible panel of small pools:
 - In small pools, the closest replacements miss the quotas that aren't waived by the fewest seats,
   among the volunteers whom no quota bars. Everyone who suits a single empty seat is as likely to
   get it, and if nobody does, so is everyone who comes closest.
+- In pools of 100 with up to 20 empty seats, a larger budget gives as close a refill or a closer
+  one, and the default does as well as another seed with no limit to speak of.
 - A waived quota doesn't sway the lot unless it bars someone, and the order of the waived names
   changes nothing. `missed` is in the pool's order.
 - No panel is listed twice, and its members are in the pool's order. A refill has those who stayed
