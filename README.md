@@ -160,8 +160,8 @@ says nothing of the higher chances. In a pool of 25 to 80, ten times the budget 
 often evens those out further.
 
 With several empty seats, `closest_replacements` keeps looking for a closer refill until it can tell
-that there's none, or the budget is spent. That takes milliseconds in a pool of 100, and can take
-seconds or more in one of thousands.
+that there's none, or the budget is spent. That usually takes milliseconds in a pool of 100, and can
+take seconds or more in one of thousands.
 
 These are for made-up lopsided pools, with seed 1 and the default budget and numbers, on one core.
 Each is `town` in src/samples.tests with seed 1. Its categories have 2, 4, 3, 5, 3, 2 and 6 values,
@@ -190,10 +190,11 @@ all the numbers. The times are from a slower machine, so each has the time with 
 - The lowest chances come first only as far as the budget goes. In about 1 in 20 made-up pools of 28
   to 250, a higher chance is over a point in 100 below what fractions of people would allow.
 - In a pool of up to 24, the search for whole numbers doesn't try every lottery. It makes a fixed
-  count of tries, so where very few lotteries have the best lowest chance, it could end a number or
-  so short on any budget. No such pool is known, and none showed in over 60,000 lotteries of 13,000
-  made-up pools. A lowest chance that equals the ceiling is sure to be the best, but the best can be
-  below the ceiling. With a budget well below the default, any chance can be far from the best.
+  count of tries, among those that keep everyone within 17 numbers of their fairest chance. So where
+  very few lotteries have the best lowest chance, it could end a number or so short on any budget.
+  No such pool is known, and none showed in over 60,000 lotteries of 13,000 made-up pools. A lowest
+  chance that equals the ceiling is sure to be the best, but the best can be below the ceiling. With
+  a budget well below the default, any chance can be far from the best.
 - Rarely, the figure from `:cap_too_low` could only be met by splitting a number. In a pool of any
   size, that cap then ends in `:search_ran_out` on any budget, so try one more.
 - In a pool of 25 or more, the figure from `:cap_too_low` may be below the least cap that can be
@@ -274,8 +275,8 @@ Only tested, mostly against every possible panel of small pools:
   seat.
 - In pools of up to 24, with the default budget and with or without a cap, the lowest chance is the
   best that whole numbers allow, apart from the limit above. Each chance is within 3 numbers of the
-  fairest that a lottery could give if it could split a number. It may be further only if the lowest
-  chance, or someone's only number, can't be had otherwise.
+  fairest that a lottery could give if it could split a number. It's only further if the search
+  finds no closer way to round that keeps the lowest chance, and everyone's only number.
 - In larger pools the lowest is tested against the ceiling. The search doesn't promise the very
   best: in a pool of 25 or more, a higher chance can be ten points in 100 lower than it had to be.
 - Within a cap, in pools of up to 24, the ceiling and the figure in `:cap_too_low` are the best that
