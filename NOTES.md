@@ -1,33 +1,25 @@
 # Notes
 
-## Open questions
-- Should a cap that only split numbers could meet be refused as too low? Such a cap is rare, and is
-  the very figure that `:cap_too_low` gives. Today it ends in `:search_ran_out` on any budget,
-  because rule 12 is kept by a checked argument, and there's none yet about whole numbers.
-
 ## Rules that must always hold
 1. Whichever number comes up, the panel has exactly the size we asked for, meets every quota, and
    has nobody twice and no two people from one household.
-2. My published chance is exactly the share of the lottery's numbers that would seat me.
-3. Every number draws exactly one panel, the one that was listed beside it.
-4. If I have no chance, I'm named before the draw, and I'm only told that no panel could include
-   me, that the numbers can't go round, or that the cap leaves no room for everyone, when that's
-   true.
-5. The lowest chances come first, as far as the cap and the budget go: mine isn't kept low so that
+2. Every number draws exactly one panel, the one that was listed beside it, and my published chance
+   is exactly the share of the numbers that would seat me.
+3. If I have no chance, I'm named before the draw.
+4. The lowest chances come first, as far as the cap and the budget go: mine isn't kept low so that
    a higher one can be higher still.
-6. Replacing dropouts unseats nobody who stayed, never calls back someone who withdrew, and leaves
-   a panel that still meets rule 1, apart from any quotas that we chose to bend and were told of.
-7. Anyone with the same inputs and random numbers gets the same list and the same panel.
-8. We're only told that a panel or a refill is impossible when it is, and no lottery within the
-   cap could beat the ceiling that we publish.
-9. No accepted pool has two households that differ only in capitals or white space, and no other
-   pool is refused for that.
-10. No replacement ever counts toward a quota whose maximum is 0, even in a waived category.
-11. Nobody's chance is ever above the lottery's cap, however small the budget.
-12. We're only told that a cap can't be met when that's true, and no lottery beats the figure that
-    we're given.
-13. An exact refill never misses a quota in a category that we didn't waive.
-14. We're told of every quota that the new panel misses, waived or not.
+5. Nobody's chance is ever above the lottery's cap, however small the budget.
+6. What we're told can't be done, can't: that a panel, a refill or a cap is impossible, that no
+   panel could include me, that the numbers can't go round, or that the cap leaves no room for
+   everyone. No lottery within the cap beats the ceiling that we publish, and none beats the figure
+   that we're given for a cap that's too low.
+7. Replacing dropouts unseats nobody who stayed, never calls back someone who withdrew, and never
+   brings in someone who counts toward a quota whose maximum is 0, even in a waived category.
+8. A refilled panel still meets rule 1, apart from any quotas that we chose to bend, and we're told
+   of every quota that it misses. An exact refill bends none in a category that we didn't waive.
+9. Anyone with the same inputs and random numbers gets the same list and the same panel.
+10. No accepted pool has two households that differ only in capitals or white space, and no other
+    pool is refused for that.
 
 ## Other rules
 - Ids, categories and values are compared exactly, so "Al" and "al" differ.
