@@ -1,12 +1,12 @@
-// Others have to be able to rebuild a published list from its seed. This pins one, and expects it
-// from both the development build and the optimized one. A change to the search will change it, and
-// then lists that were published earlier need the earlier version.
+// Others have to be able to rebuild a published list from its seed. This pins a few, and expects
+// them from both the development build and the optimized one. tests/pinned.tests has many more.
 import codec
 import random
 import sha256
 import sortition { Pool, Quota, Volunteer }
 
 const pinned = "9c8d612d39cc3958cedada4fb07b889e112401a610b3bca9c47b2972b6a0d23c"
+const pinned_variants = "1f8bb895cec1abca876c7aa27eeed0d26d2ac70423e55fbe3bec6f7a5f46521e"
 
 const categories: List<Text> = ["age", "area", "work"]
 
@@ -35,10 +35,26 @@ fn digest(pool: Pool) -> Text {
   codec.hex(sha256.sha256("{lottery.panels} {lottery.ceiling} {members} {refill}"))
 }
 
+// Without its quotas for age, nobody in the pool is needed on every panel, so it can have a cap.
+fn variants_digest() -> Text {
+  volunteers = pool(categories).volunteers.values()
+  quotas = pool(categories).quotas.filter(quota => quota.category != "age")
+  variants: List<(Size, Int?)> = [(30, 7000), (24, 7000), (24, none)]
+  lists = variants.map(((count, cap)) => {
+    lottery = sortition.build_lottery(Pool(volunteers[..count], quotas, 7), 2027, cap: cap)
+    "{lottery.panels} {lottery.ceiling}"
+  })
+
+  codec.hex(sha256.sha256(lists.join("\n")))
+}
+
 test "the pinned list is rebuilt, in whatever order each volunteer's traits were given" {
   expect digest(pool(each(categories, categories.reversed()))) == pinned
 }
 
+test "its variants are rebuilt too" { expect variants_digest() == pinned_variants }
+
 fn main() {
+  if variants_digest() != pinned_variants { panic("the optimized build gives other variants") }
   if digest(pool(categories)) != pinned { panic("the optimized build gives another list") }
 }
