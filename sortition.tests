@@ -2,7 +2,7 @@ import random
 import ./src/fairest { fairest_shares, least_cap }
 import ./src/samples {
   crowded_pool, every_panel, halves, hamlet, quota, resident, skills_pool, small_pool, tangled_pool,
-  town, trio_pool, village, village_quotas, villagers,
+  town, trio_pool, village, village_quotas, villagers, volunteers_in,
 }
 
 // This reads the rules from SPEC.md again, and calls nothing of the package's.
@@ -333,16 +333,21 @@ test "every chance, and not just the lowest, is within three numbers of the fair
 // p2 and p9 can share 7777 numbers evenly, at no cost to the other ten. Moves between two panels at
 // a time often stop well short of that.
 fn knotted_pool() -> Pool {
-  lines = [
-    "0 1 1 h3", "1 1 1", "0 0 2", "0 1 2 h3", "1 0 2 h3", "1 1 2", "1 1 2 h0", "1 1 2 h2",
-    "0 1 2 h0", "1 0 2 h1", "1 1 2 h0", "1 1 2 h1",
-  ]
-
-  volunteers = List.filled_by(lines.size, at => {
-    words = lines[at].words().map(word => "{word}")
-    traits = Map.of([0, 1, 2], category => ("c{category}", words[category]))
-    Volunteer { id: "p{at}", traits, household: words.get(3) }
-  })
+  volunteers = volunteers_in("""
+    id   c0  c1  c2  household
+    p0   0   1   1   h3
+    p1   1   1   1   -
+    p2   0   0   2   -
+    p3   0   1   2   h3
+    p4   1   0   2   h3
+    p5   1   1   2   -
+    p6   1   1   2   h0
+    p7   1   1   2   h2
+    p8   0   1   2   h0
+    p9   1   0   2   h1
+    p10  1   1   2   h0
+    p11  1   1   2   h1
+    """)
 
   quotas = [
     quota("c0", "0", 1, 2),
@@ -400,26 +405,44 @@ test "trades still even those chances out in a pool that's too large to settle" 
   }
 }
 
+// A minimum and a maximum for each of a category's values, from 0 up.
+fn numbered_quotas(category: Str, ranges: [(Int, Int)]) -> List<Quota> {
+  List.filled_by(ranges.size, value => quota(category, "{value}", ranges[value].0, ranges[value].1))
+}
+
 fn pool_of_22() -> Pool {
-  lines = [
-    "B 330030", "C 301111", "D 210130", "E 120020", "F 210020", "G 000111", "H 110011", "J 021031",
-    "K 130031", "L 120000", "M 000011", "N 000101", "O 301120", "P 031010", "Q 230011", "R 131131",
-    "S 200001", "T 201130", "U 220101", "V 230111", "W 331100", "X 020100",
-  ]
+  volunteers = volunteers_in("""
+    id  a  b  c  d  e  f
+    B   3  3  0  0  3  0
+    C   3  0  1  1  1  1
+    D   2  1  0  1  3  0
+    E   1  2  0  0  2  0
+    F   2  1  0  0  2  0
+    G   0  0  0  1  1  1
+    H   1  1  0  0  1  1
+    J   0  2  1  0  3  1
+    K   1  3  0  0  3  1
+    L   1  2  0  0  0  0
+    M   0  0  0  0  1  1
+    N   0  0  0  1  0  1
+    O   3  0  1  1  2  0
+    P   0  3  1  0  1  0
+    Q   2  3  0  0  1  1
+    R   1  3  1  1  3  1
+    S   2  0  0  0  0  1
+    T   2  0  1  1  3  0
+    U   2  2  0  1  0  1
+    V   2  3  0  1  1  1
+    W   3  3  1  1  0  0
+    X   0  2  0  1  0  0
+    """)
 
-  ranges = [
-    "4-6 0-2 3-5 2-3", "4-5 1-3 3-4 2-4", "7-8 5-6", "3-5 8-10", "4-5 3-5 1-3 1-3", "4-6 7-9",
-  ]
-  var volunteers = lines.map(line => Volunteer { id: line[..1], traits: Map() })
-  var quotas = List<Quota>()
-  for at, category in ["a", "b", "c", "d", "e", "f"] {
-    for person, line in lines { volunteers[person].traits[category] = line[at + 2..at + 3] }
-    for value, range in ranges[at].words().list() {
-      ends = range.split('-').filter_map(end => end.to_int())
-      quotas.push(quota(category, "{value}", ends[0], ends[1]))
-    }
-  }
-
+  var quotas = numbered_quotas("a", [(4, 6), (0, 2), (3, 5), (2, 3)])
+  quotas += numbered_quotas("b", [(4, 5), (1, 3), (3, 4), (2, 4)])
+  quotas += numbered_quotas("c", [(7, 8), (5, 6)])
+  quotas += numbered_quotas("d", [(3, 5), (8, 10)])
+  quotas += numbered_quotas("e", [(4, 5), (3, 5), (1, 3), (1, 3)])
+  quotas += numbered_quotas("f", [(4, 6), (7, 9)])
   Pool(volunteers, quotas, 13)
 }
 
@@ -913,29 +936,18 @@ test "under a cap, the order of signing up changes nothing" (seed: u32, cap: u8,
     == outcomes(pool, seed, 300, 20 * Int(budget), 299 - Int(cap))
 }
 
-// Two seats, with one for each gender, each age and each area. Ann and Bob are on the panel. Bob
-// and Cat have the household that's given.
-fn parish(household: Text? = none) -> Pool {
-  lines = [
-    "Ann woman young farm",
-    "Bob man old town",
-    "Cat woman young town",
-    "Di woman young town",
-    "Ed man young farm",
-    "Flo woman old town",
-    "Gus man old farm",
-  ]
-
-  volunteers = lines.map(line => {
-    words = line.words().map(word => "{word}")
-    traits: Map<Text, Text> =
-      Map.of_pairs([("gender", words[1]), ("age", words[2]), ("area", words[3])])
-    Volunteer {
-      id: words[0],
-      traits,
-      household: if words[0] is "Bob" | "Cat" { household } else { none },
-    }
-  })
+// Two seats, with one for each gender, each age and each area. Ann and Bob are on the panel.
+fn parish(home: Str = "-") -> Pool {
+  volunteers = volunteers_in("""
+    id   gender  age    area  household
+    Ann  woman   young  farm  -
+    Bob  man     old    town  {home}
+    Cat  woman   young  town  {home}
+    Di   woman   young  town  -
+    Ed   man     young  farm  -
+    Flo  woman   old    town  -
+    Gus  man     old    farm  -
+    """)
 
   Pool(volunteers, [quota("gender", "woman", 1, 1), quota("gender", "man", 1, 1)] + halves(2), 2)
 }
@@ -992,7 +1004,7 @@ test "the order of the waived names changes nothing, and nor does giving one twi
 }
 
 test "a waiver doesn't bend the households" {
-  pool = parish("the mill")
+  pool = parish("mill")
   expect_even_lot(tally(seed => replace_ann(pool, ["area"], seed)), ["Di: farm town"])
   expect replace_dropouts(pool, ["Ann", "Bob"], ["Ann", "Di"], 1, waived: [
     "area",
@@ -1058,7 +1070,7 @@ test "a slip in a waived name is reported after one in the ids, and before a ref
   is_exact = each(true, false)
   expect ask(is_exact, parish(), ["Ann", "Zed"], ["income"]) fails :unknown_volunteer("Zed")
   expect ask(is_exact, parish(), [], ["income"], ["Bob", "Bob"]) fails :repeated_member("Bob")
-  expect ask(is_exact, parish("the mill"), [], ["income"], ["Bob", "Cat"]) fails :unknown_category(
+  expect ask(is_exact, parish("mill"), [], ["income"], ["Bob", "Cat"]) fails :unknown_category(
     "income"
   )
 }

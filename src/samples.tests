@@ -10,6 +10,24 @@ pub fn quota(category: Str, value: Str, min: Int, max: Int) -> Quota {
   Quota { category, value, min, max }
 }
 
+// The table's first line names its columns: the id, each category, and perhaps "household", where a
+// dash is none.
+pub fn volunteers_in(table: Str) -> List<Volunteer> {
+  lines = table.lines().map(line => line.words().map(word => "{word}"))
+  lines[1..].map(cells => {
+    var volunteer = Volunteer { id: cells[0], traits: Map() }
+    for at in 1..cells.size {
+      if lines[0][at] != "household" {
+        volunteer.traits[lines[0][at]] = cells[at]
+      } else if cells[at] != "-" {
+        volunteer.household = cells[at]
+      }
+    }
+
+    volunteer
+  })
+}
+
 // Ann and Bob live together.
 pub fn villagers() -> List<Volunteer> {
   [
@@ -53,15 +71,16 @@ pub fn hamlet(household: Text? = none) -> Pool {
 
 // Every panel of three has Ann or Bea, and Gus can only sit with both.
 pub fn trio_pool() -> Pool {
-  lines = [
-    "Ann young women", "Bea young women", "Cat old women", "Di old women", "Ed young men",
-    "Fred young men", "Gus old men",
-  ]
-
-  volunteers = lines.map(line => {
-    words = line.words().map(word => "{word}")
-    Volunteer { id: words[0], traits: Map.of_pairs([("age", words[1]), ("sex", words[2])]) }
-  })
+  volunteers = volunteers_in("""
+    id    age    sex
+    Ann   young  women
+    Bea   young  women
+    Cat   old    women
+    Di    old    women
+    Ed    young  men
+    Fred  young  men
+    Gus   old    men
+    """)
 
   quotas = [
     quota("age", "old", 0, 1),
