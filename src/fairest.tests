@@ -28,6 +28,26 @@ pub fn least_cap(panels: [List<Size>]) -> F64 {
   1.0 / maximize(panels.map(_ => 1.0), rows, people.map(_ => 1.0)).0.sum()
 }
 
+// Whether some lottery keeps to the cap, and gives the floor to everyone who's on a panel. It tries
+// every way to give out the numbers that are left among these panels.
+pub fn can_reach(
+  panels: [List<Size>],
+  left: Int,
+  floor: Int,
+  cap: Int,
+  chances: Map<Size, Int>,
+) -> Bool {
+  if chances.any((_, chance) => chance > cap or chance + left < floor) { return false }
+  if left == 0 { return true }
+  for at, members in panels {
+    var after = copy chances
+    for person in members { after.increment(person) }
+    if can_reach(panels[at..], left - 1, floor, cap, after) { return true }
+  }
+
+  false
+}
+
 fn seats_of(person: Size, panels: [List<Size>]) -> List<F64> {
   panels.map(panel => if panel.has(person) { 1.0 } else { 0.0 })
 }

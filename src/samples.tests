@@ -92,6 +92,58 @@ pub fn trio_pool() -> Pool {
   Pool(volunteers, quotas, 3)
 }
 
+// Every panel has two of A to D, and one with I, J or K has three. So a cap of half the numbers
+// would leave those three nothing.
+pub fn pool_of_11() -> Pool {
+  groups = [
+    ("ABCD", "young", "town"),
+    ("EF", "young", "farm"),
+    ("GH", "old", "town"),
+    ("IJK", "old", "farm"),
+  ]
+  var people = List<Volunteer>()
+  for (ids, age, area) in groups {
+    for id in ids.chars {
+      people.push(resident("{id}", age, area, if id is 'D' | 'K' { "mill" } else { none }))
+    }
+  }
+
+  quotas = [
+    quota("age", "young", 3, 3),
+    quota("age", "old", 1, 1),
+    quota("area", "town", 3, 3),
+    quota("area", "farm", 1, 1),
+  ]
+
+  Pool(people, quotas, 4)
+}
+
+// Two seats have to bring the skills a, b and c once each. Every panel has just one of the twelve
+// volunteers with two skills or none, though halves of four of them would also add up.
+pub fn pairs_pool() -> Pool {
+  scarce = ["abc", "a", "b", "c"]
+  plentiful = ["", "ab", "bc", "ac"].flat_map(skills => ["{skills}1", "{skills}2", "{skills}3"])
+  volunteers = (scarce.map(id => "{id}") + plentiful).map(id => {
+    Volunteer { id, traits: Map.of(["a", "b", "c"], skill => ("{skill}", "{id.contains(skill)}")) }
+  })
+
+  quotas =
+    ["a", "b", "c"].flat_map(skill => [quota(skill, "true", 1, 1), quota(skill, "false", 1, 1)])
+  Pool(volunteers, quotas, 2)
+}
+
+// The panels are ACE, ADF, BCF and BDE. Equal chances take a quarter of the numbers for each.
+pub fn quarters_pool() -> Pool {
+  var volunteers = ["A", "B", "C", "D", "E", "F"].map(id => Volunteer { id, traits: Map() })
+  var quotas = List<Quota>()
+  for club in ["AB", "CD", "EF", "BDF", "BCE", "ADE", "ACF"] {
+    for edit person in volunteers { person.traits[club] = "{club.contains(person.id)}" }
+    quotas += [quota(club, "true", 0, club.size - 1), quota(club, "false", 0, 3)]
+  }
+
+  Pool(volunteers, quotas, 3)
+}
+
 // A pool that's small enough to list every panel of. Its quotas are set around the counts of its
 // first few volunteers, so that they're often tight and usually possible.
 pub fn small_pool(seed: Int) -> Pool {
