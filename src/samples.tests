@@ -92,6 +92,20 @@ pub fn trio_pool() -> Pool {
   Pool(volunteers, quotas, 3)
 }
 
+// Three seats, of which the young A and B have one or two, and so do the old C, D and E.
+pub fn pool_of_5() -> Pool {
+  volunteers = volunteers_in("""
+    id  age
+    A   young
+    B   young
+    C   old
+    D   old
+    E   old
+    """)
+
+  Pool(volunteers, [quota("age", "young", 1, 2), quota("age", "old", 1, 2)], 3)
+}
+
 // Every panel has two of A to D, and one with I, J or K has three. So a cap of half the numbers
 // would leave those three nothing.
 pub fn pool_of_11() -> Pool {

@@ -1,5 +1,5 @@
 // Checks of a lottery that several files share.
-import sortition { Lottery, Pool }
+import sortition { Lottery, Pool, build_lottery, default_budget }
 
 // This reads the rules from SPEC.md again, and calls nothing of the package's.
 fn follows_the_rules(pool: Pool, members: [Text]) -> Bool {
@@ -46,4 +46,15 @@ fn expect_like_chances_for_like_people(lottery: Lottery) {
 
 pub fn lowest_chance(lottery: Lottery) -> Int {
   lottery.chances.values().filter(chance => chance > 0).min() else panic("someone has a chance")
+}
+
+// The list as it might be printed, with a line such as "0-4 A B" for each panel.
+pub fn listing(lottery: Lottery) -> List<Text> {
+  lottery.panels.map(panel => "{panel.first_number}-{panel.last_number} {panel.members.join(" ")}")
+}
+
+// What the organizers are told, where there's no lottery.
+pub fn failure_of(pool: Pool, budget: Size = default_budget) -> Text {
+  _ = build_lottery(pool, 1, budget: budget) catch e { return "{e}" }
+  panic("there's a lottery")
 }

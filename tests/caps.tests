@@ -9,7 +9,7 @@ import ../src/samples {
   crowded_pool, every_panel, halves, hamlet, pairs_pool, pool_of_11, quarters_pool, quota, resident,
   skills_pool, small_pool, trio_pool,
 }
-import ./audit { audit, lowest_chance }
+import ./audit { audit, listing, lowest_chance }
 
 // Caps that are met.
 
@@ -50,7 +50,29 @@ test "the least cap that can be met is met exactly" {
   expect lottery.chances.values() == [5000, 5000, 5000, 1250, 1250, 1250, 1250]
 }
 
+test "a capped list keeps to the cap, and shares what's left evenly" {
+  lottery = build_lottery(pool_of_11(), 1, numbers: 10, cap: 7)
+  expect listing(lottery) == [
+    "0-1 A B C K", "2-2 B C E G", "3-3 C D F H", "4-4 A C D I", "5-5 A B D I", "6-6 A D E H",
+    "7-7 A D F G", "8-9 B C D J",
+  ]
+
+  expect lottery.chances.values() == [6, 6, 7, 7] + [2].repeat(7) and lottery.ceiling == 2
+}
+
 // Those whom a cap squeezes out.
+
+test "those who are squeezed out are told that it's the cap, and have to be named" {
+  lottery = build_lottery(pool_of_11(), 1, numbers: 10, cap: 5)
+  expect lottery.chances.values() == [5].repeat(8) + [0, 0, 0] and lottery.ceiling == 0
+  expect lottery.left_out.keys() == ["I", "J", "K"]
+  for _, reason in lottery.left_out {
+    expect reason.explanation == "they fit a valid panel, but the cap leaves no room for everyone"
+  }
+
+  expect ("{lottery.draw(0)}" catch e { "{e}" })
+    == "I has no chance, and has to be named before the draw"
+}
 
 test "someone whom the cap squeezes out is named before the draw, and may still be a replacement" {
   lottery = build_lottery(trio_pool(), each(1, 2, 3), cap: 5000)

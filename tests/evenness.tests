@@ -2,7 +2,7 @@
 import sortition { Lottery, Pool, Quota, Volunteer, build_lottery }
 import ../src/fairest { can_reach, fairest_shares, least_cap }
 import ../src/samples {
-  crowded_pool, every_panel, pairs_pool, quarters_pool, quota, resident, small_pool, tangled_pool,
+  crowded_pool, every_panel, pairs_pool, pool_of_5, quarters_pool, quota, small_pool, tangled_pool,
   town, village, volunteers_in,
 }
 import ./audit { audit, lowest_chance }
@@ -17,12 +17,9 @@ test "the village's chances are as even as its quotas allow" {
 
 test "where all the chances can be equal, they are" {
   set_time_limit(120s)
-  young = ["A", "B"].map(id => resident(id, "young", "town"))
-  people = young + ["C", "D", "E"].map(id => resident(id, "old", "town"))
-  pool = Pool(people, [quota("age", "young", 1, 2), quota("age", "old", 1, 2)], 3)
   numbers = each(5, 10, 100, 10_000)
   for seed in 1..=100 {
-    expect build_lottery(pool, seed, numbers).chances.values() == [numbers * 3 / 5; 5]
+    expect build_lottery(pool_of_5(), seed, numbers).chances.values() == [numbers * 3 / 5; 5]
   }
 }
 

@@ -1,6 +1,9 @@
-// Pools that have no valid panel.
+// Pools that have no valid panel, and what a lottery says when it fails.
 import sortition { Pool, Quota, build_lottery, default_budget }
-import ../src/samples { every_panel, quota, skills_pool, small_pool, village_quotas, villagers }
+import ../src/samples {
+  every_panel, pool_of_5, quota, skills_pool, small_pool, village_quotas, villagers,
+}
+import ./audit { failure_of }
 
 test "an impossible pool fails with the quotas that conflict" {
   young = quota("age", "young", 2, 2)
@@ -8,6 +11,15 @@ test "an impossible pool fails with the quotas that conflict" {
   quotas = [young, quota("age", "old", 0, 3), quota("area", "town", 0, 3), no_farms]
   expect build_lottery(Pool(villagers(), quotas, 3), 1) fails :impossible([young, no_farms])
   expect build_lottery(skills_pool(5), 1) fails :impossible([_, _, _])
+}
+
+test "a lottery that fails says which quota is at fault, or that the budget ran out" {
+  quotas = [quota("age", "young", 3, 3), quota("age", "old", 0, 2)]
+  expect failure_of(Pool(pool_of_5().volunteers.values(), quotas, 3))
+    == "no panel of this size, with one person from a household, has 3 to 3 with age=young"
+  expect failure_of(pool_of_5(), budget: 0)
+    == "the search budget ran out before a valid panel, or a lottery within the cap, was found or "
+      + "ruled out"
 }
 
 test "too few households is impossible whatever the quotas" {

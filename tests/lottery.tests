@@ -2,11 +2,29 @@
 import random
 import sortition { Pool, Quota, Reason, Volunteer, build_lottery }
 import ../src/samples {
-  every_panel, quota, resident, skills_pool, small_pool, village, village_quotas, villagers,
+  every_panel, pool_of_5, quota, resident, skills_pool, small_pool, village, village_quotas,
+  villagers,
 }
-import ./audit { audit, lowest_chance }
+import ./audit { audit, listing, lowest_chance }
 
 // The list.
+
+test "the list gives each panel a range of the numbers, and no other number can be drawn" {
+  lottery = build_lottery(pool_of_5(), 1, numbers: 10)
+  expect listing(lottery) == ["0-1 A D E", "2-3 A B E", "4-5 A C E", "6-9 B C D"]
+  expect ("{lottery.draw(10)}" catch e { "{e}" }) == "10 isn't one of the numbers 0 to 9"
+}
+
+test "a trait that has no quotas doesn't change the list" {
+  plain = pool_of_5()
+  var volunteers = plain.volunteers.values()
+  for edit person in volunteers {
+    if person.id is "A" | "C" { person.traits["job"] = "baker" }
+  }
+
+  expect build_lottery(Pool(volunteers, plain.quotas, 3), 1, numbers: 10).panels
+    == build_lottery(plain, 1, numbers: 10).panels
+}
 
 test "a panel's members are in the pool's order, whatever their ids" {
   pool = Pool(villagers()[1..].reversed(), [], 5)
