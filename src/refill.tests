@@ -190,59 +190,72 @@ fn seats_outside(pool: Pool, quota: Quota, members: [Text]) -> Int {
   max(quota.min - count, 0) + max(count - quota.max, 0)
 }
 
-test "no other refill of a small pool comes closer" {
-  for seed in 0..300 {
-    pool = small_pool(seed)
-    ids = pool.volunteers.keys()
-    without_quotas = Pool(pool.volunteers.values(), [], pool.panel_size)
-    panels = every_panel(without_quotas).map(panel => panel.map(person => ids[person]))
-    members = panels.first() else continue
-    dropouts = members.first_items(1 + seed % 3)
-    stayers = members[dropouts.size..]
-    rivals = panels.filter(panel => {
-      stayers.all(id => panel.has(id))
-        and not dropouts.any(id => panel.has(id))
-        and panel.all(id => stayers.has(id) or not is_in_a_quota_of_0(pool, id))
-    })
-
-    match rivals.map(panel => seats_missed(pool, panel)).min() {
-      some(least) => expect seats_missed(pool, closest(pool, members, dropouts).members) == least
-      none => expect closest(pool, members, dropouts) fails :impossible
-    }
-  }
-}
-
 fn is_in_a_quota_of_0(pool: Pool, id: Text) -> Bool {
   pool.quotas.any(quota => {
     quota.max == 0 and pool.volunteers[id].traits[quota.category] == quota.value
   })
 }
 
+// Every panel that follows the rules apart from the quotas.
+fn every_full_panel(pool: Pool) -> List<List<Text>> {
+  ids = pool.volunteers.keys()
+  without_quotas = Pool(pool.volunteers.values(), [], pool.panel_size)
+  every_panel(without_quotas).map(panel => panel.map(person => ids[person]))
+}
+
+// Every full panel that keeps those who stay and has nobody who withdrew, with its ids sorted. The
+// rivals are those that also bring in nobody whom a quota bars.
+data Refills { all: List<List<Text>>, rivals: List<List<Text>> }
+
+fn every_refill(pool: Pool, members: [Text], withdrawn: [Text]) -> Refills {
+  stayers = members.filter(id => not withdrawn.has(id))
+  all = every_full_panel(pool)
+    .filter(panel => stayers.all(id => panel.has(id)) and not withdrawn.any(id => panel.has(id)))
+    .map(panel => panel.sorted())
+  rivals = all.filter(panel => panel.all(id => stayers.has(id) or not is_in_a_quota_of_0(pool, id)))
+  Refills { all, rivals }
+}
+
+// Any members, who needn't make a valid panel or a full one, and any who have withdrawn.
+fn drawn_request(pool: Pool, edit rng: random.Rng) -> (List<Text>, List<Text>) {
+  ids = pool.volunteers.keys()
+  var shuffled = copy ids
+  rng.shuffle(edit shuffled)
+  members = shuffled.first_items(rng.between(0, pool.panel_size))
+  (members, ids.filter(_ => rng.chance(0.2)))
+}
+
+test "no other refill of a small pool comes closer" {
+  for seed in 0..300 {
+    pool = small_pool(seed)
+    members = every_full_panel(pool).first() else continue
+    dropouts = members.first_items(1 + seed % 3)
+    match every_refill(pool, members, dropouts).rivals
+        .map(panel => seats_missed(pool, panel))
+        .min() {
+      some(least) => expect seats_missed(pool, closest(pool, members, dropouts).members) == least
+      none => expect closest(pool, members, dropouts) fails :impossible
+    }
+  }
+}
+
 test "whoever was on the panel, the closest refill is the closest that brings in nobody barred" {
   var barred_stayers = 0, made_impossible = 0, made_further = 0
   for seed in 0..1000 {
     pool = small_pool(seed)
-    ids = pool.volunteers.keys()
-    var rng = random.new(seed), shuffled = copy ids
-    rng.shuffle(edit shuffled)
-    members = shuffled.first_items(rng.between(0, pool.panel_size))
-    withdrawn = ids.filter(_ => rng.chance(0.2))
-    stayers = members.filter(id => not withdrawn.has(id))
-    if stayers.any(id => is_in_a_quota_of_0(pool, id)) { barred_stayers += 1 }
+    var rng = random.new(seed)
+    (members, withdrawn) = drawn_request(pool, edit rng)
+    if members.any(id => not withdrawn.has(id) and is_in_a_quota_of_0(pool, id)) {
+      barred_stayers += 1
+    }
 
-    without_quotas = Pool(pool.volunteers.values(), [], pool.panel_size)
-    refills = every_panel(without_quotas)
-      .map(panel => panel.map(person => ids[person]).sorted())
-      .filter(panel => stayers.all(id => panel.has(id)) and not withdrawn.any(id => panel.has(id)))
-    rivals =
-      refills.filter(panel => panel.all(id => stayers.has(id) or not is_in_a_quota_of_0(pool, id)))
-
+    Refills { all, rivals } = every_refill(pool, members, withdrawn)
     if rivals.map(panel => seats_missed(pool, panel)).min() is some(least) {
-      if refills.any(panel => seats_missed(pool, panel) < least) { made_further += 1 }
+      if all.any(panel => seats_missed(pool, panel) < least) { made_further += 1 }
       after = closest(pool, members, withdrawn, seed).members
       expect rivals.has(after.sorted()) and seats_missed(pool, after) == least
     } else {
-      if not refills.is_empty() { made_impossible += 1 }
+      if not all.is_empty() { made_impossible += 1 }
       expect closest(pool, members, withdrawn, seed) fails :impossible
     }
   }
@@ -327,24 +340,15 @@ test "with any waiver, each kind of refill is as good as any that brings in nobo
   var exact_by_waiver = 0, still_missing = 0, impossible_by_bar = 0
   for seed in 0..1500 {
     pool = small_pool(seed)
-    ids = pool.volunteers.keys()
-    var rng = random.new(seed), shuffled = copy ids
-    rng.shuffle(edit shuffled)
-    members = shuffled.first_items(rng.between(0, pool.panel_size))
-    withdrawn = ids.filter(_ => rng.chance(0.2))
+    var rng = random.new(seed)
+    (members, withdrawn) = drawn_request(pool, edit rng)
     waived = categories_of(pool).filter(_ => rng.chance(0.5))
-    stayers = members.filter(id => not withdrawn.has(id))
-
-    refills = every_panel(Pool(pool.volunteers.values(), [], pool.panel_size))
-      .map(panel => panel.map(person => ids[person]).sorted())
-      .filter(panel => stayers.all(id => panel.has(id)) and not withdrawn.any(id => panel.has(id)))
-    rivals =
-      refills.filter(panel => panel.all(id => stayers.has(id) or not is_in_a_quota_of_0(pool, id)))
+    Refills { all, rivals } = every_refill(pool, members, withdrawn)
     least = rivals.map(panel => seats_missed(pool, panel, waived)).min()
 
     if least == 0 {
       if rivals.all(panel => seats_missed(pool, panel) > 0) { exact_by_waiver += 1 }
-    } else if refills.any(panel => seats_missed(pool, panel, waived) == 0) {
+    } else if all.any(panel => seats_missed(pool, panel, waived) == 0) {
       impossible_by_bar += 1
     } else if least is not none and not waived.is_empty() {
       still_missing += 1
