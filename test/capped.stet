@@ -1,9 +1,6 @@
 // Caps the chances in a town of 1,700, where a few would otherwise be on most panels.
 import sortition { Lottery, Pool, Quota, Volunteer }
-
-fn check(holds: Bool, what: Str) {
-  if not holds { panic("it isn't so that {what}") }
-}
+import ./check { check }
 
 // The young and the farms each get half of 110 seats, and few volunteers are either. Each id starts
 // with its group.

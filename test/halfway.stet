@@ -2,10 +2,7 @@
 // numbers.
 import random
 import sortition { Pool, Quota, Volunteer }
-
-fn check(holds: Bool, what: Str) {
-  if not holds { panic("it isn't so that {what}") }
-}
+import ./check { check }
 
 fn figure_for(pool: Pool, cap: Int) -> Int {
   _ = sortition.build_lottery(pool, 1, cap: cap) catch :cap_too_low(least) { return least }

@@ -1,6 +1,7 @@
 // Runs a pool the size of a national assembly's through the built package, as a user would.
 import random
 import sortition { Pool, Quota, Volunteer }
+import ./check { check }
 
 const volunteer_count = 2000
 const panel_size = 110
@@ -29,10 +30,6 @@ fn lopsided_pool() -> Pool {
   }
 
   Pool(volunteers, quotas, panel_size)
-}
-
-fn check(holds: Bool, what: Str) {
-  if not holds { panic("it isn't so that {what}") }
 }
 
 fn main() {

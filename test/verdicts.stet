@@ -3,6 +3,7 @@
 // argument, and leave the answer as :search_ran_out.
 import random
 import sortition { Pool, Quota, Volunteer }
+import ./check { check }
 
 const volunteer_count = 10_000
 const panel_size = 210
@@ -46,10 +47,6 @@ fn farmers_at_least(seats: Int) -> Quota {
 
 fn rural_at_most(seats: Int) -> Quota {
   Quota { category: "rural", value: "true", min: 0, max: seats }
-}
-
-fn check(holds: Bool, what: Str) {
-  if not holds { panic("it isn't so that {what}") }
 }
 
 fn check_conflict() {
