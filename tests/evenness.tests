@@ -208,6 +208,12 @@ test "a chance is raised even where the panel that it needs is hard to come by" 
   expect_fairest_chances(crowded_pool(2146), each(121, 317, 382))
 }
 
+test "the pools that are hard to trade are settled as fairly" {
+  set_time_limit(120s)
+  seed = each(6158, 1987, 12790, 13222)
+  expect_fairest_chances(crowded_pool(seed), seed)
+}
+
 // A minimum and a maximum for each of a category's values, from 0 up.
 fn numbered_quotas(category: Str, ranges: [(Int, Int)]) -> List<Quota> {
   List.filled_by(ranges.size, value => quota(category, "{value}", ranges[value].0, ranges[value].1))
@@ -287,19 +293,22 @@ fn padded(pool: Pool) -> Pool {
 test "trades still even those chances out in a pool that's too large to settle" {
   set_time_limit(120s)
   for seed in 0..20 { expect_fairest_chances(padded(knotted_pool()), seed) }
-  for seed in [4616, 6158, 2146, 1987, 12790, 13222] {
-    expect_fairest_chances(padded(crowded_pool(seed)), seed)
-  }
+  for seed in [4616, 2146] { expect_fairest_chances(padded(crowded_pool(seed)), seed) }
 }
 
+// In the first pool, a chance ends 21 short unless the numbers that rounding leaves are weighed
+// again.
 test "a trade isn't lost where its weights are seldom whole" {
   set_time_limit(120s)
-  expect_fairest_chances(crowded_pool(6158), 6158)
+  seed = each(2725, 6158)
+  expect_fairest_chances(padded(crowded_pool(seed)), seed)
 }
 
+// In the first two pools, a chance ends 16 and 299 short if the trades are thrown away.
 test "finished trades are kept, even where a middling chance ends a few numbers lower" {
+  set_time_limit(120s)
   seed = each(1987, 12790, 13222)
-  expect_fairest_chances(crowded_pool(seed), seed)
+  expect_fairest_chances(padded(crowded_pool(seed)), seed)
 }
 
 test "a larger budget doesn't undo the fair chances that a small one reaches" {
