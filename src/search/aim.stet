@@ -1,4 +1,5 @@
 // What one more of the lottery's numbers is worth to each person, which steers the weights.
+import ./moves { outweighs }
 
 // Added to a chance before dividing by it. It's small so that a first number outweighs any other.
 const nudge = 1e-3
@@ -56,9 +57,7 @@ fn Aim.next_number_pays(self, chances: [Int], gainers: [Size], losers: [Size], m
   greatest = (gains + losses).max() else return false
   gain = gains.sum(need => @worth(need, greatest))
   loss = losses.sum(need => @worth(need, greatest))
-
-  // A tie that's rounded up mustn't count, or a number could go back and forth.
-  gain > loss * (1.0 + 1e-13)
+  outweighs(gain, loss)
 }
 
 // Both lists are in ascending order.

@@ -2,21 +2,14 @@
 import random { Rng }
 import ./aim { Aim }
 import ./alike { even_out }
-import ./budget { Budget }
+import ./budget { Budget, steps_for }
 import ./finder { find_panel, usual_steps }
 import ./lower { lower_to_cap }
 import ./mix { Mix }
 import ./model { Model, Terms }
+import ./moves { least_noise, least_price, reweighings_per_round, top_price }
 import ./settle { settle, steps_to_settle }
 import ./trade { steps_to_save, trade_up }
-
-// Moving numbers between listed panels costs far less than finding a new one.
-const reweighings_per_round = 30
-
-// The solver can't weigh prices that are much further apart than these, so each round works on the
-// people whose need is near one focus, where the price is 1.
-const top_price = 1e6
-const least_price = 1e-7
 
 // With this sharpness, the lowest chance in a move decides it.
 const sharpest: i32 = 1 << 20
@@ -151,7 +144,8 @@ fn pursue(model: Model, edit mix: Mix, aim: Aim, edit rng: Rng, edit budget: Bud
   }
 }
 
-// The greatest need half of the time, and otherwise anyone's.
+// Prices can't span every need, so each round works on the people whose need is near one focus,
+// where the price is 1. It's the greatest need half of the time, and otherwise anyone's.
 fn pick_focus(mix: Mix, aim: Aim, edit rng: Rng) -> F64 {
   needs = aim.needs(mix.chances).filter(need => need > 0.0)
   focus = if rng.chance(0.5) { needs.max() } else { rng.choice(needs) }
@@ -177,10 +171,8 @@ fn extremes(mix: Mix, aim: Aim, focus: F64) -> Extremes {
 }
 
 fn reweigh(edit mix: Mix, aim: Aim, focus: F64, edit budget: Budget) -> Bool {
-  // A step of the solver takes as long as adding up some 20 prices for each person.
   seats = mix.entries.sum(entry => entry.members.size)
-  budget.charge(1 + seats / (20 * mix.chances.size))
-
+  budget.charge(steps_for(seats, mix.chances.size))
   Extremes { worst, best } = extremes(mix, aim, focus)
   try_move(edit mix, aim, worst, mix.entries[best].members)
 }
@@ -198,7 +190,7 @@ fn prices_to_improve(mix: Mix, aim: Aim, focus: F64, from: Size, edit rng: Rng) 
   // The noise breaks ties, and is well below what one more number would do to a price.
   for person, chance in mix.chances {
     fall = prices[person] * min(F64(aim.sharpness) / F64(chance + 1), 1.0)
-    prices[person] += rng.float() * (fall / 10.0 + least_price / 100.0)
+    prices[person] += rng.float() * (fall / 10.0 + least_noise)
   }
 
   prices

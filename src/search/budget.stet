@@ -1,6 +1,13 @@
 // The search counts steps and not seconds, so that its answer is the same on any machine. A step is
 // about one pass over the volunteers.
 
+// A step takes as long as going over this many figures for each volunteer, such as prices that are
+// added up or entries of a matrix.
+const figures_per_person = 20
+
+// What it costs to go over this many figures, in a pool of this many people.
+pub fn steps_for(figures: Int, people: Size) -> Int { 1 + figures / (figures_per_person * people) }
+
 pub type Budget { pub readonly left: Int } where left >= 0
 
 pub fn Budget.new(steps: Int) -> Budget {

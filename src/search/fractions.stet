@@ -2,7 +2,7 @@
 import math
 import random { Rng }
 import ../evidence/argument { Bound }
-import ./budget { Budget }
+import ./budget { Budget, steps_for }
 import ./cover { Standing }
 import ./model { Model }
 import ./simplex { Obstacle, Outcome, Program, Simplex, sum_rows, tolerance }
@@ -151,8 +151,8 @@ fn Fractions.solve(
   prices = program.choices.map(_ => rng.float())
   var simplex = Simplex(program, capacities, totals, prices, prices.map(_ => true))
 
-  // Some 20 of the matrix's entries make a person's part of a step.
-  steps = 1 + @watched.size * totals.size / (20 * model.people.size)
+  // A pivot costs more for the households' rows of the matrix.
+  steps = steps_for(@watched.size * totals.size, model.people.size)
   budget.in_units(steps, (edit pivots) => simplex.solve(program, edit pivots))
 }
 

@@ -5,13 +5,11 @@
 // the total.
 import random { Rng }
 import ./alike { even_out }
-import ./budget { Budget }
+import ./budget { Budget, steps_for }
 import ./finder { find_panel, usual_steps }
 import ./mix { Entry, Mix }
 import ./model { Model, Terms }
-
-// Moving numbers between listed panels costs far less than finding a new one.
-const reweighings_per_round = 30
+import ./moves { least_noise, least_price, outweighs, reweighings_per_round, top_price }
 
 // The strain of a number falls by this power of e, from the highest chance down to the cap. Whole
 // numbers jam where that's too steep, so the fall is spread over at least one part in so many of
@@ -23,10 +21,6 @@ const gentlest_part = 100
 // nowhere.
 const urgency_growth = 1.005
 const urgency_decay = 0.999
-
-// The solver can't weigh prices that are much further apart than these.
-const top_urgency = 1e6
-const least_price = 1e-7
 
 // A round is idle if it ends with no fewer numbers above the cap than an earlier one did. Nobody
 // loses their last number until this many in a row have been.
@@ -61,8 +55,7 @@ pub fn lower_to_cap(
     if load.highest <= cap { break }
     if idle_rounds >= 500 + mix.entries.size or budget.is_spent() { return false }
 
-    // A step of the solver takes as long as adding up some 20 strains for each person.
-    budget.charge(1 + mix.entries.size * model.panel_size / (20 * model.people.size))
+    budget.charge(steps_for(mix.entries.size * model.panel_size, model.people.size))
     (worst, best) = load.extremes(model, mix)
     reweighings += 1
     if reweighings <= reweighings_per_round
@@ -121,7 +114,7 @@ fn Load.excess(self, kind: Size) -> Int { max(@totals[kind] - @sizes[kind] * @ca
 fn Load.next_urgencies(self) -> List<F64> {
   List.filled_by(@urgencies.size, kind => {
     if @excess(kind) > 0 {
-      min(@urgencies[kind] * urgency_growth, top_urgency)
+      min(@urgencies[kind] * urgency_growth, top_price)
     } else {
       1.0 + (@urgencies[kind] - 1.0) * urgency_decay
     }
@@ -146,9 +139,7 @@ fn Load.prices_to_relieve(self, model: Model, members: [Size], edit rng: Rng) ->
     prices[person] = least_price - @strain(model.people[person].kind, 0)
   }
 
-  for edit price in prices {
-    price += rng.float() * (price.abs() / 1000.0 + least_price / 100.0)
-  }
+  for edit price in prices { price += rng.float() * (price.abs() / 1000.0 + least_noise) }
 
   prices
 }
@@ -180,6 +171,5 @@ fn Load.next_number_eases(self, changes: Map<Size, Int>, moved: Int) -> Bool {
     for seat in 0..-seats { eased += @strain(kind, moved * seats - seat) }
   }
 
-  // A tie that's rounded up mustn't count, or a number could go back and forth.
-  eased > added * (1.0 + 1e-13)
+  outweighs(eased, added)
 }

@@ -1,7 +1,7 @@
 // Shares the numbers among known panels, as a linear program. Each row is some people, whose seats
 // have to come to between a floor and a cap.
 import random { Rng }
-import ./budget { Budget }
+import ./budget { Budget, steps_for }
 import ./mix { Entry, Mix }
 import ./model { Model }
 import ./simplex { Choice, Group, Obstacle, Outcome, Program, Simplex }
@@ -81,10 +81,9 @@ pub fn weigh(
   }
 }
 
-// A pivot goes over the matrix and every panel, and some 20 of those entries make a person's part
-// of a step.
+// A pivot goes over the matrix and every panel.
 pub fn pivot_steps(model: Model, rows: Size, panels: Size) -> Int {
-  1 + (rows * rows + panels * model.panel_size) / model.people.size / 20
+  steps_for(rows * rows + panels * model.panel_size, model.people.size)
 }
 
 // The whole numbers in the panels' weights, or if there are none, one for the heaviest panel.
