@@ -101,21 +101,24 @@ pub fn find_panel_above(
     else find_panel_above(model, without_next, prices, least, edit budget)
 }
 
-// The same, for prices that differ only by noise among people of one kind. If there's no such
-// panel, it returns the argument for a bound on their total.
+// A panel whose total price is above some figure, or the argument that no panel's is.
+pub type Pricing = above(List<Size>) | bounded(Argument) | undecided
+
+// Looks for a panel whose total price is above `least`, and argues for that bound if there's none.
+// It passes over a whole kind at once, so people of one kind need prices that differ only by noise.
 pub fn find_or_bound(
   model: Model,
   terms: Terms,
   prices: [F64],
   least: F64,
   edit budget: Budget,
-) -> Finding {
+) -> Pricing {
   var decisions = List<Decision>(), argument = Argument()
   loop {
     match dive(model, terms, prices, least, edit decisions, edit argument, edit budget) {
-      :whole(members) => return :found(members)
+      :whole(members) => return :above(members)
       :unfinished => return :undecided
-      :dead_end(_) => if not go_back(edit decisions) { return :impossible(argument) }
+      :dead_end(_) => if not go_back(edit decisions) { return :bounded(argument) }
     }
   }
 }

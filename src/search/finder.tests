@@ -69,11 +69,11 @@ test "it finds a panel above a total if there's one, and otherwise shows the hig
   panels = every_panel(pool)
   best = panels.map(members => members.sum(person => prices[person])).max() else return
 
-  expect find_or_bound(model, Terms {}, noisy, best - 0.1, edit budget) is :found(members)
+  expect find_or_bound(model, Terms {}, noisy, best - 0.1, edit budget) is :above(members)
     and panels.has(members)
     and members.sum(person => prices[person]) == best
 
-  :impossible(argument) = find_or_bound(model, Terms {}, noisy, best + 1e-7, edit budget)
+  :bounded(argument) = find_or_bound(model, Terms {}, noisy, best + 1e-7, edit budget)
     else panic("no panel is above the best")
   tariff = model.bound(prices, argument).tariff(Rules(pool, pool.quotas), Case {})
     else panic("the argument holds")

@@ -137,8 +137,8 @@ fn Kinds.weigh(
     best = totals.max() else panic("a panel is known")
     noisy = prices.map(price => price + noise * rng.float())
     match find_or_bound(model, @terms, noisy, best + tolerance, edit budget) {
-      :found(members) => @known.push(members)
-      :impossible(argument) => return :blocked(model.bound(prices, argument))
+      :above(members) => @known.push(members)
+      :bounded(argument) => return :blocked(model.bound(prices, argument))
       :undecided => return :unfinished
     }
   }
