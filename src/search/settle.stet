@@ -34,7 +34,7 @@ pub fn steps_to_settle(model: Model, budget: Budget) -> Int {
 // Returns none if the pool is too large, or the budget too small. The start has to be within the
 // cap. The result is too, its lowest chance is no lower, and it leaves out nobody new.
 pub fn settle(model: Model, start: Mix, cap: Int, edit rng: Rng, edit budget: Budget) -> Mix? {
-  var panels = Panels(try Catalog.of(model, edit budget), start.entries[0].members)
+  var panels = Panels(model, try Catalog.of(model, edit budget), start.entries[0].members)
   fair = try Fair.of(model, edit panels, start.numbers(), cap, edit rng, edit budget)
   var mix = fair.round(model, edit panels, start, edit rng, edit budget) else copy start
   fair.raise_each(model, edit panels, edit mix, edit rng, edit budget)

@@ -6,23 +6,18 @@ import ./catalog { Catalog }
 import ./fractions { Filling, Squeeze }
 import ./mix { Entry, Mix }
 import ./model { Model }
-import ./weigh { Band, Wants, weigh }
-
-// A panel whose total price leads by less than this is taken as tied.
-const least_lead = 1e-9
+import ./weigh { Band, Blockage, Wants, Weigher }
 
 // How many numbers may be moved to mend one rounding, before another is tried.
 const moves_per_try = 300
 
-// The known panels are the few that are weighed. Others join them from the catalog as needed.
-pub type Panels { pub readonly catalog: Catalog, known: List<List<Size>> }
-
-// A solution has a part of the numbers for each known panel, maybe in fractions.
-type Weighing = solved(List<F64>) | blocked(Squeeze) | unfinished
+// Only a few panels are weighed. Others join them from the catalog as needed.
+pub type Panels { pub readonly catalog: Frozen<Catalog>, weigher: Weigher }
 
 // `first` is any valid panel.
-pub fn Panels.new(take catalog: Catalog, first: [Size]) -> Panels {
-  Panels { catalog, known: [first] }
+pub fn Panels.new(model: Model, take catalog: Catalog, first: [Size]) -> Panels {
+  listed = Frozen.of(catalog)
+  Panels { catalog: listed, weigher: Weigher(model.everyone(), [first], :listed(listed)) }
 }
 
 // Whether everyone could have their floor, which is a share of the numbers, if those could be
@@ -37,9 +32,11 @@ pub fn Panels.fill(
   edit budget: Budget,
 ) -> Filling {
   bands = floors.map(floor => Band { floor, width: F64(cap) / F64(numbers) - floor })
-  match @weigh(model, bands, numbers, edit rng, edit budget) {
+  match @weigher.weigh_within(model, bands, numbers, edit rng, edit budget) {
     :solved(_) => :filled
-    :blocked(squeeze) => :blocked(squeeze)
+    // The squeeze has no weights, as the quotas aren't rows here.
+    :blocked(Blockage { prices, shortfall, .. }) =>
+      :blocked(Squeeze { weights: [], prices, shortfall })
     :unfinished => :unfinished
   }
 }
@@ -54,44 +51,13 @@ pub fn Panels.meet(
   edit rng: Rng,
   edit budget: Budget,
 ) -> Mix? {
-  bands = try wants.bands(model.people.map(_ => 1))
   for _ in 0..tries {
-    :solved(weights) = @weigh(model, bands, wants.numbers, edit rng, edit budget) else return none
-    var mix = Mix.of_entries(model.people.size, rounded(@known, weights, wants.numbers))
+    :solved(weights) = @weigher.weigh(model, wants, edit rng, edit budget) else return none
+    var mix = Mix.of_entries(model.people.size, rounded(@weigher.known, weights, wants.numbers))
     if mend(model, @catalog, edit mix, wants, edit rng, edit budget) { return mix }
   }
 
   none
-}
-
-// Adds to the known panels while they aren't enough, until none in the catalog would help. A
-// squeeze has no weights, as the quotas aren't rows here.
-fn Panels.weigh(
-  edit self,
-  model: Model,
-  bands: [Band],
-  numbers: Int,
-  edit rng: Rng,
-  edit budget: Budget,
-) -> Weighing {
-  loop {
-    obstacle = match weigh(model, @known, bands, numbers, edit rng, edit budget) {
-      :solved(shares) => return :solved(shares[..@known.size].map(share => share * F64(numbers)))
-      :blocked(obstacle) => obstacle
-      :unfinished => return :unfinished
-    }
-
-    largest = obstacle.weights.map(weight => weight.abs()).max() else panic("there's a person")
-    prices = obstacle.weights.map(weight => weight / largest)
-    totals = @known.map(members => members.sum(person => prices[person]))
-    best = @catalog.best(prices, edit budget)
-    lead = best.sum(person => prices[person]) - (totals.max() else panic("a panel is known"))
-    if lead < least_lead {
-      return :blocked(Squeeze { weights: [], prices, shortfall: obstacle.shortfall / largest })
-    }
-
-    @known.push(best)
-  }
 }
 
 // The panels with the largest fractions get the odd numbers.

@@ -4,8 +4,9 @@ import ../samples { crowded_pool, every_panel, hamlet, small_pool }
 
 fn panels_of(pool: Pool) -> Panels {
   var budget = Budget(100_000)
-  catalog = Catalog.of(Model(pool, pool.quotas), edit budget) else panic("the pool is small")
-  Panels(catalog, every_panel(pool)[0])
+  model = Model(pool, pool.quotas)
+  catalog = Catalog.of(model, edit budget) else panic("the pool is small")
+  Panels(model, catalog, every_panel(pool)[0])
 }
 
 test "the very chances that some lottery gives are met, with valid panels and all the numbers" {
