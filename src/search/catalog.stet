@@ -1,7 +1,7 @@
 // Every valid panel of a small pool, so that the best one at any prices is never missed. Here a set
 // of people has a bit for each.
 import ./budget { Budget }
-import ./model { Model }
+import ./model { Model, Range }
 
 // A pool of this many has up to 2.7 million panels, and each further person would double that.
 const most_people = 24
@@ -16,8 +16,7 @@ const pricings_per_step = 1000
 
 pub type Catalog { people: Size, shelves: List<List<u32>> }
 
-// The seats that some people may have between them.
-data Range { people: u32, least: Int, most: Int }
+data Rule { people: u32, seats: Range }
 
 // What it costs to list the panels, or none if the pool is too large.
 pub fn steps_to_list(model: Model) -> Size? {
@@ -35,12 +34,12 @@ pub fn Catalog.of(model: Model, edit budget: Budget) -> Catalog? {
 
   people = model.people.size
   firsts = sets_of(0, min(people, shelf_people)).group_by(set => set.count_ones())
-  ranges = ranges_of(model)
+  rules = rules_of(model)
   var shelves = List<List<u32>>()
   for others in sets_of(shelf_people, people) {
     sets = firsts.get(model.panel_size - others.count_ones()) else continue
     shelf = sets.map(set => set | others).filter(set => {
-      ranges.all(range => range.least <= (set & range.people).count_ones() <= range.most)
+      rules.all(rule => rule.seats.least <= (set & rule.people).count_ones() <= rule.seats.most)
     })
 
     if not shelf.is_empty() { shelves.push(shelf) }
@@ -58,27 +57,20 @@ fn sets_of(first: Size, end: Size) -> List<u32> {
 
 fn bit(person: Size) -> u32 { u32(1) << person }
 
-// A range for each quota, and for each household that's shared.
-fn ranges_of(model: Model) -> List<Range> {
-  counts = List.filled_by(model.panel_size + 1, count => count)
-  var ranges = List<Range>()
-  for row in 0..model.totals.size - 1 {
+// A rule for each quota, and for each household that's shared.
+fn rules_of(model: Model) -> List<Rule> {
+  var rules = model.quota_rows().map(row => {
     people = model.everyone().filter(person => model.choice_of(person).rows.has(row))
-    allowed = counts.filter(count => model.miss(row, F64(count)) == 0.0)
-    ranges.push(Range {
-      people: set_of(people),
-      least: allowed[0],
-      most: allowed[allowed.size - 1],
-    })
-  }
+    Rule { people: set_of(people), seats: model.ranges[row] }
+  })
 
   for household in model.households {
     if household.size > 1 {
-      ranges.push(Range { people: set_of(household), least: 0, most: 1 })
+      rules.push(Rule { people: set_of(household), seats: Range { least: 0, most: 1 } })
     }
   }
 
-  ranges
+  rules
 }
 
 fn set_of(people: [Size]) -> u32 {

@@ -134,7 +134,7 @@ fn seated_in(model: Model, shares: [F64]) -> List<Size> {
 }
 
 // Several times the steps that a panel takes, if the search seldom has to go back.
-pub fn usual_steps(model: Model) -> Int { 10 * model.totals.size * (model.totals.size.isqrt() + 4) }
+pub fn usual_steps(model: Model) -> Int { 10 * model.row_count() * (model.row_count().isqrt() + 4) }
 
 // A dead end has the solution just before it, unless the dive began at it.
 type Dive = whole(List<Size>) | dead_end(NearMiss?) | unfinished

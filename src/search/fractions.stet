@@ -120,13 +120,13 @@ fn Fractions.fill_within(
 fn Fractions.program(self, model: Model) -> Program {
   var rows = model.everyone().map(person => model.choice_of(person).rows)
   for at, household in @watched {
-    for person in model.households[household] { rows[person].push(model.totals.size + at) }
+    for person in model.households[household] { rows[person].push(model.row_count() + at) }
   }
 
   var program = Program { choices: [], groups: [] }
   for own in rows { program.add_group([own]) }
-  for row in 0..model.totals.size - 1 { program.add_group([[row]]) }
-  for at in 0..@watched.size { program.add_group([[model.totals.size + at]]) }
+  for row in model.quota_rows() { program.add_group([[row]]) }
+  for at in 0..@watched.size { program.add_group([[model.row_count() + at]]) }
   program
 }
 
@@ -142,7 +142,7 @@ fn Fractions.solve(
   seats = @watched.map(_ => 1.0)
   rooms =
     model.everyone().map(person => if @is_allowed[person] { cap - floors[person] } else { 0.0 })
-  capacities = rooms + model.capacities[model.households.size..] + seats
+  capacities = rooms + model.quota_rows().map(row => model.ranges[row].room()) + seats
   var totals = model.totals + seats
   for person, floor in floors {
     for row in program.choices[program.groups[person].first].rows { totals[row] -= floor }
@@ -162,5 +162,5 @@ fn Fractions.squeeze(self, model: Model, program: Program, obstacle: Obstacle) -
     -sum_rows(obstacle.weights, program.choices[program.groups[person].first])
   })
 
-  Squeeze { weights: obstacle.weights[..model.totals.size], prices, shortfall: obstacle.shortfall }
+  Squeeze { weights: obstacle.weights[..model.row_count()], prices, shortfall: obstacle.shortfall }
 }

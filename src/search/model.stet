@@ -16,12 +16,19 @@ pub data Terms { required: List<Size> = [], excluded: List<Size> = [] }
 // A panel's members are in ascending order.
 pub type Finding = found(List<Size>) | impossible(Argument) | undecided
 
+// The fewest and the most seats that some people may have between them.
+pub data Range { least: Int, most: Int }
+
 // Each household is a group, which chooses one of its members or nobody. Each quota is a row, with
 // a group that takes up the room between its minimum and maximum. The last row is the panel's size.
 pub type Model {
   pub readonly program: Program,
   pub readonly capacities: List<F64>,
   pub readonly totals: List<F64>,
+  // For each row, the seats that it may have, without any leeway.
+  pub readonly ranges: List<Range>,
+  // For each quota's row, the choice that takes up its room.
+  room_choices: List<Size>,
   pub readonly people: List<Person>,
   // The people in each household, in the order of the program's first groups.
   pub readonly households: List<List<Size>>,
@@ -52,24 +59,43 @@ pub fn Model.new(pool: Pool, quotas: [Quota]) -> Model {
     program.add_group(choices)
   }
 
-  var capacities = households.map(_ => 1.0), totals = List<F64>()
+  var ranges = List<Range>(), room_choices = List<Size>()
   for row, quota in quotas {
     // A maximum far above the panel's size would only cost precision.
     most = quota.max.clamp(quota.min, max(quota.min, pool.panel_size))
+    ranges.push(Range { least: quota.min, most })
+    room_choices.push(program.choices.size)
     program.add_group([[row]])
-    capacities.push(F64(most - quota.min))
-    totals.push(F64(most))
   }
 
-  totals.push(F64(pool.panel_size))
-  kin = ids_by_kind(ids, people)
-  Model { program, capacities, totals, people, households, kin, panel_size: pool.panel_size }
+  capacities = households.map(_ => 1.0) + ranges.map(range => range.room())
+  ranges.push(Range { least: pool.panel_size, most: pool.panel_size })
+  Model {
+    program,
+    capacities,
+    totals: ranges.map(range => F64(range.most)),
+    ranges,
+    room_choices,
+    people,
+    households,
+    kin: ids_by_kind(ids, people),
+    panel_size: pool.panel_size,
+  }
 }
+
+pub fn Range.room(self) -> F64 { F64(@most - @least) }
 
 // Every panel misses the part of a minimum that's above its size, and that part could be so large
 // that a float loses the other misses beside it.
 pub fn Model.without_excess_minimums(self) -> Model {
-  Model { ..self, totals: @totals.map(total => min(total, F64(@panel_size))) }
+  require @leeway == 0.0
+
+  ranges = @ranges.map(range => Range {
+    least: min(range.least, @panel_size),
+    most: min(range.most, @panel_size),
+  })
+
+  Model { ..self, totals: ranges.map(range => F64(range.most)), ranges }
 }
 
 // The leeway is one more group, which shares its seats among the ways to miss a quota. A choice
@@ -78,7 +104,7 @@ pub fn Model.without_excess_minimums(self) -> Model {
 pub fn Model.with_leeway(self, leeway: F64) -> Model {
   require @leeway == 0.0
 
-  rows: List<Size> = List.filled_by(@totals.size - 1, row => row)
+  rows = @quota_rows()
   group = @program.groups.size
   var eased = Model { ..self, leeway }
   eased.program.choices.push(Choice { group, rows })
@@ -128,31 +154,40 @@ fn rows_of(pool: Pool, quotas: [Quota], id: Text) -> List<Size> {
 
 pub fn Model.everyone(self) -> List<Size> { List.filled_by(@people.size, person => person) }
 
+pub fn Model.row_count(self) -> Size { @ranges.size }
+
+pub fn Model.quota_rows(self) -> List<Size> { List.filled_by(@room_choices.size, row => row) }
+
+fn Model.size_row(self) -> Size { @room_choices.size }
+
 pub fn Model.choice_of(self, person: Size) -> read Choice {
   @program.choices[@people[person].choice]
 }
 
 // How far a count of members is outside a row's range.
 pub fn Model.miss(self, row: Size, count: F64) -> F64 {
-  is_size_row = row == @totals.size - 1
-  room = if is_size_row { 0.0 } else { @capacities[@households.size + row] }
-  most = if is_size_row { @totals[row] } else { @totals[row] - @leeway }
-  (count - count.clamp(most - room, most)).abs()
+  range = @ranges[row]
+  (count - count.clamp(F64(range.least), F64(range.most))).abs()
+}
+
+// How far a count for each row is outside the rows' ranges, in all.
+pub fn Model.total_miss(self, counts: [F64]) -> F64 {
+  var missed = 0.0
+  for row, count in counts { missed += @miss(row, count) }
+  missed
 }
 
 // How many seats a panel is over or under its quotas, in all.
 pub fn Model.seats_missed(self, members: [Size]) -> F64 {
-  var counts = @totals.map(_ => 0.0)
+  var counts = List.filled(@row_count(), 0.0)
   for person in members {
     for row in @choice_of(person).rows { counts[row] += 1.0 }
   }
 
-  List.filled_by(counts.size, row => @miss(row, counts[row])).sum()
+  @total_miss(counts)
 }
 
-pub fn Model.has_only_exact_quotas(self) -> Bool {
-  @capacities[@households.size..].all(room => room == 0.0)
-}
+pub fn Model.has_only_exact_quotas(self) -> Bool { @ranges.all(range => range.least == range.most) }
 
 // The prices have to be the same for people of one kind.
 pub fn Model.bound(self, prices: [F64], take argument: Argument) -> Bound {
@@ -181,9 +216,9 @@ pub fn Model.advantages(self, worth: [F64]) -> List<F64> {
 
 // The weight that a solution puts on each row, from what it has added to the choices' prices.
 pub fn Model.row_weights(self, prices: [F64], worth: [F64]) -> List<F64> {
-  var weights = @program.groups[@households.size..].map(group => worth[group.first]) + [0.0]
+  var weights = @room_choices.map(choice => worth[choice]) + [0.0]
   anyone = 0
-  weights[@totals.size - 1] =
+  weights[@size_row()] =
     worth[@people[anyone].choice] - prices[anyone] - sum_rows(weights, @choice_of(anyone))
   weights
 }

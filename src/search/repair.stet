@@ -38,7 +38,7 @@ pub fn repair(
 ) -> List<Size>? {
   appeals = scale_advantages(start.advantages)
   var draft = try Draft.rounded(model, terms, start.shares, appeals), swaps = 0
-  while draft.seats_missed(model) > model.leeway {
+  while model.total_miss(draft.counts) > model.leeway {
     if not budget.step() { return none }
     swaps += 1
     draft.update_urgencies(model)
@@ -69,7 +69,7 @@ pub fn close_panel(model: Model, terms: Terms, edit rng: Rng, edit budget: Budge
     if draft.settle(model, edit budget) { drafts.push(draft) }
   }
 
-  closest = drafts.min_by(draft => draft.seats_missed(model)) else return :undecided
+  closest = drafts.min_by(draft => model.total_miss(draft.counts)) else return :undecided
   :found(closest.members.sorted())
 }
 
@@ -99,8 +99,8 @@ fn Draft.settle(edit self, model: Model, edit budget: Budget) -> Bool {
 fn Draft.rounded(model: Model, terms: Terms, shares: [F64], take appeals: List<F64>) -> Draft? {
   var draft = Draft {
     members: [],
-    counts: model.totals.map(_ => 0.0),
-    urgencies: model.totals.map(_ => 1.0),
+    counts: List.filled(model.row_count(), 0.0),
+    urgencies: List.filled(model.row_count(), 1.0),
     is_home_seated: model.households.map(_ => false),
     appeals,
     movable_from: model.people.map(_ => 0),
@@ -139,12 +139,6 @@ fn Draft.unseat(edit self, model: Model, person: Size) {
   @members.retain(member => member != person)
   @is_home_seated[model.choice_of(person).group] = false
   for row in model.choice_of(person).rows { @counts[row] -= 1.0 }
-}
-
-fn Draft.seats_missed(self, model: Model) -> F64 {
-  var missed = 0.0
-  for row, count in @counts { missed += model.miss(row, count) }
-  missed
 }
 
 // A quota that stays missed grows more urgent, until a swap mends it at the cost of others.
