@@ -200,8 +200,8 @@ fn refills_of(stayers: [Text], unavailable: [Text]) -> Case {
     if keeps_to(stayers, unavailable, panel) { result.covers(panel) }
   }
 
-  var case = Case { caps: [Limit(unavailable, 0)] }
-  for id in stayers { case.floors.push(Limit([id], 1)) }
+  var case = Case { maximums: [Limit(unavailable, 0)] }
+  for id in stayers { case.minimums.push(Limit([id], 1)) }
   case
 }
 

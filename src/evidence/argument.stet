@@ -48,8 +48,8 @@ pub fn Bound.tariff(self, rules: Rules, case: Case) -> Tariff? {
     match step {
       :split(limit) => {
         fewer = Limit { ..limit, seats: limit.seats - 1 }
-        open.push(Case { ..latest, caps: latest.caps + [fewer] })
-        open.push(Case { ..latest, floors: latest.floors + [limit] })
+        open.push(Case { ..latest, maximums: latest.maximums + [fewer] })
+        open.push(Case { ..latest, minimums: latest.minimums + [limit] })
       }
       :dead_end(weights) => if not Tariff(rules, latest, weights).affords_no_panel() { return none }
       :bounded(weights) => if not tariff.widen(rules, latest, weights) { return none }

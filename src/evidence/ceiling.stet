@@ -24,7 +24,7 @@ pub fn find_ceiling(
   var ceiling = ceiling_by(Tariff(rules, case, weights), eligibility, numbers, cap)
   if rules.households.max_by(home => home.people.count(id => eligibility.fit.has(id)))
       is some(fullest) {
-    ceiling = min(ceiling, ceiling_by(Tariff.of_cap(fullest), eligibility, numbers, cap))
+    ceiling = min(ceiling, ceiling_by(Tariff.of_maximum(fullest), eligibility, numbers, cap))
   }
 
   for bound in bounds {
@@ -40,7 +40,7 @@ fn without_unfit(eligibility: Eligibility) -> Case {
     if eligibility.rules.pool.is_valid_panel(members) { eligibility.rules.admits(result, members) }
   }
 
-  Case { caps: [Limit(eligibility.unfit.keys(), 0)] }
+  Case { maximums: [Limit(eligibility.unfit.keys(), 0)] }
 }
 
 fn ceiling_by(tariff: Tariff, eligibility: Eligibility, numbers: Size, cap: Size) -> Int {

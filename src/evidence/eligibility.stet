@@ -38,5 +38,5 @@ fn Exclusion.holds(self, rules: Rules) -> Bool {
     every id in @people { not rules.pool.has_panel_with(id) }
   }
 
-  refutes(@argument, rules, Case { floors: [Limit { people: @people, seats: 1 }] })
+  refutes(@argument, rules, Case { minimums: [Limit { people: @people, seats: 1 }] })
 }

@@ -9,15 +9,15 @@ pub fn Limit.new(ids: [Text], seats: Int) -> Limit {
   Limit { people: Frozen.of(Set.of(ids)), seats }
 }
 
-// The panels on which each floor's people have at least its seats, and each cap's at most.
-pub data Case { floors: List<Limit> = [], caps: List<Limit> = [] }
+// The panels on which each minimum's people have at least its seats, and each maximum's at most.
+pub data Case { minimums: List<Limit> = [], maximums: List<Limit> = [] }
 
 pub type Rules {
   pub readonly pool: Pool,
   pub readonly quotas: List<Quota>,
-  // A floor and a cap for each quota, and then for the panel's size.
+  // A minimum and a maximum for each quota, and then for the panel's size.
   pub readonly rows: Case,
-  // A cap for each household, and for each volunteer who named none.
+  // A maximum for each household, and for each volunteer who named none.
   pub readonly households: List<Limit>,
 }
   claim every members: List<Text> {
@@ -45,15 +45,15 @@ fn rows_of(pool: Pool, quotas: [Quota]) -> Case {
       if pool.is_panel_for(quotas, members) { rows.covers(members) }
     }
 
-    floor = Limit(ids.filter(id => pool.has_trait(id, quota)), quota.min)
+    minimum = Limit(ids.filter(id => pool.has_trait(id, quota)), quota.min)
     prove every members: List<Text> {
-      floor.taken(members) == members.count(id => pool.counts_toward(id, quota))
+      minimum.taken(members) == members.count(id => pool.counts_toward(id, quota))
     } by {
-      count_same(members, id => floor.people.has(id), id => pool.counts_toward(id, quota))
+      count_same(members, id => minimum.people.has(id), id => pool.counts_toward(id, quota))
     }
 
-    rows.floors.push(floor)
-    rows.caps.push(Limit { ..floor, seats: min(quota.max, max(quota.min, pool.panel_size)) })
+    rows.minimums.push(minimum)
+    rows.maximums.push(Limit { ..minimum, seats: min(quota.max, max(quota.min, pool.panel_size)) })
   }
 
   everyone = Limit(ids, pool.panel_size)
@@ -61,8 +61,8 @@ fn rows_of(pool: Pool, quotas: [Quota]) -> Case {
     if pool.is_full_panel(members) { everyone.taken(members) == pool.panel_size }
   }
 
-  rows.floors.push(everyone)
-  rows.caps.push(everyone)
+  rows.minimums.push(everyone)
+  rows.maximums.push(everyone)
   rows
 }
 
@@ -105,8 +105,8 @@ fn households_of(pool: Pool) -> List<Limit> {
 pub spec fn Limit.taken(self, members: [Text]) -> Int { members.count(id => @people.has(id)) }
 
 pub spec fn Case.covers(self, members: [Text]) -> Bool {
-  (every floor in @floors { floor.taken(members) >= floor.seats })
-    and every cap in @caps { cap.taken(members) <= cap.seats }
+  (every minimum in @minimums { minimum.taken(members) >= minimum.seats })
+    and every maximum in @maximums { maximum.taken(members) <= maximum.seats }
 }
 
 pub spec fn Rules.admits(self, case: Case, members: [Text]) -> Bool {

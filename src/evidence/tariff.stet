@@ -12,8 +12,8 @@ const price_unit = 1 << 48
 
 pub type Tariff { pub readonly costs: Map<Text, i128> = Map(), pub readonly allowance: i128 = 0 }
 
-// There's a weight for each of the rules' rows. A positive one leans on its floor, and a negative
-// one on its cap.
+// There's a weight for each of the rules' rows. A positive one leans on its minimum, and a negative
+// one on its maximum.
 pub fn Tariff.new(rules: Rules, case: Case, weights: [F64]) -> Tariff {
   claim every members: List<Text> {
     if rules.admits(case, members) { result.affords(members) }
@@ -34,24 +34,24 @@ fn Tariff.above(prices: Tariff, rules: Rules, case: Case, rates: [Int]) -> Tarif
       if rules.admits(case, members) { tariff.affords(members) }
     }
 
-    if rate > 0 { tariff.charge(rules.rows.floors[row], -rate) }
-    if rate < 0 { tariff.charge(rules.rows.caps[row], -rate) }
+    if rate > 0 { tariff.charge(rules.rows.minimums[row], -rate) }
+    if rate < 0 { tariff.charge(rules.rows.maximums[row], -rate) }
   }
 
   // The other limits' multiples follow from those. A later limit is stricter, so it goes first.
-  tariff.lift_costs(case.caps, prices)
+  tariff.lift_costs(case.maximums, prices)
   tariff.lift_costs(rules.households, prices)
-  tariff.lower_costs(case.floors, prices)
+  tariff.lower_costs(case.minimums, prices)
   tariff
 }
 
-pub fn Tariff.of_cap(cap: Limit) -> Tariff {
+pub fn Tariff.of_maximum(maximum: Limit) -> Tariff {
   claim every members: List<Text> {
-    if cap.taken(members) <= cap.seats { result.affords(members) }
+    if maximum.taken(members) <= maximum.seats { result.affords(members) }
   }
 
   var tariff = Tariff {}
-  tariff.charge(cap, 1)
+  tariff.charge(maximum, 1)
   tariff
 }
 
@@ -105,32 +105,34 @@ fn whole_rates(weights: [F64]) -> List<Int> {
   })
 }
 
-// Uses each cap to bring its people's costs up to their prices.
-fn Tariff.lift_costs(edit self, caps: [Limit], prices: Tariff) {
+// Uses each maximum to bring its people's costs up to their prices.
+fn Tariff.lift_costs(edit self, maximums: [Limit], prices: Tariff) {
   claim every members: List<Text> {
-    if (old self).affords(members) and every cap in caps { cap.taken(members) <= cap.seats } {
+    if (old self).affords(members)
+        and every maximum in maximums { maximum.taken(members) <= maximum.seats } {
       @affords(members)
     }
   }
 
-  for cap in reverse caps {
-    lowest = @lowest_markup(cap, prices)
-    if lowest < 0 { @charge(cap, -lowest) }
+  for maximum in reverse maximums {
+    lowest = @lowest_markup(maximum, prices)
+    if lowest < 0 { @charge(maximum, -lowest) }
   }
 }
 
-// Uses each floor to take what its people are sure to cost, above their prices, off the allowance.
-fn Tariff.lower_costs(edit self, floors: [Limit], prices: Tariff) {
+// Uses each minimum to take what its people are sure to cost, above their prices, off the
+// allowance.
+fn Tariff.lower_costs(edit self, minimums: [Limit], prices: Tariff) {
   claim every members: List<Text> {
     if (old self).affords(members)
-        and every floor in floors { floor.taken(members) >= floor.seats } {
+        and every minimum in minimums { minimum.taken(members) >= minimum.seats } {
       @affords(members)
     }
   }
 
-  for floor in reverse floors {
-    lowest = @lowest_markup(floor, prices)
-    if lowest > 0 { @charge(floor, -lowest) }
+  for minimum in reverse minimums {
+    lowest = @lowest_markup(minimum, prices)
+    if lowest > 0 { @charge(minimum, -lowest) }
   }
 }
 
@@ -140,7 +142,7 @@ fn Tariff.lowest_markup(self, limit: Limit, prices: Tariff) -> i128 {
 
 pub fn Tariff.cost(self, id: Text) -> i128 { @costs.get(id) else 0 }
 
-// Adds a multiple of a limit. It should be positive for a cap, and negative for a floor.
+// Adds a multiple of a limit. It should be positive for a maximum, and negative for a minimum.
 fn Tariff.charge(edit self, limit: Limit, rate: i128) {
   claim every members: List<Text> {
     if (old self).affords(members) and rate * limit.taken(members) <= rate * limit.seats {

@@ -10,16 +10,16 @@ test "five households can't fill six seats" {
   expect not Tariff(Rules(Pool(villagers(), [], 5), []), Case {}, [1.0]).affords_no_panel()
 }
 
-test "a case's own floors and caps count too" {
+test "a case's own minimums and maximums count too" {
   // The rows are young, old, town, farm and the panel's size.
   one_farm = [0.0, 0.0, 0.0, -1.0, 0.0]
-  both_farms = Case { floors: [Limit(["cy"], 1), Limit(["di"], 1)] }
+  both_farms = Case { minimums: [Limit(["cy"], 1), Limit(["di"], 1)] }
   expect village_tariff(both_farms, one_farm).affords_no_panel()
-  expect not village_tariff(Case { floors: [Limit(["cy"], 1)] }, one_farm).affords_no_panel()
+  expect not village_tariff(Case { minimums: [Limit(["cy"], 1)] }, one_farm).affords_no_panel()
 
   one_young = [1.0, 0.0, 0.0, 0.0, 0.0]
-  expect village_tariff(Case { caps: [Limit(["ann", "cy"], 0)] }, one_young).affords_no_panel()
-  expect not village_tariff(Case { caps: [Limit(["ann"], 0)] }, one_young).affords_no_panel()
+  expect village_tariff(Case { maximums: [Limit(["ann", "cy"], 0)] }, one_young).affords_no_panel()
+  expect not village_tariff(Case { maximums: [Limit(["ann"], 0)] }, one_young).affords_no_panel()
 }
 
 test "no weights, however spoiled, rule out a panel that exists" (seed: u32, weights: List<F64>) {

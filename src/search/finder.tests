@@ -51,7 +51,7 @@ test "it finds a panel exactly when trying every set of volunteers does" (seed: 
       :found(panel) => expect panel.has(person) and panels.has(panel)
       :impossible(argument) => {
         expect not panels.any(panel => panel.has(person))
-        case = Case { floors: [Limit([ids[person]], 1)], caps: [Limit([ids[excluded]], 0)] }
+        case = Case { minimums: [Limit([ids[person]], 1)], maximums: [Limit([ids[excluded]], 0)] }
         expect person == excluded or refutes(argument, Rules(pool, pool.quotas), case)
       }
       :undecided => panic("a small pool needs few steps")
