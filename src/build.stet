@@ -11,7 +11,7 @@ import ./search/budget { Budget }
 import ./search/cover { Cover, cover_everyone }
 import ./search/finder { find_with_restarts }
 import ./search/fractions { highest_squeeze }
-import ./search/ideal { ideal_chances, uncapped_squeeze }
+import ./search/ideal { bounds_from, ideal_chances, uncapped_bounds }
 import ./search/kinds { Kinds }
 import ./search/lower { lower_to_cap }
 import ./search/mix { Mix }
@@ -80,16 +80,15 @@ pub fn build(pool: Pool, seed: Int, numbers: Numbers, cap: Int, steps: Size) -> 
     ideal_chances(model, cover.standings, F64(cap) / F64(numbers), edit rng, edit part)
   })
 
-  var squeeze = ideal.squeeze, bounds = List<Bound>()
+  var bounds = bounds_from(ideal.squeeze, model, F64(cap) / F64(numbers))
   if cap < numbers {
-    if squeeze is some(capped) { bounds.push(capped.bound(model)) }
     budget.at_most(budget.left / 10, (edit part) => {
       tighten_ceiling(model, cover, eligibility, numbers, cap, edit bounds, edit rng, edit part)
     })
 
     // This tells whether the numbers would be too few even without the cap.
-    squeeze = budget.at_most(budget.left / 3, (edit part) => {
-      uncapped_squeeze(model, cover.standings, edit rng, edit part)
+    bounds += budget.at_most(budget.left / 3, (edit part) => {
+      uncapped_bounds(model, cover.standings, edit rng, edit part)
     })
   }
 
@@ -100,7 +99,7 @@ pub fn build(pool: Pool, seed: Int, numbers: Numbers, cap: Int, steps: Size) -> 
     Proposal { members, weight: entry.weight }
   })
 
-  publish(eligibility, numbers, cap, proposals, squeeze?.weights else [], bounds)
+  publish(eligibility, numbers, cap, proposals, bounds)
 }
 
 // A first mix that's within the cap.
@@ -161,10 +160,10 @@ fn tighten_ceiling(
   edit rng: Rng,
   edit budget: Budget,
 ) {
-  var kinds = Kinds(model, cover), ceiling = find_ceiling(eligibility, numbers, cap, [], bounds)
+  var kinds = Kinds(model, cover), ceiling = find_ceiling(eligibility, numbers, cap, bounds)
   while ceiling > 0 {
     bounds.push(kinds.obstacle(model, numbers, ceiling, cap, edit rng, edit budget) else return)
-    lower = find_ceiling(eligibility, numbers, cap, [], bounds.last_items(1))
+    lower = find_ceiling(eligibility, numbers, cap, bounds.last_items(1))
     if lower >= ceiling { return }
     ceiling = lower
   }

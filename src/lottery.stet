@@ -54,7 +54,6 @@ pub fn publish(
   numbers: Numbers,
   cap: Numbers,
   proposals: [Proposal],
-  ceiling_weights: [F64],
   bounds: [Bound],
 ) -> Lottery {
   claim identical(result.pool, eligibility.rules.pool) and result.numbers == numbers
@@ -64,11 +63,11 @@ pub fn publish(
   panels = number_panels(pool, numbers, proposals)
   chances = count_chances(pool, panels)
   if chances.any((_, chance) => chance > cap) { panic("the search keeps to the cap") }
-  ceiling = find_ceiling(eligibility, numbers, cap, ceiling_weights, bounds)
+  ceiling = find_ceiling(eligibility, numbers, cap, bounds)
   uncapped = if cap == numbers {
     ceiling
   } else {
-    find_ceiling(eligibility, numbers, numbers, ceiling_weights, bounds)
+    find_ceiling(eligibility, numbers, numbers, bounds)
   }
 
   var left_out = Map<Text, Reason>()

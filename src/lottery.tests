@@ -7,7 +7,7 @@ fn village_lottery() -> Lottery {
     Proposal { members: ["ann", "ed"], weight: 1 },
   ]
 
-  publish(Eligibility(village(), [["ann", "flo"]], []), 10, 6, proposals, [], [])
+  publish(Eligibility(village(), [["ann", "flo"]], []), 10, 6, proposals, [])
 }
 
 test "the panels are numbered in order, and a chance is a share of those numbers" {

@@ -14,8 +14,12 @@ pub type Step =
 
 pub type Argument = List<Step>
 
-// A price from -1 to 1 for each person, and an argument about how high a panel's total can be.
-pub data Bound { prices: Map<Text, F64>, argument: Argument }
+// What the search offers to show that no panel costs more than some allowance.
+pub type Bound =
+  // A weight for each of the rules' rows, from which each person's cost follows.
+  | weighted(List<F64>)
+  // A price from -1 to 1 for each person, and an argument about how high a panel's total can be.
+  | argued(prices: Map<Text, F64>, argument: Argument)
 
 // Whether the argument shows that no panel of this case follows the rules.
 pub fn refutes(argument: [Step], rules: Rules, case: Case) -> Bool {
@@ -23,12 +27,10 @@ pub fn refutes(argument: [Step], rules: Rules, case: Case) -> Bool {
     every members: List<Text> { not rules.admits(case, members) }
   }
 
-  Bound { prices: Map(), argument }.tariff(rules, case) is some(tariff)
-    and tariff.affords_no_panel()
+  argued_tariff(Map(), argument, rules, case) is some(tariff) and tariff.affords_no_panel()
 }
 
-// The prices, with an allowance that affords every panel of this case. It's none if the argument
-// doesn't hold.
+// A tariff that affords every panel of this case. It's none if the bound's argument doesn't hold.
 pub fn Bound.tariff(self, rules: Rules, case: Case) -> Tariff? {
   claim if result is some(tariff) {
     every members: List<Text> {
@@ -36,8 +38,22 @@ pub fn Bound.tariff(self, rules: Rules, case: Case) -> Tariff? {
     }
   }
 
-  var open: List<Case> = [case], tariff = Tariff.of_prices(@prices)
-  for step in @argument {
+  match self {
+    :weighted(weights) => Tariff(rules, case, weights)
+    :argued(prices, argument) => argued_tariff(prices, argument, rules, case)
+  }
+}
+
+// The prices, with the allowance that the argument shows to be enough.
+fn argued_tariff(prices: Map<Text, F64>, argument: [Step], rules: Rules, case: Case) -> Tariff? {
+  claim if result is some(tariff) {
+    every members: List<Text> {
+      if rules.admits(case, members) { tariff.affords(members) }
+    }
+  }
+
+  var open: List<Case> = [case], tariff = Tariff.of_prices(prices)
+  for step in argument {
     invariant every members: List<Text> {
       if rules.admits(case, members) {
         tariff.affords(members) or any each in open { each.covers(members) }

@@ -8,20 +8,13 @@ import ./eligibility { Eligibility }
 import ./rules { Case, Limit }
 import ./tariff { Tariff }
 
-// The weights are those of the quotas that hold the lowest chances down when there's no cap. Poor
-// weights and bounds, or none, only make the ceiling higher.
-pub fn find_ceiling(
-  eligibility: Eligibility,
-  numbers: Size,
-  cap: Size,
-  weights: [F64],
-  bounds: [Bound],
-) -> Int {
+// Poor bounds, or none, only make the ceiling higher.
+pub fn find_ceiling(eligibility: Eligibility, numbers: Size, cap: Size, bounds: [Bound]) -> Int {
   claim eligibility.rules.pool.is_ceiling(numbers, cap, result)
 
   rules = eligibility.rules
   case = without_unfit(eligibility)
-  var ceiling = ceiling_by(Tariff(rules, case, weights), eligibility, numbers, cap)
+  var ceiling: Int = cap
   if rules.households.max_by(home => home.people.count(id => eligibility.fit.has(id)))
       is some(fullest) {
     ceiling = min(ceiling, ceiling_by(Tariff.of_maximum(fullest), eligibility, numbers, cap))

@@ -2,6 +2,7 @@
 // as high as it can be, then the next lowest, and so on (leximin). No real lottery does better, and
 // with a pool of any size there's usually one that does as well.
 import random { Rng }
+import ../evidence/argument { Bound }
 import ./budget { Budget }
 import ./cover { Standing }
 import ./fractions { Filling, Fractions, Squeeze }
@@ -69,20 +70,27 @@ pub fn raise_levels(
   ideal
 }
 
-// What would hold the lowest chance down if there were no cap.
-pub fn uncapped_squeeze(
+// The evidence for a ceiling in what holds the lowest chance down within this cap. With no cap, the
+// quotas' weights say it all.
+pub fn bounds_from(squeeze: Squeeze?, model: Model, cap: F64) -> List<Bound> {
+  found = squeeze else return []
+  if cap < 1.0 { [found.bound(model)] } else { [:weighted(found.weights)] }
+}
+
+// The evidence for the ceiling that there would be with no cap.
+pub fn uncapped_bounds(
   model: Model,
   standings: [Standing],
   edit rng: Rng,
   edit budget: Budget,
-) -> Squeeze? {
+) -> List<Bound> {
   is_rising = standings.map(standing => standing == :placed)
   var fractions = Fractions(standings)
   level = next_level(model, standings.map(_ => 0.0), is_rising, 1.0, floors => {
     fractions.fill(model, floors, 1.0, edit rng, edit budget)
   })
 
-  level.squeeze
+  bounds_from(level.squeeze, model, 1.0)
 }
 
 // Starts too high, and comes down to the level at which each obstacle in turn would vanish. The

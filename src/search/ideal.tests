@@ -16,13 +16,8 @@ fn percents(ideal: Ideal) -> Text {
 
 fn village_ceiling(ideal: Ideal) -> Int {
   panels: List<List<Text>> = [["ann", "di"], ["bob", "cy"], ["ann", "ed"], ["ann", "flo"]]
-  find_ceiling(
-    Eligibility(village(), panels, []),
-    1_000_000_000,
-    1_000_000_000,
-    ideal.squeeze?.weights else [],
-    [],
-  )
+  bounds = bounds_from(ideal.squeeze, Model(village(), village().quotas), 1.0)
+  find_ceiling(Eligibility(village(), panels, []), 1_000_000_000, 1_000_000_000, bounds)
 }
 
 test "each group shares its seats evenly" {

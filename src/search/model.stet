@@ -196,7 +196,7 @@ pub fn Model.bound(self, prices: [F64], take argument: Argument) -> Bound {
     for id in ids { by_id[id] = prices[kind] }
   }
 
-  Bound { prices: by_id, argument }
+  :argued(by_id, argument)
 }
 
 // Turns a price for each person into one for each choice.
