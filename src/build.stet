@@ -8,6 +8,7 @@ import ./lottery { Lottery, Numbers, Proposal, publish }
 import ./pool { Pool, Quota }
 import ./search/balance { balance }
 import ./search/budget { Budget }
+import ./search/cap { Cap }
 import ./search/cover { Cover, cover_everyone }
 import ./search/finder { find_with_restarts }
 import ./search/fractions { highest_squeeze }
@@ -44,15 +45,17 @@ BuildError is Shown {
   }
 }
 
-pub fn build(pool: Pool, seed: Int, numbers: Numbers, cap: Int, steps: Size) -> Lottery
+// `most` is the cap, which is all the numbers if none was given.
+pub fn build(pool: Pool, seed: Int, numbers: Numbers, most: Int, steps: Size) -> Lottery
     fails BuildError {
-  claim (fails :bad_cap(_, _)) == not (1 <= cap <= numbers)
+  claim (fails :bad_cap(_, _)) == not (1 <= most <= numbers)
   claim if succeeds { identical(result.pool, pool) and result.numbers == numbers }
-  claim if succeeds { result.cap == cap }
+  claim if succeeds { result.cap == most }
   claim if fails :impossible(quotas) { pool.is_conflict(quotas) }
-  claim if fails :cap_too_low(least) { least > cap and pool.forces_chance(numbers, least) }
+  claim if fails :cap_too_low(least) { least > most and pool.forces_chance(numbers, least) }
 
-  if not (1 <= cap <= numbers) { fail :bad_cap(cap, numbers) }
+  if not (1 <= most <= numbers) { fail :bad_cap(most, numbers) }
+  cap = Cap { most, numbers }
   var rng = random.new(seed), budget = Budget(steps)
   shuffled = pool.shuffled(edit rng)
   model = Model(shuffled, pool.quotas)
@@ -66,7 +69,7 @@ pub fn build(pool: Pool, seed: Int, numbers: Numbers, cap: Int, steps: Size) -> 
   }
 
   // Meeting a cap matters more than finding everyone a panel, so some steps are saved for it.
-  saved = if cap < numbers { budget.left / 4 } else { 0 }
+  saved = if cap.binds() { budget.left / 4 } else { 0 }
   cover = budget.at_most(budget.left - saved, (edit part) => {
     cover_everyone(model, first, edit rng, edit part)
   })
@@ -75,20 +78,20 @@ pub fn build(pool: Pool, seed: Int, numbers: Numbers, cap: Int, steps: Size) -> 
   examples = cover.panels.map(members => members.map(person => ids[person]))
   eligibility = Eligibility(pool, examples, cover.exclusions)
 
-  start = meet_cap(model, cover, eligibility, numbers, cap, edit rng, edit budget)
+  start = meet_cap(model, cover, eligibility, cap, edit rng, edit budget)
   ideal = budget.at_most(budget.left / 3, (edit part) => {
-    ideal_chances(model, cover.standings, F64(cap) / F64(numbers), edit rng, edit part)
+    ideal_chances(model, cover.standings, cap, edit rng, edit part)
   })
 
-  var bounds = bounds_from(ideal.squeeze, model, F64(cap) / F64(numbers))
-  if cap < numbers {
+  var bounds = bounds_from(ideal.squeeze, model, cap)
+  if cap.binds() {
     budget.at_most(budget.left / 10, (edit part) => {
-      tighten_ceiling(model, cover, eligibility, numbers, cap, edit bounds, edit rng, edit part)
+      tighten_ceiling(model, cover, eligibility, cap, edit bounds, edit rng, edit part)
     })
 
     // This tells whether the numbers would be too few even without the cap.
     bounds += budget.at_most(budget.left / 3, (edit part) => {
-      uncapped_bounds(model, cover.standings, edit rng, edit part)
+      uncapped_bounds(model, cover.standings, numbers, edit rng, edit part)
     })
   }
 
@@ -99,7 +102,7 @@ pub fn build(pool: Pool, seed: Int, numbers: Numbers, cap: Int, steps: Size) -> 
     Proposal { members, weight: entry.weight }
   })
 
-  publish(eligibility, numbers, cap, proposals, bounds)
+  publish(eligibility, numbers, most, proposals, bounds)
 }
 
 // A first mix that's within the cap.
@@ -107,18 +110,17 @@ fn meet_cap(
   model: Model,
   cover: Cover,
   eligibility: Eligibility,
-  numbers: Numbers,
-  cap: Numbers,
+  cap: Cap,
   edit rng: Rng,
   edit budget: Budget,
 ) -> Mix fails BuildError {
   claim never fails :impossible(_)
   claim never fails :bad_cap(_, _)
   claim if fails :cap_too_low(least) {
-    least > cap and eligibility.rules.pool.forces_chance(numbers, least)
+    least > cap.most and eligibility.rules.pool.forces_chance(cap.numbers, least)
   }
 
-  var mix = Mix(model.people.size, cover.panels, numbers)
+  var mix = Mix(model.people.size, cover.panels, cap.numbers)
   if mix.is_within(cap) { return mix }
 
   squeeze = budget.at_most(budget.left / 2, (edit part) => {
@@ -127,7 +129,7 @@ fn meet_cap(
 
   var least: Int? = none, kinds = Kinds(model, cover)
   if squeeze is some(found) {
-    least = forced_chance(eligibility, numbers, cap, found.bound(model))
+    least = forced_chance(eligibility, cap.numbers, cap.most, found.bound(model))
   }
 
   if least is none {
@@ -140,12 +142,13 @@ fn meet_cap(
   }
 
   // Whole panels may need a higher cap than fractions of people do, so each figure is tried as one.
-  while kinds.obstacle(model, numbers, 0, least else cap, edit rng, edit budget) is some(bound) {
-    least = forced_chance(eligibility, numbers, least else cap, bound) else break
+  while kinds.obstacle(model, 0, Cap { ..cap, most: least else cap.most }, edit rng, edit budget)
+      is some(bound) {
+    least = forced_chance(eligibility, cap.numbers, least else cap.most, bound) else break
   }
 
   if least is some(figure) { fail :cap_too_low(figure) }
-  kinds.mix_within(model, numbers, cap, edit rng, edit budget) else fail :search_ran_out
+  kinds.mix_within(model, cap, edit rng, edit budget) else fail :search_ran_out
 }
 
 // Near the least cap, fractions of people can promise far more than whole panels give, even to
@@ -154,22 +157,22 @@ fn tighten_ceiling(
   model: Model,
   cover: Cover,
   eligibility: Eligibility,
-  numbers: Numbers,
-  cap: Numbers,
+  cap: Cap,
   edit bounds: List<Bound>,
   edit rng: Rng,
   edit budget: Budget,
 ) {
-  var kinds = Kinds(model, cover), ceiling = find_ceiling(eligibility, numbers, cap, bounds)
+  var kinds = Kinds(model, cover)
+  var ceiling = find_ceiling(eligibility, cap.numbers, cap.most, bounds)
   while ceiling > 0 {
-    bounds.push(kinds.obstacle(model, numbers, ceiling, cap, edit rng, edit budget) else return)
-    lower = find_ceiling(eligibility, numbers, cap, bounds.last_items(1))
+    bounds.push(kinds.obstacle(model, ceiling, cap, edit rng, edit budget) else return)
+    lower = find_ceiling(eligibility, cap.numbers, cap.most, bounds.last_items(1))
     if lower >= ceiling { return }
     ceiling = lower
   }
 
   // The cap isn't to blame if the numbers are too few anyway.
-  bounds.push(kinds.obstacle(model, numbers, 1, numbers, edit rng, edit budget) else return)
+  bounds.push(kinds.obstacle(model, 1, Cap.of_all(cap.numbers), edit rng, edit budget) else return)
 }
 
 fn any_panel(model: Model, edit rng: Rng, edit budget: Budget) -> Finding {

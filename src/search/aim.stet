@@ -1,4 +1,5 @@
 // What one more of the lottery's numbers is worth to each person, which steers the weights.
+import ./cap { Cap }
 import ./moves { outweighs }
 
 // Added to a chance before dividing by it. It's small so that a first number outweighs any other.
@@ -12,14 +13,14 @@ const excess_weight = 10
 pub data Aim {
   targets: [F64],
   sharpness: i32,
-  // No move may lift anyone above this.
-  cap: Int = Int.max_value(),
-  // A move may lift someone above this, but their need falls fast there.
-  soft_cap: Int = Int.max_value(),
+  cap: Cap,
+  // No move may lift anyone above a firm cap. One may above a soft cap, but their need falls fast
+  // there.
+  is_firm: Bool = true,
 }
 
 pub fn Aim.need(self, person: Size, chance: Int) -> F64 {
-  felt = if chance > @soft_cap { chance + excess_weight * (chance - @soft_cap) } else { chance }
+  felt = chance + excess_weight * max(chance - @cap.most, 0)
   @targets[person] / (F64(felt) + nudge)
 }
 
@@ -35,7 +36,10 @@ pub fn Aim.best_move(self, chances: [Int], from: [Size], to: [Size], most: Int) 
   gainers = without(to, from)
   losers = without(from, to)
   var low = 1, high = most
-  for person in gainers { high = min(high, @cap - chances[person]) }
+  if @is_firm {
+    for person in gainers { high = min(high, @cap.most - chances[person]) }
+  }
+
   if high < 1 or not @next_number_pays(chances, gainers, losers, 0) { return 0 }
 
   // Each number pays less than the one before.

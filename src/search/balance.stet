@@ -3,6 +3,7 @@ import random { Rng }
 import ./aim { Aim }
 import ./alike { even_out }
 import ./budget { Budget, steps_for }
+import ./cap { Cap }
 import ./finder { find_panel, usual_steps }
 import ./lower { lower_to_cap }
 import ./mix { Mix }
@@ -25,7 +26,7 @@ pub fn balance(
   model: Model,
   start: Mix,
   ideal: [F64],
-  cap: Int,
+  cap: Cap,
   edit rng: Rng,
   edit budget: Budget,
 ) -> Mix {
@@ -44,7 +45,7 @@ fn after_trades(
   model: Model,
   mix: Mix,
   ideal: [F64],
-  cap: Int,
+  cap: Cap,
   edit rng: Rng,
   edit budget: Budget,
 ) -> Mix {
@@ -61,7 +62,7 @@ fn move_in_stages(
   model: Model,
   start: Mix,
   ideal: [F64],
-  cap: Int,
+  cap: Cap,
   edit rng: Rng,
   edit budget: Budget,
 ) -> Mix {
@@ -84,19 +85,14 @@ fn head_for_ideal(
   model: Model,
   start: Mix,
   ideal: [F64],
-  cap: Int,
+  cap: Cap,
   edit rng: Rng,
   edit budget: Budget,
 ) -> Mix {
+  aim = Aim { targets: ideal, sharpness: 1, cap }
   var mix = copy start
   budget.at_most(budget.left - budget.left / 4, (edit part) => {
-    pursue(
-      model,
-      edit mix,
-      Aim { targets: ideal, sharpness: 1, soft_cap: cap },
-      edit rng,
-      edit part,
-    )
+    pursue(model, edit mix, Aim { ..aim, is_firm: false }, edit rng, edit part)
   })
 
   is_lowered = budget.at_most(budget.left / 2, (edit part) => {
@@ -106,7 +102,7 @@ fn head_for_ideal(
   if is_lowered { return mix }
   mix = start
   budget.at_most(budget.left / 2, (edit part) => {
-    pursue(model, edit mix, Aim { targets: ideal, sharpness: 1, cap }, edit rng, edit part)
+    pursue(model, edit mix, aim, edit rng, edit part)
   })
 
   mix
@@ -133,7 +129,9 @@ fn pursue(model: Model, edit mix: Mix, aim: Aim, edit rng: Rng, edit budget: Bud
 
     prices = prices_to_improve(mix, aim, focus, from, edit rng)
     excluded = model.everyone().filter(person => {
-      mix.chances[person] >= aim.cap and not mix.entries[from].members.has(person)
+      aim.is_firm
+        and mix.chances[person] >= aim.cap.most
+        and not mix.entries[from].members.has(person)
     })
 
     finding = budget.at_most(usual_steps(model), (edit part) => {

@@ -4,6 +4,8 @@ import ./cover { cover_everyone }
 import ./finder { find_with_restarts }
 import ./ideal { ideal_chances }
 
+const no_cap = Cap.of_all(10_000)
+
 // The ideal shares, and a mix that has come as close to them as a short search can.
 fn fair_start(model: Model, edit rng: Rng) -> (List<F64>, Mix)? {
   var budget = Budget(8000)
@@ -11,9 +13,9 @@ fn fair_start(model: Model, edit rng: Rng) -> (List<F64>, Mix)? {
   :found(first) =
     find_with_restarts(model, Terms {}, prices, edit rng, edit budget) else return none
   cover = cover_everyone(model, first, edit rng, edit budget)
-  ideal = ideal_chances(model, cover.standings, 1.0, edit rng, edit budget).shares
+  ideal = ideal_chances(model, cover.standings, no_cap, edit rng, edit budget).shares
   start = Mix(model.people.size, cover.panels, 10_000)
-  mix = balance(model, start, ideal, 10_000, edit rng, edit budget)
+  mix = balance(model, start, ideal, no_cap, edit rng, edit budget)
   (ideal, mix)
 }
 
@@ -27,7 +29,7 @@ test "wherever the budget ends, no chance falls far unless a lower one has reall
     (ideal, start) = fair_start(model, edit rng) else continue
     var budget = Budget(rng.between(50_000, 300_000))
     before = start.chances.filter(chance => chance > 0).sorted()
-    after = balance(model, start, ideal, 10_000, edit rng, edit budget).chances
+    after = balance(model, start, ideal, no_cap, edit rng, edit budget).chances
       .filter(c => c > 0)
       .sorted()
     expect after.size == before.size and after[0] >= before[0]

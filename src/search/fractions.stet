@@ -3,6 +3,7 @@ import math
 import random { Rng }
 import ../evidence/argument { Bound }
 import ./budget { Budget, steps_for }
+import ./cap { Cap }
 import ./cover { Standing }
 import ./model { Model }
 import ./simplex { Obstacle, Outcome, Program, Simplex, sum_rows, tolerance }
@@ -31,17 +32,17 @@ pub fn Fractions.new(standings: [Standing]) -> Fractions {
   Fractions { is_allowed: standings.map(standing => standing != :ruled_out) }
 }
 
-// The floors and the cap are shares of a seat, so a cap of 1 is none.
+// The floors are shares of a seat.
 pub fn Fractions.fill(
   edit self,
   model: Model,
   floors: [F64],
-  cap: F64,
+  cap: Cap,
   edit rng: Rng,
   edit budget: Budget,
 ) -> Filling {
-  if cap < 1.0 {
-    return @fill_within(model, floors, cap, edit rng, edit budget)
+  if cap.binds() {
+    return @fill_within(model, floors, cap.share(), edit rng, edit budget)
   }
 
   // Each person gets their floor, and the model's program fills the panel from what's left.
@@ -75,12 +76,12 @@ pub fn highest_squeeze(
   edit budget: Budget,
 ) -> Squeeze? {
   floors = standings.map(_ => 0.0)
-  var fractions = Fractions(standings), cap = 0.0, last: Squeeze? = none
-  while cap < 1.0
-      and fractions.fill(model, floors, cap, edit rng, edit budget) is :blocked(squeeze) {
+  var fractions = Fractions(standings), most = 0.0, last: Squeeze? = none
+  while most < 1.0
+      and fractions.fill_within(model, floors, most, edit rng, edit budget) is :blocked(squeeze) {
     rate = -math.sum_of(squeeze.prices, price => min(price, 0.0))
     if rate <= 0.0 { break }
-    cap += squeeze.shortfall / rate
+    most += squeeze.shortfall / rate
     last = squeeze
   }
 
@@ -89,17 +90,18 @@ pub fn highest_squeeze(
 
 // The model's program can't hold a cap, as a household's group may give its whole seat to one
 // member. So here each person is a group, and a household gets a row once a solution overfills it.
+// `most` is the share of a seat that anyone may have.
 fn Fractions.fill_within(
   edit self,
   model: Model,
   floors: [F64],
-  cap: F64,
+  most: F64,
   edit rng: Rng,
   edit budget: Budget,
 ) -> Filling {
   loop {
     program = @program(model)
-    amounts = match @solve(model, program, floors, cap, edit rng, edit budget) {
+    amounts = match @solve(model, program, floors, most, edit rng, edit budget) {
       :solved(amounts) => amounts
       :blocked(obstacle) => return :blocked(@squeeze(model, program, obstacle))
       :unfinished => return :unfinished
@@ -135,13 +137,13 @@ fn Fractions.solve(
   model: Model,
   program: Program,
   floors: [F64],
-  cap: F64,
+  most: F64,
   edit rng: Rng,
   edit budget: Budget,
 ) -> Outcome {
   seats = @watched.map(_ => 1.0)
   rooms =
-    model.everyone().map(person => if @is_allowed[person] { cap - floors[person] } else { 0.0 })
+    model.everyone().map(person => if @is_allowed[person] { most - floors[person] } else { 0.0 })
   capacities = rooms + model.quota_rows().map(row => model.ranges[row].room()) + seats
   var totals = model.totals + seats
   for person, floor in floors {

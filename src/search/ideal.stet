@@ -4,6 +4,7 @@
 import random { Rng }
 import ../evidence/argument { Bound }
 import ./budget { Budget }
+import ./cap { Cap }
 import ./cover { Standing }
 import ./fractions { Filling, Fractions, Squeeze }
 import ./model { Model }
@@ -27,11 +28,10 @@ pub data Ideal {
 // A chance, and the people who stop everyone who's still rising from having more.
 data Level { share: F64, stuck: List<Size>, squeeze: Squeeze? = none, is_reached: Bool = false }
 
-// The cap is a share of the numbers, so 1 is no cap.
 pub fn ideal_chances(
   model: Model,
   standings: [Standing],
-  cap: F64,
+  cap: Cap,
   edit rng: Rng,
   edit budget: Budget,
 ) -> Ideal {
@@ -46,7 +46,7 @@ pub fn ideal_chances(
 pub fn raise_levels(
   model: Model,
   standings: [Standing],
-  cap: F64,
+  cap: Cap,
   fill: fn([F64]) -> Filling,
 ) -> Ideal {
   var is_rising = standings.map(standing => standing == :placed)
@@ -72,25 +72,27 @@ pub fn raise_levels(
 
 // The evidence for a ceiling in what holds the lowest chance down within this cap. With no cap, the
 // quotas' weights say it all.
-pub fn bounds_from(squeeze: Squeeze?, model: Model, cap: F64) -> List<Bound> {
+pub fn bounds_from(squeeze: Squeeze?, model: Model, cap: Cap) -> List<Bound> {
   found = squeeze else return []
-  if cap < 1.0 { [found.bound(model)] } else { [:weighted(found.weights)] }
+  if cap.binds() { [found.bound(model)] } else { [:weighted(found.weights)] }
 }
 
 // The evidence for the ceiling that there would be with no cap.
 pub fn uncapped_bounds(
   model: Model,
   standings: [Standing],
+  numbers: Size,
   edit rng: Rng,
   edit budget: Budget,
 ) -> List<Bound> {
+  cap = Cap.of_all(numbers)
   is_rising = standings.map(standing => standing == :placed)
   var fractions = Fractions(standings)
-  level = next_level(model, standings.map(_ => 0.0), is_rising, 1.0, floors => {
-    fractions.fill(model, floors, 1.0, edit rng, edit budget)
+  level = next_level(model, standings.map(_ => 0.0), is_rising, cap, floors => {
+    fractions.fill(model, floors, cap, edit rng, edit budget)
   })
 
-  bounds_from(level.squeeze, model, 1.0)
+  bounds_from(level.squeeze, model, cap)
 }
 
 // Starts too high, and comes down to the level at which each obstacle in turn would vanish. The
@@ -99,12 +101,12 @@ fn next_level(
   model: Model,
   shares: [F64],
   is_rising: [Bool],
-  cap: F64,
+  cap: Cap,
   fill: fn([F64]) -> Filling,
 ) -> Level {
   rising = model.everyone().filter(person => is_rising[person])
   var level = fullest_household(model, shares, is_rising)
-  if cap < level.share { level = Level { share: cap, stuck: rising } }
+  if cap.share() < level.share { level = Level { share: cap.share(), stuck: rising } }
   loop {
     floors = List.filled_by(shares.size, at => if is_rising[at] { level.share } else { shares[at] })
     squeeze = match fill(floors) {
@@ -122,7 +124,7 @@ fn next_level(
     share = level.share - squeeze.shortfall / rate
     if squeeze.shortfall < rate * (level.share - margin) {
       level = Level { share, stuck, squeeze }
-    } else if cap < 1.0 and level.share > 0.0 and share > -margin {
+    } else if cap.binds() and level.share > 0.0 and share > -margin {
       // The cap leaves these people no room at all.
       level = Level { share: 0.0, stuck, squeeze }
     } else {
@@ -146,11 +148,11 @@ fn fullest_household(model: Model, shares: [F64], is_rising: [Bool]) -> Level {
 }
 
 // A guess for when the levels can't be finished: an equal part of the seats that remain.
-fn share_the_rest(edit shares: [F64], is_rising: [Bool], panel_size: Int, cap: F64) {
+fn share_the_rest(edit shares: [F64], is_rising: [Bool], panel_size: Int, cap: Cap) {
   share = (F64(panel_size) - shares.sum()) / F64(is_rising.count(rising => rising))
   for at, rising in is_rising {
     if rising {
-      shares[at] = if cap < 1.0 { min(share, cap) } else { share }
+      shares[at] = if cap.binds() { min(share, cap.share()) } else { share }
     }
   }
 }

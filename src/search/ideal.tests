@@ -4,7 +4,8 @@ import ../evidence/eligibility { Eligibility }
 import ../pool { Pool }
 import ../samples { hamlet, town, trio_pool, village, villagers }
 
-fn ideal_of(pool: Pool, steps: Int = 10_000, seed: Int = 1, cap: F64 = 1.0) -> Ideal {
+fn ideal_of(pool: Pool, steps: Int = 10_000, seed: Int = 1, percent: Size = 100) -> Ideal {
+  cap = Cap { most: percent, numbers: 100 }
   var rng = random.new(seed), budget = Budget(steps)
   model = Model(pool, pool.quotas)
   ideal_chances(model, model.people.map(_ => Standing.placed), cap, edit rng, edit budget)
@@ -16,8 +17,9 @@ fn percents(ideal: Ideal) -> Text {
 
 fn village_ceiling(ideal: Ideal) -> Int {
   panels: List<List<Text>> = [["ann", "di"], ["bob", "cy"], ["ann", "ed"], ["ann", "flo"]]
-  bounds = bounds_from(ideal.squeeze, Model(village(), village().quotas), 1.0)
-  find_ceiling(Eligibility(village(), panels, []), 1_000_000_000, 1_000_000_000, bounds)
+  billion = 1_000_000_000
+  bounds = bounds_from(ideal.squeeze, Model(village(), village().quotas), Cap.of_all(billion))
+  find_ceiling(Eligibility(village(), panels, []), billion, billion, bounds)
 }
 
 test "each group shares its seats evenly" {
@@ -52,20 +54,21 @@ test "the chances in a pool with many levels meet every quota" {
 }
 
 test "under a cap, the lowest chances are still raised first" {
-  expect percents(ideal_of(hamlet(), cap: 0.6)) == "60.0 40.0 40.0 15.0 15.0 15.0 15.0"
-  expect percents(ideal_of(Pool(villagers(), [], 4), cap: 0.75)) == "50.0 50.0 75.0 75.0 75.0 75.0"
+  expect percents(ideal_of(hamlet(), percent: 60)) == "60.0 40.0 40.0 15.0 15.0 15.0 15.0"
+  expect percents(ideal_of(Pool(villagers(), [], 4), percent: 75))
+    == "50.0 50.0 75.0 75.0 75.0 75.0"
 }
 
 test "whoever a cap squeezes out gets nothing, and the others go on" {
-  expect percents(ideal_of(trio_pool(), cap: 0.5)) == "50.0 50.0 50.0 50.0 50.0 50.0 0.0"
+  expect percents(ideal_of(trio_pool(), percent: 50)) == "50.0 50.0 50.0 50.0 50.0 50.0 0.0"
 }
 
 test "capped chances meet every quota, and overfill no household" {
   set_time_limit(120s)
   pool = town(200, 30, [2, 4, 3, 5, 3, 2, 6], 1, 1)
-  cap = each(0.4, 0.6, 0.9)
-  shares = ideal_of(pool, 30_000, cap: cap).shares
-  expect shares.all(share => 0.0 < share <= cap)
+  percent = each(40, 60, 90)
+  shares = ideal_of(pool, 30_000, percent: percent).shares
+  expect shares.all(share => 0.0 < share <= F64(percent) / 100.0)
   for household in Model(pool, pool.quotas).households {
     expect household.sum(person => shares[person]) < 1.0 + 1e-6
   }

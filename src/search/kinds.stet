@@ -4,6 +4,7 @@ import random { Rng }
 import ../evidence/argument { Bound }
 import ./alike { even_out }
 import ./budget { Budget }
+import ./cap { Cap }
 import ./cover { Cover }
 import ./mix { Mix }
 import ./model { Model, Terms }
@@ -38,15 +39,14 @@ pub fn Kinds.are_few(self, model: Model, budget: Budget) -> Bool {
 pub fn Kinds.obstacle(
   edit self,
   model: Model,
-  numbers: Int,
   floor: Int,
-  cap: Int,
+  cap: Cap,
   edit rng: Rng,
   edit budget: Budget,
 ) -> Bound? {
   if not @are_few(model, budget) { return none }
   :blocked(blockage) =
-    @weigher.weigh(model, @wants(numbers, floor, cap), edit rng, edit budget) else return none
+    @weigher.weigh(model, @wants(floor, cap), edit rng, edit budget) else return none
   model.bound(blockage.prices, blockage.argument)
 }
 
@@ -54,12 +54,11 @@ pub fn Kinds.obstacle(
 pub fn Kinds.mix_within(
   edit self,
   model: Model,
-  numbers: Int,
-  cap: Int,
+  cap: Cap,
   edit rng: Rng,
   edit budget: Budget,
 ) -> Mix? {
-  wants = @wants(numbers, 0, cap)
+  wants = @wants(0, cap)
   for _ in 0..rounding_tries {
     if not @are_few(model, budget) { break }
     :solved(solution) = @weigher.weigh(model, wants, edit rng, edit budget) else continue
@@ -71,10 +70,10 @@ pub fn Kinds.mix_within(
   none
 }
 
-fn Kinds.wants(self, numbers: Int, floor: Int, cap: Int) -> Wants {
+fn Kinds.wants(self, floor: Int, cap: Cap) -> Wants {
   Wants {
     floors: @placed.map(count => count * floor),
-    caps: @weigher.sizes.map(size => size * cap),
-    numbers,
+    caps: @weigher.sizes.map(size => size * cap.most),
+    numbers: cap.numbers,
   }
 }

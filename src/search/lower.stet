@@ -6,6 +6,7 @@
 import random { Rng }
 import ./alike { even_out }
 import ./budget { Budget, steps_for }
+import ./cap { Cap }
 import ./finder { find_panel, usual_steps }
 import ./mix { Entry, Mix }
 import ./model { Model, Terms }
@@ -32,7 +33,7 @@ type Load {
   totals: List<Int>,
   // The highest chance that evening out would leave.
   highest: Int,
-  cap: Int,
+  cap: Cap,
   // For each kind, what its strain is multiplied by.
   urgencies: List<F64>,
   // How many numbers each listed panel may give up.
@@ -43,7 +44,7 @@ type Load {
 pub fn lower_to_cap(
   model: Model,
   edit mix: Mix,
-  cap: Int,
+  cap: Cap,
   edit rng: Rng,
   edit budget: Budget,
 ) -> Bool {
@@ -52,7 +53,7 @@ pub fn lower_to_cap(
   while not mix.is_within(cap) {
     if idle_rounds == sparing_rounds { is_sparing = false }
     load = Load(model, mix, cap, urgencies, is_sparing)
-    if load.highest <= cap { break }
+    if load.highest <= cap.most { break }
     if idle_rounds >= 500 + mix.entries.size or budget.is_spent() { return false }
 
     budget.charge(steps_for(mix.entries.size * model.panel_size, model.people.size))
@@ -82,7 +83,7 @@ pub fn lower_to_cap(
   true
 }
 
-fn Load.new(model: Model, mix: Mix, cap: Int, urgencies: [F64], is_sparing: Bool) -> Load {
+fn Load.new(model: Model, mix: Mix, cap: Cap, urgencies: [F64], is_sparing: Bool) -> Load {
   var sizes = model.people.map(_ => 0), totals = model.people.map(_ => 0), highest = 0
   for at, person in model.people {
     sizes[person.kind] += 1
@@ -104,12 +105,12 @@ fn is_only_seat(entry: Entry, mix: Mix) -> Bool {
 // The strain of the last number that a kind would have, with this many more than now.
 fn Load.strain(self, kind: Size, more: Int) -> F64 {
   chance = (@totals[kind] + more).ceil_div(@sizes[kind])
-  fall = max(@highest - @cap, @cap / gentlest_part)
+  fall = max(@highest - @cap.most, @cap.most / gentlest_part)
   @urgencies[kind] * (steepness * F64(chance - @highest) / F64(fall)).exp()
 }
 
 // How many numbers a kind has to lose.
-fn Load.excess(self, kind: Size) -> Int { max(@totals[kind] - @sizes[kind] * @cap, 0) }
+fn Load.excess(self, kind: Size) -> Int { max(@totals[kind] - @sizes[kind] * @cap.most, 0) }
 
 fn Load.next_urgencies(self) -> List<F64> {
   List.filled_by(@urgencies.size, kind => {
@@ -153,7 +154,7 @@ fn try_move(model: Model, edit mix: Mix, load: Load, from: Size, to: [Size]) -> 
 
   // Each number eases less than the one before. A move takes no notice of the low chances, so it
   // goes no further than the cap calls for.
-  var low = 0, high = min(load.spare[from], load.highest - load.cap)
+  var low = 0, high = min(load.spare[from], load.highest - load.cap.most)
   while low < high {
     middle = (low + high) / 2
     if load.next_number_eases(changes, middle) { low = middle + 1 } else { high = middle }

@@ -4,7 +4,8 @@ import ./cover { cover_everyone }
 import ./finder { find_with_restarts }
 import ../samples { every_panel, hamlet, small_pool, town, trio_pool }
 
-fn lowered(pool: Pool, numbers: Int, cap: Int, steps: Int = 10_000) -> (Mix, Bool) {
+fn lowered(pool: Pool, numbers: Int, most: Int, steps: Int = 10_000) -> (Mix, Bool) {
+  cap = Cap { most, numbers }
   var mix = Mix(pool.volunteers.size, every_panel(pool), numbers)
   var rng = random.new(1), budget = Budget(steps)
   is_met = lower_to_cap(Model(pool, pool.quotas), edit mix, cap, edit rng, edit budget)
@@ -29,9 +30,9 @@ test "on any budget, it keeps the numbers and tells whether the cap is met" (see
   panels = every_panel(pool)
   if panels.is_empty() { return }
   numbers = each(3, 100, 1_000_000_000)
-  cap = numbers * each(1, 2) / 3
-  (mix, is_met) = lowered(pool, numbers, cap, steps)
-  expect mix.numbers() == numbers and is_met == mix.is_within(cap)
+  most = numbers * each(1, 2) / 3
+  (mix, is_met) = lowered(pool, numbers, most, steps)
+  expect mix.numbers() == numbers and is_met == mix.is_within(Cap { most, numbers })
   expect mix.entries.all(entry => entry.weight > 0 and panels.has(entry.members))
 }
 
@@ -51,5 +52,6 @@ test "a cap just above the least is met in a pool of many kinds" {
   ) else panic("the town has a panel")
   var mix =
     Mix(model.people.size, cover_everyone(model, first, edit rng, edit budget).panels, 10_000)
-  expect lower_to_cap(model, edit mix, 1683, edit rng, edit budget) and mix.is_within(1683)
+  cap = Cap { most: 1683, numbers: 10_000 }
+  expect lower_to_cap(model, edit mix, cap, edit rng, edit budget) and mix.is_within(cap)
 }

@@ -1,4 +1,5 @@
 // The panels collected so far, and how many of the lottery's numbers each one has.
+import ./cap { Cap }
 
 // A loss is dear if it's more than one part in this many of the numbers.
 const dear_part = 400
@@ -36,7 +37,7 @@ pub fn Mix.of_entries(people: Size, entries: [Entry]) -> Mix {
 
 pub fn Mix.numbers(self) -> Int { @entries.sum(entry => entry.weight) }
 
-pub fn Mix.is_within(self, cap: Int) -> Bool { @chances.all(chance => chance <= cap) }
+pub fn Mix.is_within(self, cap: Cap) -> Bool { @chances.all(chance => chance <= cap.most) }
 
 // Whether the lowest chance is higher, or if they tie, the next lowest, and so on.
 pub fn Mix.is_fairer_than(self, other: Mix) -> Bool { @chances.sorted() > other.chances.sorted() }

@@ -2,6 +2,7 @@
 // this works out each person's fair chance from every panel there is, and then rounds them.
 import random { Rng }
 import ./budget { Budget }
+import ./cap { Cap }
 import ./catalog { Catalog, steps_to_list }
 import ./cover { Standing }
 import ./ideal { raise_levels }
@@ -21,7 +22,7 @@ const usual_slack = 2
 const slacks: List<Int> = [0, usual_slack, 3, 4, 8, 16]
 
 // For each person, their fair chance if a number could be split. It's none if they fit no panel.
-type Fair { chances: List<F64?>, numbers: Int, cap: Int }
+type Fair { chances: List<F64?>, cap: Cap }
 
 // How many steps the earlier stages should leave for settling. It's none unless they're likely to
 // be enough, which takes the list of panels and some ten steps for each pair of people.
@@ -33,9 +34,9 @@ pub fn steps_to_settle(model: Model, budget: Budget) -> Int {
 
 // Returns none if the pool is too large, or the budget too small. The start has to be within the
 // cap. The result is too, its lowest chance is no lower, and it leaves out nobody new.
-pub fn settle(model: Model, start: Mix, cap: Int, edit rng: Rng, edit budget: Budget) -> Mix? {
+pub fn settle(model: Model, start: Mix, cap: Cap, edit rng: Rng, edit budget: Budget) -> Mix? {
   var panels = Panels(model, try Catalog.of(model, edit budget), start.entries[0].members)
-  fair = try Fair.of(model, edit panels, start.numbers(), cap, edit rng, edit budget)
+  fair = try Fair.of(model, edit panels, cap, edit rng, edit budget)
   var mix = fair.round(model, edit panels, start, edit rng, edit budget) else copy start
   fair.raise_each(model, edit panels, edit mix, edit rng, edit budget)
 
@@ -52,22 +53,21 @@ pub fn settle(model: Model, start: Mix, cap: Int, edit rng: Rng, edit budget: Bu
 fn Fair.of(
   model: Model,
   edit panels: Panels,
-  numbers: Int,
-  cap: Int,
+  cap: Cap,
   edit rng: Rng,
   edit budget: Budget,
 ) -> Fair? {
   placed = panels.catalog.placed()
   standings =
     model.everyone().map(person => if placed.has(person) { Standing.placed } else { :ruled_out })
-  ideal = raise_levels(model, standings, F64(cap) / F64(numbers), floors => {
-    panels.fill(model, floors, numbers, cap, edit rng, edit budget)
+  ideal = raise_levels(model, standings, cap, floors => {
+    panels.fill(model, floors, cap, edit rng, edit budget)
   })
 
   if ideal.is_guessed { return none }
   var chances = List<F64?>.filled(model.people.size, none)
-  for person in placed { chances[person] = ideal.shares[person] * F64(numbers) }
-  Fair { chances, numbers, cap }
+  for person in placed { chances[person] = ideal.shares[person] * F64(cap.numbers) }
+  Fair { chances, cap }
 }
 
 fn round_down(chance: F64) -> Int {
@@ -79,8 +79,8 @@ fn round_up(chance: F64) -> Int { -round_down(-chance) }
 fn Fair.within(self, slack: Int) -> Wants {
   Wants {
     floors: @chances.map(chance => max(round_down(chance else 0.0) - slack, 0)),
-    caps: @chances.map(chance => min(round_up(chance else 0.0) + slack, @cap)),
-    numbers: @numbers,
+    caps: @chances.map(chance => min(round_up(chance else 0.0) + slack, @cap.most)),
+    numbers: @cap.numbers,
   }
 }
 

@@ -10,7 +10,7 @@ test "on any budget, settling keeps the numbers, the cap and the lowest chance" 
   if panels.is_empty() { return }
   numbers = each(3, 100, 1_000_000_000)
   start = Mix(pool.volunteers.size, panels, numbers)
-  cap = start.chances.max() else panic("there are volunteers")
+  cap = Cap { most: start.chances.max() else panic("there are volunteers"), numbers }
   var rng = random.new(seed), budget = Budget(4 * Int(steps))
   mix = settle(Model(pool, pool.quotas), start, cap, edit rng, edit budget) else return
   expect mix.numbers() == numbers and mix.is_within(cap)

@@ -3,6 +3,7 @@
 // afresh, as a linear program with a row for each person.
 import random { Rng }
 import ./budget { Budget }
+import ./cap { Cap }
 import ./mix { Mix }
 import ./model { Model }
 import ./weigh { Wants, Weigher, finest_division, pivot_steps, rounding_tries }
@@ -13,7 +14,7 @@ pub fn trade_up(
   model: Model,
   edit mix: Mix,
   ideal: [F64],
-  cap: Int,
+  cap: Cap,
   edit rng: Rng,
   edit budget: Budget,
 ) {
@@ -58,7 +59,7 @@ fn raise(
   edit mix: Mix,
   edit weigher: Weigher,
   people: [Size],
-  cap: Int,
+  cap: Cap,
   edit rng: Rng,
   edit budget: Budget,
 ) -> Bool {
@@ -66,12 +67,12 @@ fn raise(
 
   // Usually they can't gain at all, so the least gain that the solver can see is tried first.
   least = mix.numbers().ceil_div(finest_division)
-  var gain = least, most = cap - start, tries = 0
+  var gain = least, most = cap.most - start, tries = 0
   while most >= least and tries < rounding_tries and not budget.is_spent() {
     goal = lowest_chance(mix, people) + gain
     var floors = mix.chances.map(chance => min(chance, goal))
     for person in people { floors[person] = goal }
-    wants = Wants { floors, caps: floors.map(_ => cap), numbers: mix.numbers() }
+    wants = Wants { floors, caps: floors.map(_ => cap.most), numbers: mix.numbers() }
     if weigher.weigh(model, wants, edit rng, edit budget) is :solved(solution) {
       tries += 1
       rounded = weigher.round_off(model, wants, solution, edit rng, edit budget)

@@ -8,7 +8,7 @@ fn traded(pool: Pool, start: Mix, steps: Int) -> Mix {
     Model(pool, pool.quotas),
     edit mix,
     start.chances.map(_ => 1.0),
-    start.numbers(),
+    Cap.of_all(start.numbers()),
     edit rng,
     edit budget,
   )

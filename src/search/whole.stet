@@ -2,6 +2,7 @@
 // and a cap: in fractions of numbers, or in whole ones.
 import random { Rng }
 import ./budget { Budget }
+import ./cap { Cap }
 import ./catalog { Catalog }
 import ./fractions { Filling, Squeeze }
 import ./mix { Entry, Mix }
@@ -26,13 +27,12 @@ pub fn Panels.fill(
   edit self,
   model: Model,
   floors: [F64],
-  numbers: Int,
-  cap: Int,
+  cap: Cap,
   edit rng: Rng,
   edit budget: Budget,
 ) -> Filling {
-  bands = floors.map(floor => Band { floor, width: F64(cap) / F64(numbers) - floor })
-  match @weigher.weigh_within(model, bands, numbers, edit rng, edit budget) {
+  bands = floors.map(floor => Band { floor, width: cap.share() - floor })
+  match @weigher.weigh_within(model, bands, cap.numbers, edit rng, edit budget) {
     :solved(_) => :filled
     // The squeeze has no weights, as the quotas aren't rows here.
     :blocked(Blockage { prices, shortfall, .. }) =>

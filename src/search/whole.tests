@@ -32,7 +32,8 @@ test "the very chances that some lottery gives are met, with valid panels and al
 test "a floor is filled exactly when fractions of numbers can give it to everyone" {
   var rng = random.new(1), budget = Budget(10_000), panels = panels_of(hamlet())
   model = Model(hamlet(), hamlet().quotas)
-  (cap, highest) = each((100, 0.2), (60, 0.15))
-  expect panels.fill(model, [highest; 7], 100, cap, edit rng, edit budget) is :filled
-  expect panels.fill(model, [highest + 1e-4; 7], 100, cap, edit rng, edit budget) is :blocked(_)
+  (most, highest) = each((100, 0.2), (60, 0.15))
+  cap = Cap { most, numbers: 100 }
+  expect panels.fill(model, [highest; 7], cap, edit rng, edit budget) is :filled
+  expect panels.fill(model, [highest + 1e-4; 7], cap, edit rng, edit budget) is :blocked(_)
 }
