@@ -1,7 +1,7 @@
 // Runs the stages of the search, and publishes what they arrive at.
 import random { Rng }
-import ./evidence/argument { Bound, refutes }
-import ./evidence/ceiling { find_ceiling, forced_chance }
+import ./capping { add_capped_bounds, meet_cap, steps_to_meet }
+import ./evidence/argument { refutes }
 import ./evidence/eligibility { Eligibility }
 import ./evidence/rules { Case, Rules }
 import ./lottery { Lottery, Numbers, Proposal, publish }
@@ -9,14 +9,13 @@ import ./pool { Pool, Quota }
 import ./search/balance { balance }
 import ./search/budget { Budget }
 import ./search/cap { Cap }
-import ./search/cover { Cover, cover_everyone }
+import ./search/cover { cover_everyone }
 import ./search/finder { find_with_restarts }
-import ./search/fractions { highest_squeeze }
-import ./search/ideal { bounds_from, ideal_chances, uncapped_bounds }
-import ./search/kinds { Kinds }
-import ./search/lower { lower_to_cap }
-import ./search/mix { Mix }
+import ./search/ideal { bounds_from, ideal_chances }
 import ./search/model { Finding, Model, Terms }
+
+// The ideal chances may take one part in this many of the steps that are left.
+const ideal_part = 3
 
 pub type BuildError =
   // No panel meets these quotas together. If the list is empty, the pool has too few households.
@@ -68,9 +67,7 @@ pub fn build(pool: Pool, seed: Int, numbers: Numbers, most: Int, steps: Size) ->
     :undecided => fail :search_ran_out
   }
 
-  // Meeting a cap matters more than finding everyone a panel, so some steps are saved for it.
-  saved = if cap.binds() { budget.left / 4 } else { 0 }
-  cover = budget.at_most(budget.left - saved, (edit part) => {
+  cover = budget.at_most(budget.left - steps_to_meet(cap, budget), (edit part) => {
     cover_everyone(model, first, edit rng, edit part)
   })
 
@@ -78,101 +75,28 @@ pub fn build(pool: Pool, seed: Int, numbers: Numbers, most: Int, steps: Size) ->
   examples = cover.panels.map(members => members.map(person => ids[person]))
   eligibility = Eligibility(pool, examples, cover.exclusions)
 
-  start = meet_cap(model, cover, eligibility, cap, edit rng, edit budget)
-  ideal = budget.at_most(budget.left / 3, (edit part) => {
+  start = match meet_cap(model, cover, eligibility, cap, edit rng, edit budget) {
+    :met(mix) => mix
+    :too_low(least) => fail :cap_too_low(least)
+    :undecided => fail :search_ran_out
+  }
+
+  ideal = budget.at_most(budget.left / ideal_part, (edit part) => {
     ideal_chances(model, cover.standings, cap, edit rng, edit part)
   })
 
   var bounds = bounds_from(ideal.squeeze, model, cap)
   if cap.binds() {
-    budget.at_most(budget.left / 10, (edit part) => {
-      tighten_ceiling(model, cover, eligibility, cap, edit bounds, edit rng, edit part)
-    })
-
-    // This tells whether the numbers would be too few even without the cap.
-    bounds += budget.at_most(budget.left / 3, (edit part) => {
-      uncapped_bounds(model, cover.standings, numbers, edit rng, edit part)
-    })
+    add_capped_bounds(model, cover, eligibility, cap, edit bounds, edit rng, edit budget)
   }
 
   mix = balance(model, start, ideal.shares, cap, edit rng, edit budget)
-
   proposals = mix.entries.map(entry => {
     members = pool.in_order(entry.members.map(person => ids[person]))
     Proposal { members, weight: entry.weight }
   })
 
   publish(eligibility, numbers, most, proposals, bounds)
-}
-
-// A first mix that's within the cap.
-fn meet_cap(
-  model: Model,
-  cover: Cover,
-  eligibility: Eligibility,
-  cap: Cap,
-  edit rng: Rng,
-  edit budget: Budget,
-) -> Mix fails BuildError {
-  claim never fails :impossible(_)
-  claim never fails :bad_cap(_, _)
-  claim if fails :cap_too_low(least) {
-    least > cap.most and eligibility.rules.pool.forces_chance(cap.numbers, least)
-  }
-
-  var mix = Mix(model.people.size, cover.panels, cap.numbers)
-  if mix.is_within(cap) { return mix }
-
-  squeeze = budget.at_most(budget.left / 2, (edit part) => {
-    highest_squeeze(model, cover.standings, edit rng, edit part)
-  })
-
-  var least: Int? = none, kinds = Kinds(model, cover)
-  if squeeze is some(found) {
-    least = forced_chance(eligibility, cap.numbers, cap.most, found.bound(model))
-  }
-
-  if least is none {
-    saved = if kinds.are_few(model, budget) { budget.left / 2 } else { 0 }
-    is_met = budget.at_most(budget.left - saved, (edit part) => {
-      lower_to_cap(model, edit mix, cap, edit rng, edit part)
-    })
-
-    if is_met { return mix }
-  }
-
-  // Whole panels may need a higher cap than fractions of people do, so each figure is tried as one.
-  while kinds.obstacle(model, 0, Cap { ..cap, most: least else cap.most }, edit rng, edit budget)
-      is some(bound) {
-    least = forced_chance(eligibility, cap.numbers, least else cap.most, bound) else break
-  }
-
-  if least is some(figure) { fail :cap_too_low(figure) }
-  kinds.mix_within(model, cap, edit rng, edit budget) else fail :search_ran_out
-}
-
-// Near the least cap, fractions of people can promise far more than whole panels give, even to
-// someone who's squeezed out. So each ceiling is tried as a floor, which may give a lower one.
-fn tighten_ceiling(
-  model: Model,
-  cover: Cover,
-  eligibility: Eligibility,
-  cap: Cap,
-  edit bounds: List<Bound>,
-  edit rng: Rng,
-  edit budget: Budget,
-) {
-  var kinds = Kinds(model, cover)
-  var ceiling = find_ceiling(eligibility, cap.numbers, cap.most, bounds)
-  while ceiling > 0 {
-    bounds.push(kinds.obstacle(model, ceiling, cap, edit rng, edit budget) else return)
-    lower = find_ceiling(eligibility, cap.numbers, cap.most, bounds.last_items(1))
-    if lower >= ceiling { return }
-    ceiling = lower
-  }
-
-  // The cap isn't to blame if the numbers are too few anyway.
-  bounds.push(kinds.obstacle(model, 1, Cap.of_all(cap.numbers), edit rng, edit budget) else return)
 }
 
 fn any_panel(model: Model, edit rng: Rng, edit budget: Budget) -> Finding {
