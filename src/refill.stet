@@ -1,12 +1,12 @@
 // Fills the seats of members who drop out.
-import random
+import random { Rng }
 import ./evidence/argument { refutes }
 import ./evidence/rules { Case, Limit, Rules }
 import ./pool { Pool, Quota }
 import ./search/budget { Budget }
 import ./search/closest { closest_panel }
 import ./search/finder { find_with_restarts }
-import ./search/model { Model, Terms }
+import ./search/model { Finding, Model, Terms }
 import ./spelling { quoted }
 
 pub data Refill {
@@ -78,7 +78,11 @@ pub fn fill_seats(
   stayers = members.filter(id => not withdrawn.has(id))
   if not pool.are_apart(stayers) { fail :impossible }
   in_force = pool.quotas.filter(quota => not waived.has(quota.category))
-  replacements = find_replacements(pool, in_force, stayers, withdrawn, fit, seed, steps)
+  replacements = match fit {
+    :exact => find_exact(pool, in_force, stayers, withdrawn, seed, steps)
+    :closest => find_closest(pool, in_force, stayers, withdrawn, seed, steps)
+  }
+
   panel = stayers + replacements
   if not pool.can_seat(panel) or replacements.any(id => withdrawn.has(id) or members.has(id)) {
     panic("the search fills the panel with volunteers who are free to serve")
@@ -112,64 +116,111 @@ fn check_ids(pool: Pool, members: [Text], withdrawn: [Text]) fails RefillError {
   }
 }
 
-// The search never sees the pool's other quotas, so they can't sway the lot.
-fn find_replacements(
+fn find_exact(
   pool: Pool,
   in_force: [Quota],
   stayers: [Text],
   withdrawn: [Text],
-  fit: Fit,
   seed: Int,
   steps: Size,
 ) -> List<Text> fails RefillError {
   claim if fails :impossible {
-    every panel: List<Text> {
-      not (pool.is_panel_for(binding_quotas(in_force, fit), panel)
-        and keeps_to(
-          stayers,
-          kept_out(pool, binding_quotas(in_force, fit), stayers, withdrawn),
-          panel,
-        ))
-    }
+    has_no_panel(pool, in_force, stayers, kept_out_of_exact(pool, in_force, stayers, withdrawn))
   }
 
   var rng = random.new(seed), budget = Budget(steps)
-  shuffled = pool.shuffled(edit rng)
-  ids = shuffled.volunteers.keys()
-  model = Model(shuffled, in_force)
-  terms = Terms {
-    required: positions_of(stayers, ids),
-    excluded: positions_of(kept_out(pool, in_force, stayers, withdrawn), ids),
+  search = Search(pool, in_force, stayers, edit rng)
+  unavailable = kept_out_of_exact(pool, in_force, stayers, withdrawn)
+  finding = search.exact(unavailable, edit rng, edit budget)
+  check_verdict(finding, pool, in_force, stayers, unavailable)
+  search.replacements_in(finding, pool) else fail :search_ran_out
+}
+
+// Gives half of the steps to finding an exact refill, and only then looks for a close one.
+fn find_closest(
+  pool: Pool,
+  in_force: [Quota],
+  stayers: [Text],
+  withdrawn: [Text],
+  seed: Int,
+  steps: Size,
+) -> List<Text> fails RefillError {
+  claim if fails :impossible {
+    has_no_panel(pool, [], stayers, kept_out(pool, stayers, withdrawn))
   }
 
-  saved_rng = copy rng
-
-  // With equal prices, the search's own noise is the lot.
-  var finding = budget.at_most(if fit == :exact { steps } else { steps / 2 }, (edit part) => {
-    find_with_restarts(model, terms, ids.map(_ => 0.0), edit rng, edit part)
+  var rng = random.new(seed), budget = Budget(steps)
+  search = Search(pool, in_force, stayers, edit rng)
+  var exact_rng = copy rng
+  exact = budget.at_most(steps / 2, (edit part) => {
+    search.exact(kept_out_of_exact(pool, in_force, stayers, withdrawn), edit exact_rng, edit part)
   })
 
-  binding = binding_quotas(in_force, fit)
-  unavailable = kept_out(pool, binding, stayers, withdrawn)
-  if fit == :closest and finding is not :found(_) {
-    // This search starts the same way wherever the budget cut that one off, so that a larger budget
-    // only takes it further.
-    if finding is :undecided { rng = copy saved_rng }
-    excluded = positions_of(unavailable, ids)
-    finding = closest_panel(model, Terms { ..terms, excluded }, edit rng, edit budget)
-  }
+  if search.replacements_in(exact, pool) is some(replacements) { return replacements }
 
-  match finding {
-    :found(panel) => {
-      pool.in_order(panel.filter(person => not terms.required.has(person)).map(at => ids[at]))
-    }
-    :impossible(argument) => {
-      rules = Rules(pool, binding)
-      if refutes(argument, rules, refills_of(stayers, unavailable)) { fail :impossible }
-      fail :search_ran_out
-    }
-    :undecided => fail :search_ran_out
+  // The lot only carries on from a search that finished. Wherever the budget cut one off, the next
+  // starts the same way, so that a larger budget only takes it further.
+  if exact is :impossible(_) { rng = copy exact_rng }
+  unavailable = kept_out(pool, stayers, withdrawn)
+  finding = closest_panel(search.model, search.terms(unavailable), edit rng, edit budget)
+  check_verdict(finding, pool, [], stayers, unavailable)
+  search.replacements_in(finding, pool) else fail :search_ran_out
+}
+
+// Who can't be on the panel: those who withdrew, and those whom a quota bars from joining it.
+fn kept_out(pool: Pool, stayers: [Text], withdrawn: [Text]) -> List<Text> {
+  withdrawn + pool.volunteers.keys().filter(id => pool.bars(id) and not stayers.has(id))
+}
+
+// With no waiver, the quotas keep out whom they bar by themselves. This isn't a mere shortcut:
+// naming those people too would change the search's path, and so the refill that a seed gives.
+fn kept_out_of_exact(
+  pool: Pool,
+  in_force: [Quota],
+  stayers: [Text],
+  withdrawn: [Text],
+) -> List<Text> {
+  if in_force == pool.quotas { withdrawn } else { kept_out(pool, stayers, withdrawn) }
+}
+
+// Fails if the search found no panel for these quotas, and its argument holds.
+fn check_verdict(
+  finding: Finding,
+  pool: Pool,
+  quotas: [Quota],
+  stayers: [Text],
+  unavailable: [Text],
+) fails RefillError {
+  claim if fails :impossible { has_no_panel(pool, quotas, stayers, unavailable) }
+
+  if finding is :impossible(argument)
+      and refutes(argument, Rules(pool, quotas), refills_of(stayers, unavailable)) {
+    fail :impossible
   }
+}
+
+// A request as the search sees it, where a person is a position in `ids`. The model has only the
+// quotas in force, so the others can't sway the lot.
+type Search { ids: List<Text>, model: Model, stayers: List<Size> }
+
+fn Search.new(pool: Pool, in_force: [Quota], stayers: [Text], edit rng: Rng) -> Search {
+  shuffled = pool.shuffled(edit rng)
+  ids = shuffled.volunteers.keys()
+  Search { stayers: positions_of(stayers, ids), ids, model: Model(shuffled, in_force) }
+}
+
+fn Search.terms(self, unavailable: [Text]) -> Terms {
+  Terms { required: @stayers, excluded: positions_of(unavailable, @ids) }
+}
+
+// With equal prices, the search's own noise is the lot.
+fn Search.exact(self, unavailable: [Text], edit rng: Rng, edit budget: Budget) -> Finding {
+  find_with_restarts(@model, @terms(unavailable), @ids.map(_ => 0.0), edit rng, edit budget)
+}
+
+fn Search.replacements_in(self, finding: Finding, pool: Pool) -> List<Text>? {
+  :found(panel) = finding else return none
+  pool.in_order(panel.filter(person => not @stayers.has(person)).map(person => @ids[person]))
 }
 
 fn positions_of(chosen: [Text], ids: [Text]) -> List<Size> {
@@ -180,19 +231,6 @@ fn positions_of(chosen: [Text], ids: [Text]) -> List<Size> {
   }
 
   positions
-}
-
-// Who can't be on the panel. While all the quotas bind, they keep out whom they bar by themselves.
-fn kept_out(pool: Pool, binding: [Quota], stayers: [Text], withdrawn: [Text]) -> List<Text> {
-  if binding == pool.quotas { return withdrawn }
-  withdrawn + pool.volunteers.keys().filter(id => pool.bars(id) and not stayers.has(id))
-}
-
-fn binding_quotas(in_force: [Quota], fit: Fit) -> List<Quota> {
-  match fit {
-    :exact => in_force
-    :closest => []
-  }
 }
 
 fn refills_of(stayers: [Text], unavailable: [Text]) -> Case {
@@ -207,6 +245,13 @@ fn refills_of(stayers: [Text], unavailable: [Text]) -> Case {
 
 spec fn keeps_to(stayers: [Text], unavailable: [Text], panel: [Text]) -> Bool {
   (every id in stayers { panel.has(id) }) and every id in panel { not unavailable.has(id) }
+}
+
+// Whether no panel that meets these quotas has all who stayed, and nobody who's unavailable.
+spec fn has_no_panel(pool: Pool, quotas: [Quota], stayers: [Text], unavailable: [Text]) -> Bool {
+  every panel: List<Text> {
+    not (pool.is_panel_for(quotas, panel) and keeps_to(stayers, unavailable, panel))
+  }
 }
 
 pub spec fn is_first_unknown(pool: Pool, waived: [Text], name: Text) -> Bool {
