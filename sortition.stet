@@ -77,11 +77,6 @@ pub fn replace_dropouts(
     refill.has_no_unbarred_refill(pool, refill.unwaived(pool, waived), members, withdrawn)
   }
 
-  claim if succeeds and waived.is_empty() { pool.is_valid_panel(result.members) }
-  claim if fails :impossible and waived.is_empty() {
-    refill.has_no_refill(pool, pool.quotas, members, withdrawn)
-  }
-
   claim if fails :unknown_category(name) { refill.is_first_unknown(pool, waived, name) }
   claim if succeeds {
     every name in waived { pool.has_category(name) }

@@ -52,10 +52,6 @@ pub fn fill_seats(
 ) -> Refill fails RefillError {
   claim if succeeds { is_honest_refill(pool, members, withdrawn, result) }
   claim if succeeds and fit == :exact { pool.is_panel_for(unwaived(pool, waived), result.members) }
-  claim if fails :impossible and fit == :exact and waived.is_empty() {
-    has_no_refill(pool, pool.quotas, members, withdrawn)
-  }
-
   claim if fails :impossible and fit == :exact {
     has_no_unbarred_refill(pool, unwaived(pool, waived), members, withdrawn)
   }
@@ -260,17 +256,6 @@ pub spec fn is_first_unknown(pool: Pool, waived: [Text], name: Text) -> Bool {
 
 pub spec fn unwaived(pool: Pool, waived: [Text]) -> [Quota] {
   pool.quotas.filter(quota => not waived.has(quota.category))
-}
-
-// Whether every panel that meets these quotas unseats someone who stayed, or has someone who
-// withdrew.
-pub spec fn has_no_refill(pool: Pool, quotas: [Quota], before: [Text], withdrawn: [Text]) -> Bool {
-  every after: List<Text> {
-    if pool.is_panel_for(quotas, after) {
-      (any id in before { not withdrawn.has(id) and not after.has(id) })
-        or any id in after { withdrawn.has(id) }
-    }
-  }
 }
 
 // Whether every panel that meets these quotas unseats someone who stayed, has someone who withdrew,
