@@ -10,7 +10,7 @@ import ./mix { Mix }
 import ./model { Model, Terms }
 import ./moves { least_noise, least_price, reweighings_per_round, top_price }
 import ./settle { settle, steps_to_settle }
-import ./trade { steps_to_save, trade_up }
+import ./trade { steps_to_trade, trade_up }
 
 // With this sharpness, the lowest chance in a move decides it.
 const sharpest: i32 = 1 << 20
@@ -30,7 +30,7 @@ pub fn balance(
   edit rng: Rng,
   edit budget: Budget,
 ) -> Mix {
-  saved = max(steps_to_settle(model, budget), steps_to_save(model, start, budget))
+  saved = max(steps_to_settle(model, budget), steps_to_trade(model, start, budget))
   var mix = budget.at_most(budget.left - saved, (edit part) => {
     move_in_stages(model, start, ideal, cap, edit rng, edit part)
   })

@@ -9,7 +9,7 @@ import ./ideal { raise_levels }
 import ./mix { Mix }
 import ./model { Model }
 import ./weigh { Wants, rounding_tries }
-import ./whole { Panels }
+import ./allot { Allotter }
 
 // A fair chance that's within this of a whole number is taken as whole.
 const nearly_whole = 1e-4
@@ -35,15 +35,15 @@ pub fn steps_to_settle(model: Model, budget: Budget) -> Int {
 // Returns none if the pool is too large, or the budget too small. The start has to be within the
 // cap. The result is too, its lowest chance is no lower, and it leaves out nobody new.
 pub fn settle(model: Model, start: Mix, cap: Cap, edit rng: Rng, edit budget: Budget) -> Mix? {
-  var panels = Panels(model, try Catalog.of(model, edit budget), start.entries[0].members)
-  fair = try Fair.of(model, edit panels, cap, edit rng, edit budget)
-  var mix = fair.round(model, edit panels, start, edit rng, edit budget) else copy start
-  fair.raise_each(model, edit panels, edit mix, edit rng, edit budget)
+  var allotter = Allotter(model, try Catalog.of(model, edit budget), start.entries[0].members)
+  fair = try Fair.of(model, edit allotter, cap, edit rng, edit budget)
+  var mix = fair.round(model, edit allotter, start, edit rng, edit budget) else copy start
+  fair.raise_each(model, edit allotter, edit mix, edit rng, edit budget)
 
   // With few numbers, the start may have made better use of the odd ones.
   if fair.within(usual_slack).outside(start).is_empty() {
     var raised = copy start
-    fair.raise_each(model, edit panels, edit raised, edit rng, edit budget)
+    fair.raise_each(model, edit allotter, edit raised, edit rng, edit budget)
     if raised.is_fairer_than(mix) { mix = raised }
   }
 
@@ -52,16 +52,16 @@ pub fn settle(model: Model, start: Mix, cap: Cap, edit rng: Rng, edit budget: Bu
 
 fn Fair.of(
   model: Model,
-  edit panels: Panels,
+  edit allotter: Allotter,
   cap: Cap,
   edit rng: Rng,
   edit budget: Budget,
 ) -> Fair? {
-  placed = panels.catalog.placed()
+  placed = allotter.catalog.placed()
   standings =
     model.everyone().map(person => if placed.has(person) { Standing.placed } else { :ruled_out })
   ideal = raise_levels(model, standings, cap, floors => {
-    panels.fill(model, floors, cap, edit rng, edit budget)
+    allotter.fill(model, floors, cap, edit rng, edit budget)
   })
 
   if ideal.is_guessed { return none }
@@ -88,7 +88,7 @@ fn Fair.within(self, slack: Int) -> Wants {
 fn Fair.round(
   self,
   model: Model,
-  edit panels: Panels,
+  edit allotter: Allotter,
   start: Mix,
   edit rng: Rng,
   edit budget: Budget,
@@ -99,19 +99,19 @@ fn Fair.round(
     round_down(@chances.filter_map(chance => chance).min() else panic("a panel has members"))
   while lowest > so_far and not budget.is_spent() {
     floors = @chances.map(chance => if chance is none { 0 } else { lowest })
-    if @reach(model, edit panels, floors, edit rng, edit budget) is some(mix) { return mix }
+    if @reach(model, edit allotter, floors, edit rng, edit budget) is some(mix) { return mix }
     lowest -= 1
   }
 
   kept = start.chances.map(chance => min(chance, max(so_far, 1)))
-  @reach(model, edit panels, kept, edit rng, edit budget)
+  @reach(model, edit allotter, kept, edit rng, edit budget)
 }
 
 // A mix that gives everyone their floor, with as little slack as can be found.
 fn Fair.reach(
   self,
   model: Model,
-  edit panels: Panels,
+  edit allotter: Allotter,
   floors: [Int],
   edit rng: Rng,
   edit budget: Budget,
@@ -122,7 +122,7 @@ fn Fair.reach(
 
     // There may be no such mix, so most of the steps are kept for wants that are easier.
     mix = budget.at_most(budget.left.ceil_div(4), (edit part) => {
-      panels.meet(model, wants, rounding_tries, edit rng, edit part)
+      allotter.meet(model, wants, rounding_tries, edit rng, edit part)
     })
 
     if mix is not none { return mix }
@@ -136,7 +136,7 @@ fn Fair.reach(
 fn Fair.raise_each(
   self,
   model: Model,
-  edit panels: Panels,
+  edit allotter: Allotter,
   edit mix: Mix,
   edit rng: Rng,
   edit budget: Budget,
@@ -151,7 +151,7 @@ fn Fair.raise_each(
     }
 
     wants.floors[lowest] = goal
-    match panels.meet(model, wants, 1, edit rng, edit budget) {
+    match allotter.meet(model, wants, 1, edit rng, edit budget) {
       some(raised) => mix = raised
       none => rising.retain(person => person != lowest)
     }

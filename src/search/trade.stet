@@ -33,7 +33,7 @@ pub fn trade_up(
 
 // How many steps the earlier stages should leave for trades, since with many numbers they can use
 // any budget up on tiny moves. It's none in a large pool, where trades wouldn't get far.
-pub fn steps_to_save(model: Model, mix: Mix, budget: Budget) -> Int {
+pub fn steps_to_trade(model: Model, mix: Mix, budget: Budget) -> Int {
   if budget.left / 30 >= fewest_steps(model, mix) { budget.left / 2 } else { 0 }
 }
 

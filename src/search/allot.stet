@@ -13,17 +13,17 @@ import ./weigh { Band, Blockage, Wants, Weigher }
 const moves_per_try = 300
 
 // Only a few panels are weighed. Others join them from the catalog as needed.
-pub type Panels { pub readonly catalog: Frozen<Catalog>, weigher: Weigher }
+pub type Allotter { pub readonly catalog: Frozen<Catalog>, weigher: Weigher }
 
 // `first` is any valid panel.
-pub fn Panels.new(model: Model, take catalog: Catalog, first: [Size]) -> Panels {
+pub fn Allotter.new(model: Model, take catalog: Catalog, first: [Size]) -> Allotter {
   listed = Frozen.of(catalog)
-  Panels { catalog: listed, weigher: Weigher(model.everyone(), [first], :listed(listed)) }
+  Allotter { catalog: listed, weigher: Weigher(model.everyone(), [first], :listed(listed)) }
 }
 
 // Whether everyone could have their floor, which is a share of the numbers, if those could be
 // split.
-pub fn Panels.fill(
+pub fn Allotter.fill(
   edit self,
   model: Model,
   floors: [F64],
@@ -43,7 +43,7 @@ pub fn Panels.fill(
 
 // A mix that meets the wants in whole numbers. Each try rounds another solution, and mends it. They
 // may all miss one that exists.
-pub fn Panels.meet(
+pub fn Allotter.meet(
   edit self,
   model: Model,
   wants: Wants,
