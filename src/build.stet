@@ -1,4 +1,5 @@
-// Runs the stages of the search, and publishes what they arrive at.
+// Runs the stages of the search, and publishes what they arrive at. search/README.md says which
+// stage runs when.
 import random { Rng }
 import ./capping { add_capped_bounds, meet_cap, steps_to_meet }
 import ./evidence/argument { refutes }

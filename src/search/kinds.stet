@@ -1,4 +1,4 @@
-// Settles what whole panels can do within a cap, where fractions of people may promise more. It
+// Finds out what whole panels can do within a cap, where fractions of people may promise more. It
 // weighs panels with a row for each kind, so it only suits a pool of few kinds.
 import random { Rng }
 import ../evidence/argument { Bound }

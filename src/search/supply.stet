@@ -27,7 +27,8 @@ pub type Supply =
   | listed(Frozen<Catalog>)
 
 // What an obstacle's weights are divided by, so that the prices that matter are up to 1. A negative
-// weight matters where a cap is in the way, and in a bound, whose prices are from -1 to 1.
+// weight matters where a cap is in the way, and in a bound, whose prices are from -1 to 1. The
+// two scales seldom differ, but a seed's list could depend on which one a quick search gets.
 pub fn Supply.scale_of(self, weights: [F64], is_capped: Bool) -> F64 {
   is_signed = self is :quick and not is_capped
   weights.map(weight => if is_signed { weight } else { weight.abs() }).max()
