@@ -22,42 +22,50 @@
     pool is refused for that.
 
 ## Other rules
-- Ids, categories and values are compared exactly, so "Al" and "al" differ.
-- Capitals include SS for ß, and the Turkish I for ı and İ for i. Two small spellings don't clash
-  just because they have the same capitals, so "Straße" and "Strasse" are two households.
-- Two spellings of a household are only reported once the pool has no other bad input.
-- A blank household is refused. Someone who lives with no other volunteer can have `none`.
-- A trait in a category that has no quotas is ignored.
-- A cap that's out of range is refused before any search, so even where the quotas conflict.
-- With a cap, finding everyone a panel may take only three quarters of the budget, so that some is
-  left to meet the cap.
-- A cap below all the numbers may change the list that a seed gives, even if nobody reaches it.
+
+### The pool
+- Ids, categories and values are compared exactly, so "Al" and "al" differ. A trait in a category
+  that has no quotas is ignored.
+- A blank household is refused.
+- Two spellings of a household clash if they differ only in capitals, in any alphabet, in white
+  space at either end, or in how much or what kind is between two words. Capitals include SS for ß,
+  and the Turkish I for ı and İ for i. Two small spellings don't clash just because they have the
+  same capitals, so "Straße" and "Strasse" are two households.
+- A clash is only reported once the pool has no other bad input. It names the first volunteer whose
+  spelling clashes with an earlier one, and the earliest that it clashes with. Its message quotes
+  both spellings, and shows a tab as `\t` and a no-break space as `\u{00a0}`.
+
+### The lottery
 - A lottery has at most a billion numbers. No panel is listed twice or without a number, and its
   members are in the pool's order.
-- The quotas that `:impossible` lists can't be met together, and are narrowed down as far as the
-  budget allows. If it lists none, there are fewer households than seats.
-- Who misses out when the budget or the numbers run short goes by lot, and so do ties among
-  replacements. The order of signing up changes nothing but the order in which people are listed.
-- In a pool of up to 24, a number that's found for the lowest chance is never passed up, but the
-  search makes a fixed count of tries and could miss one. An odd number for any other chance may be
-  passed up, to keep everyone within 3 of their fair chance.
+- The quotas that `:impossible` lists are narrowed down as far as the budget allows. If it lists
+  none, there are fewer households than seats.
+- A lottery is returned even if the search left most people out. Who misses out when the budget or
+  the numbers run short goes by lot.
+- Someone who's squeezed out is told that it's the cap, unless the numbers are known to be too few
+  anyway.
+- In a pool of up to 24, a number that's found for the lowest chance is never passed up. An odd
+  number for any other chance may be, to keep everyone within 3 of their fair chance. A chance is
+  only further off if no closer rounding is found that keeps the lowest chance, and everyone's only
+  number.
 - In a larger pool, or on a small budget, gains of up to 2 numbers in 10,000 each may be passed up,
   if they would cost a higher chance over 25. A number in 10,000 that's found for the lowest chance
   never is, but the search often can't find the very last.
-- A lottery is returned even if the search left most people out, as they're all named.
-- A published chance and a cap cover the draw alone, and not the chance of being a replacement.
-- A replacement bends a quota only when the caller chooses that, by waiving its category or by
-  calling `closest_replacements`.
-- A waiver isn't remembered. If a refill missed a waived quota, the next exact one has to mend that
-  or waive it again.
-- A member who stays and counts toward a maximum of 0 doesn't stop an exact refill, if that category
-  is waived. The quota is listed as missed.
-- A waived name that has no quotas is reported after an unknown or repeated volunteer, and before
-  any search, so even where the refill is impossible.
-- A seed gives the same list only with the same version of the package.
+- A cap that's out of range is refused before any search, so even where the quotas conflict.
+- A cap of all the numbers gives the same list as none. A lower one may change the list that a seed
+  gives, even if nobody reaches it. With one, finding everyone a panel may take only three quarters
+  of the budget, so that some is left to meet the cap.
 - Evening out the chances of volunteers with the same traits, and the checks of what the search
   finds, aren't counted against the budget.
-- A dropout's housemate may replace them. So may someone who had no chance in the draw, unless a
-  quota whose maximum is 0 bars them.
-- A refill's `members` has those who stayed first, and then the replacements. The panel that's
-  passed in needn't be valid or full, so a refill can be asked for again, or with wider quotas.
+
+### Refills
+- A dropout's housemate may replace them, and so may someone who had no chance in the draw.
+- The panel that's passed in needn't be valid or full, so a refill can be asked for again, or with
+  wider quotas.
+- A refill's `members` has those who stayed first, and then the replacements. The replacements, and
+  the quotas in `missed`, are in the pool's order.
+- A member who stays and counts toward a maximum of 0 only stops an exact refill if that category
+  isn't waived. Otherwise the quota is listed as missed.
+- Every category may be waived, and the order of the names changes nothing. One that has no quotas
+  is reported after an unknown or repeated volunteer, and before any search, so even where the
+  refill is impossible.
